@@ -1,0 +1,100 @@
+// Parses a line into a request. Keywords may be in either case, but names are exact.
+import time
+import ./piece { Kind, LoadTime, Name, Piece, Transaction }
+import ./rejection { Rejection }
+
+pub type Request = help | quit | command(database: Name, command: Command)
+
+// A request that changes what's saved about one database.
+pub type Command = add(Piece)
+
+// Each form of each command, and what it's for.
+pub const forms: List<(Text, Text)> = [
+  ("ADD db FULL piece last as-of load-time", "catalog a full backup"),
+  ("ADD db PARTIAL piece base last as-of load-time", "catalog the changes since a full backup"),
+  ("ADD db LOG piece first last as-of load-time", "catalog a run of transactions"),
+  ("HELP", "show this list"),
+  ("QUIT", "disconnect"),
+]
+
+pub fn parse(line: [u8]) -> Request {
+  text = line.utf8_lossy()
+  words = text.words().list()
+  verb = (words.first() else fail Rejection.unknown_command).upper_ascii()
+  match (verb[..], words[1..]) {
+    ("HELP", _) => :help
+    ("QUIT", []) => :quit
+    (_, [database, ..]) => {
+      command = parse_command(verb, words[2..])
+      :command(parse_name(database), command)
+    }
+    else => fail misuse(verb)
+  }
+}
+
+fn parse_command(verb: Str, arguments: [Str]) -> Command {
+  match (verb, arguments) {
+    ("ADD", [kind, ..]) => :add(parse_piece(kind.upper_ascii(), arguments[1..]))
+    else => fail misuse(verb)
+  }
+}
+
+fn misuse(verb: Str) -> Rejection {
+  usages = forms.map(form => form.0).filter(usage => usage.cut(' ').0 == verb)
+  if usages.is_empty() { :unknown_command } else { :usage(usages.join(", or ")) }
+}
+
+fn parse_piece(kind: Str, fields: [Str]) -> Piece {
+  match (kind, fields) {
+    ("FULL", [name, last, as_of, load_time]) => piece_of(name, :full, last, as_of, load_time)
+    ("PARTIAL", [name, base, last, as_of, load_time]) =>
+      piece_of(name, :partial(parse_name(base)), last, as_of, load_time)
+    ("LOG", [name, first, last, as_of, load_time]) =>
+      piece_of(name, :log(parse_transaction(first)), last, as_of, load_time)
+    else => fail misuse("ADD")
+  }
+}
+
+fn piece_of(name: Str, kind: Kind, last_word: Str, as_of: Str, load_time: Str) -> Piece {
+  last = parse_transaction(last_word)
+  if kind is :log(first) and not (1 <= first <= last) {
+    fail Rejection.bad_value("a log's first transaction to be from 1 to its last")
+  }
+
+  Piece {
+    name: parse_name(name),
+    kind,
+    last,
+    as_of: parse_time(as_of),
+    load_time: parse_load_time(load_time),
+  }
+}
+
+fn parse_name(word: Str) -> Name {
+  Name.of(word) else fail Rejection.bad_value("a name of up to 128 printable ASCII characters")
+}
+
+fn parse_transaction(word: Str) -> Transaction {
+  word.parse_digits(10) else fail Rejection.bad_value("a transaction number")
+}
+
+// A finer time than a Moment holds is refused, since rounding could move a piece across a target.
+fn parse_time(word: Str) -> Moment {
+  exact = time.Timestamp.parse(word) catch _ {
+    fail Rejection.bad_value("a time with its zone, such as 2027-01-08T02:47:00Z")
+  }
+
+  if time.Timestamp.of(exact.moment()) != exact {
+    fail Rejection.bad_value("a time in whole microseconds")
+  }
+
+  exact.moment()
+}
+
+fn parse_load_time(word: Str) -> LoadTime {
+  if time.parse_duration(word) is some(length) and LoadTime.of(length) is some(load_time) {
+    return load_time
+  }
+
+  fail Rejection.bad_value("a load time of up to 30 days, such as 90s or 1h20m")
+}

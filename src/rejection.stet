@@ -1,0 +1,24 @@
+// Why a request was refused. A refused request changes nothing.
+import ./piece { Name }
+
+pub type Rejection =
+  | unknown_command
+  | usage(forms: Text)
+  | bad_value(expected: Text)
+  | no_piece(Name)
+  | name_taken(Name)
+  | bad_base(Name)
+  | catalog_full
+
+// A word for scripts, and then a sentence for people.
+pub fn Rejection.explain(self) -> Text {
+  match self {
+    :unknown_command => "unknown: That isn't a command. Send HELP."
+    :usage(forms) => "usage: {forms}"
+    :bad_value(expected) => "value: Expected {expected}."
+    :no_piece(name) => "missing: That database has no piece called {name}."
+    :name_taken(name) => "exists: That database already has a piece called {name}."
+    :bad_base(name) => "base: {name} isn't a full backup from before this one."
+    :catalog_full => "full: The catalog has no room. FORGET some old pieces."
+  }
+}

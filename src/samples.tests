@@ -1,0 +1,16 @@
+// Pieces of a database in which transaction n was committed at minute n.
+import ./piece { LoadTime, Name, Piece, Transaction }
+
+pub fn minute(n: Int) -> Moment { Moment.epoch() + 1m * n }
+
+pub fn full(name: Name, last: Transaction, load_time: LoadTime = 30m) -> Piece {
+  Piece { name, kind: :full, last, as_of: minute(last), load_time }
+}
+
+pub fn partial(name: Name, base: Name, last: Transaction, load_time: LoadTime = 5m) -> Piece {
+  Piece { name, kind: :partial(base), last, as_of: minute(last), load_time }
+}
+
+pub fn log(name: Name, first: Transaction, last: Transaction, load_time: LoadTime = 4m) -> Piece {
+  Piece { name, kind: :log(first), last, as_of: minute(last), load_time }
+}

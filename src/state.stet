@@ -1,0 +1,14 @@
+// All that the server saves.
+import server/saved_state
+import server/store
+import ./catalog { Catalog }
+
+pub type State { pub catalog: Catalog = Catalog() }
+
+pub State is store.Tables
+
+pub const saved = saved_state.Database<State>.new()
+
+pub State is saved_state.Stored {
+  fn rules(_before: State, _after: State, edit _tx: saved_state.Tx) {}
+}
