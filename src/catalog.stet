@@ -1,6 +1,6 @@
 // The backups that each database has.
 import server/store
-import ./piece { Name, Piece }
+import ./piece { Name, Piece, Transaction }
 import ./rejection { Rejection }
 
 const max_pieces_per_database = 50_000
@@ -8,8 +8,22 @@ const max_pieces = 1_000_000
 
 pub data Entry { piece: Piece, is_damaged: Bool = false }
 
-// A key is a database and a piece's name.
-pub type Catalog { entries: store.Table<(Name, Name), Entry> = store.Table(max_rows: max_pieces) }
+// A database, and a piece's name.
+type EntryKey = (Name, Name)
+
+data Indexes { position: store.Index<(Name, Transaction, Moment, Name)> }
+
+Indexes is store.Indexes<EntryKey, Entry> {
+  fn add_keys(edit self, key: EntryKey, entry: Entry) {
+    (database, name) = key
+    @position.add((database, entry.piece.last, entry.piece.as_of, name))
+  }
+}
+
+pub type Catalog {
+  entries: store.Table<EntryKey, Entry, store.InMemory, Indexes> =
+    store.Table(max_rows: max_pieces),
+}
 
 pub Catalog is store.Tables
 
@@ -18,6 +32,7 @@ pub fn Catalog.new() -> Catalog { Catalog {} }
 pub fn Catalog.add(edit self, database: Name, piece: Piece) {
   if @entries.has((database, piece.name)) { fail Rejection.name_taken(piece.name) }
   if piece.kind is :partial(base) { check_base(piece, @entry(database, base).piece) }
+  @check_history(database, piece)
   if @entries.size() >= max_pieces or @entries.count_under(database) >= max_pieces_per_database {
     fail Rejection.catalog_full
   }
@@ -32,5 +47,21 @@ fn Catalog.entry(self, database: Name, name: Name) -> Entry {
 fn check_base(partial: Piece, base: Piece) {
   if base.kind is not :full or base.last > partial.last or base.as_of > partial.as_of {
     fail Rejection.bad_base(base.name)
+  }
+}
+
+// Later transactions can't have an earlier time. A piece that says so has a wrong date or belongs
+// to another history, and could carry a restore past its moment. The catalog is in order already,
+// so it's enough to compare the piece with its neighbors.
+fn Catalog.check_history(self, database: Name, piece: Piece) {
+  position = (database, piece.last)
+  earlier = @entries.all_by(it => it.position).under(database).before(position).reversed()
+  for entry in earlier.limit(1).values() {
+    if entry.piece.as_of > piece.as_of { fail Rejection.contradicts(entry.piece.name) }
+  }
+
+  later = @entries.all_by(it => it.position).under(database).after(position)
+  for entry in later.limit(1).values() {
+    if entry.piece.as_of < piece.as_of { fail Rejection.contradicts(entry.piece.name) }
   }
 }

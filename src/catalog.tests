@@ -1,4 +1,4 @@
-import ./samples { full, log, partial }
+import ./samples { full, log, minute, partial }
 
 fn catalog_of(pieces: [Piece]) -> Catalog {
   var catalog = Catalog()
@@ -19,4 +19,21 @@ test "a partial's base is an earlier full backup of the same database" {
   expect catalog.add("shop", partial("p", "f", 9)) fails :bad_base("f")
   catalog.add("shop", partial("p", "f", 20))
   expect catalog.add("shop", partial("q", "p", 30)) fails :bad_base("p")
+}
+
+type Small = Int where 0 <= it <= 4
+
+test "a piece is refused just when its time contradicts another's" (points: List<(Small, Small)>) {
+  var catalog = Catalog(), accepted = List<(Int, Int)>()
+  catalog.add("sho", Piece { ..full("other", 0), as_of: minute(9) })
+  catalog.add("shop2", Piece { ..full("other", 9), as_of: minute(0) })
+  for index, (last, at) in points {
+    piece = Piece { ..full("f{index}", last), as_of: minute(at) }
+    if accepted.any(other => (other.0 - last) * (other.1 - at) < 0) {
+      expect catalog.add("shop", piece) fails :contradicts(_)
+    } else {
+      catalog.add("shop", piece)
+      accepted.push((last, at))
+    }
+  }
 }

@@ -8,6 +8,7 @@ pub type Rejection =
   | no_piece(Name)
   | name_taken(Name)
   | bad_base(Name)
+  | contradicts(Name)
   | catalog_full
 
 // A word for scripts, and then a sentence for people.
@@ -19,6 +20,8 @@ pub fn Rejection.explain(self) -> Text {
     :no_piece(name) => "missing: That database has no piece called {name}."
     :name_taken(name) => "exists: That database already has a piece called {name}."
     :bad_base(name) => "base: {name} isn't a full backup from before this one."
+    :contradicts(name) =>
+      "history: Of this piece and {name}, the one with later transactions has the earlier time."
     :catalog_full => "full: The catalog has no room. FORGET some old pieces."
   }
 }
