@@ -29,19 +29,45 @@ pub Catalog is store.Tables
 
 pub fn Catalog.new() -> Catalog { Catalog {} }
 
+// ## Reading
+
+pub fn Catalog.count(self, database: Name) -> Int { @entries.count_under(database) }
+
+fn Catalog.entry(self, database: Name, name: Name) -> Entry {
+  @entries.get((database, name)) else fail Rejection.no_piece(name)
+}
+
+// Returns the entries in the order of their last transactions.
+pub fn Catalog.entries_after(self, database: Name, after: Name?, limit: Int) -> List<Entry> {
+  if @count(database) == 0 { fail Rejection.no_database(database) }
+  walk = @entries.all_by(it => it.position).under(database)
+  name = after else return walk.limit(limit).values()
+  piece = @entry(database, name).piece
+  walk.after((database, piece.last, piece.as_of, name)).limit(limit).values()
+}
+
+pub fn Catalog.databases_after(self, after: Name?, limit: Int) -> List<Name> {
+  var names = List<Name>(), previous = after
+  while names.size < limit {
+    [(name, _)] = @entries.all().after(previous).limit(1).keys() else break
+    names.push(name)
+    previous = name
+  }
+
+  names
+}
+
+// ## Changing
+
 pub fn Catalog.add(edit self, database: Name, piece: Piece) {
   if @entries.has((database, piece.name)) { fail Rejection.name_taken(piece.name) }
   if piece.kind is :partial(base) { check_base(piece, @entry(database, base).piece) }
   @check_history(database, piece)
-  if @entries.size() >= max_pieces or @entries.count_under(database) >= max_pieces_per_database {
+  if @entries.size() >= max_pieces or @count(database) >= max_pieces_per_database {
     fail Rejection.catalog_full
   }
 
   @entries.insert((database, piece.name), Entry { piece })
-}
-
-fn Catalog.entry(self, database: Name, name: Name) -> Entry {
-  @entries.get((database, name)) else fail Rejection.no_piece(name)
 }
 
 fn check_base(partial: Piece, base: Piece) {

@@ -21,6 +21,8 @@ test "the catalog survives a power failure" {
     power_loss()
     start([])
     expect send("after", add_sunday).starts_with("ERR exists:")
+    expect send("after", "DATABASES") == "  shop: 1 piece\nOK listed: That's all."
+    expect send("after", "LIST shop").starts_with("  sun: full backup through #1000,")
   })
 }
 

@@ -3,13 +3,17 @@ import time
 import ./piece { Kind, LoadTime, Name, Piece, Transaction }
 import ./rejection { Rejection }
 
-pub type Request = help | quit | command(database: Name, command: Command)
+pub type Request = help | quit | query(Query) | command(database: Name, command: Command)
+
+pub type Query = databases(after: Name?) | list(database: Name, after: Name?)
 
 // A request that changes what's saved about one database.
 pub type Command = add(Piece)
 
 // Each form of each command, and what it's for.
 pub const forms: List<(Text, Text)> = [
+  ("DATABASES [after]", "list the databases"),
+  ("LIST db [after]", "list a database's pieces"),
   ("ADD db FULL piece last as-of load-time", "catalog a full backup"),
   ("ADD db PARTIAL piece base last as-of load-time", "catalog the changes since a full backup"),
   ("ADD db LOG piece first last as-of load-time", "catalog a run of transactions"),
@@ -24,6 +28,10 @@ pub fn parse(line: [u8]) -> Request {
   match (verb[..], words[1..]) {
     ("HELP", _) => :help
     ("QUIT", []) => :quit
+    ("DATABASES", []) => :query(:databases(none))
+    ("DATABASES", [after]) => :query(:databases(parse_name(after)))
+    ("LIST", [database]) => :query(:list(parse_name(database), none))
+    ("LIST", [database, after]) => :query(:list(parse_name(database), parse_name(after)))
     (_, [database, ..]) => {
       command = parse_command(verb, words[2..])
       :command(parse_name(database), command)

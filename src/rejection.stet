@@ -5,6 +5,7 @@ pub type Rejection =
   | unknown_command
   | usage(forms: Text)
   | bad_value(expected: Text)
+  | no_database(Name)
   | no_piece(Name)
   | name_taken(Name)
   | bad_base(Name)
@@ -17,6 +18,7 @@ pub fn Rejection.explain(self) -> Text {
     :unknown_command => "unknown: That isn't a command. Send HELP."
     :usage(forms) => "usage: {forms}"
     :bad_value(expected) => "value: Expected {expected}."
+    :no_database(name) => "missing: The catalog has no database called {name}."
     :no_piece(name) => "missing: That database has no piece called {name}."
     :name_taken(name) => "exists: That database already has a piece called {name}."
     :bad_base(name) => "base: {name} isn't a full backup from before this one."

@@ -5,6 +5,7 @@ import server/listener
 import server/rules
 import ./commands
 import ./protocol { Request }
+import ./queries
 import ./rejection { Rejection }
 import ./reply { Reply }
 import ./state { saved }
@@ -63,6 +64,7 @@ fn carry_out(request: Request) -> Reply {
   match request {
     :help => help()
     :quit => Reply("bye: Your work is saved.")
+    :query(query) => queries.run(saved.state(), query)
     :command(database, command) =>
       saved.change(rules.no_caller(), (state, _) => commands.run(edit state, database, command))
   }
