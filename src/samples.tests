@@ -1,4 +1,5 @@
 // Pieces of a database in which transaction n was committed at minute n.
+import ./chain { Chain, Target }
 import ./piece { LoadTime, Name, Piece, Transaction }
 
 pub fn minute(n: Int) -> Moment { Moment.epoch() + 1m * n }
@@ -13,4 +14,14 @@ pub fn partial(name: Name, base: Name, last: Transaction, load_time: LoadTime = 
 
 pub fn log(name: Name, first: Transaction, last: Transaction, load_time: LoadTime = 4m) -> Piece {
   Piece { name, kind: :log(first), last, as_of: minute(last), load_time }
+}
+
+pub fn chain_of(target: Target, pieces: [Piece]) -> Chain {
+  var built = Chain(target)
+  for piece in pieces {
+    if not built.accepts(piece) { panic("the pieces aren't a chain") }
+    built.push(piece)
+  }
+
+  built
 }
