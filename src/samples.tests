@@ -1,4 +1,5 @@
 // Pieces of a database in which transaction n was committed at minute n.
+import ./catalog { Entry }
 import ./chain { Chain, Target }
 import ./piece { LoadTime, Name, Piece, Transaction }
 
@@ -24,4 +25,8 @@ pub fn chain_of(target: Target, pieces: [Piece]) -> Chain {
   }
 
   built
+}
+
+pub fn entries_of(pieces: [Piece], damaged: [Str] = []) -> List<Entry> {
+  pieces.map(piece => Entry { piece, is_damaged: damaged.has(piece.name) })
 }
