@@ -30,3 +30,12 @@ pub fn chain_of(target: Target, pieces: [Piece]) -> Chain {
 pub fn entries_of(pieces: [Piece], damaged: [Str] = []) -> List<Entry> {
   pieces.map(piece => Entry { piece, is_damaged: damaged.has(piece.name) })
 }
+
+// The partial backup is a shortcut past the first two logs.
+pub const week: List<Piece> = [
+  full("f", 10),
+  log("a", 11, 20),
+  log("b", 21, 30),
+  partial("p", "f", 30),
+  log("c", 31, 40),
+]

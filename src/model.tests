@@ -1,0 +1,105 @@
+// A slow model, written from the spec, that shares no logic with the planner. It knows when each
+// transaction was really committed, and tries every order in which pieces could be loaded.
+import random
+import ./catalog { Entry }
+import ./chain { Action, Target }
+import ./piece { Kind, Piece }
+import ./samples { minute }
+
+// Transaction n was committed at commits[n - 1].
+pub data World { commits: List<Moment>, entries: List<Entry>, target: Target }
+
+// A short history with quiet spells, and pieces that overlap, tie and leave gaps.
+pub fn random_world(edit rng: random.Rng) -> World {
+  commits = List.filled_by(12, _ => minute(rng.below(20))).sorted()
+  var entries = List<Entry>()
+  for index in 0..rng.below(16) {
+    as_of = minute(rng.below(if index == 0 { 4 } else { 22 }))
+    last = commits.count(commit => commit <= as_of)
+    bases = entries.filter(entry => entry.piece.kind is :full and entry.piece.as_of <= as_of)
+    kind: Kind = match rng.below(5) {
+      0 if not bases.is_empty() => :partial(bases[rng.below(bases.size)].piece.name)
+      1..=3 if last > 0 and index > 0 => :log(max(1, last - rng.below(7)))
+      else => :full
+    }
+
+    load_time = 1m * rng.below(if kind is :full { 12 } else { 4 })
+    piece = Piece { name: "p{index}", kind, last, as_of, load_time }
+    entries.push(Entry { piece, is_damaged: rng.below(8) == 0 })
+  }
+
+  rng.shuffle(edit entries)
+  target: Target = if rng.below(2) == 0 {
+    :transaction(rng.below(14))
+  } else {
+    :time(minute(rng.below(23)))
+  }
+
+  World { commits, entries, target }
+}
+
+// The latest transaction that the technician asked for.
+pub fn World.wanted(self) -> Int { @last_within(@target) }
+
+fn World.last_within(self, target: Target) -> Int {
+  match target {
+    :transaction(number) => number
+    :time(moment) => @commits.count(commit => commit <= moment)
+  }
+}
+
+// A database under restore. `base` is the full backup that it holds, if it holds nothing more.
+pub data Database { last: Int, base: Text? }
+
+// Does just what a step says, and panics if a real database would refuse it.
+pub fn World.obey(self, database: Database?, piece: Piece, action: Action) -> Database {
+  match (piece.kind, action) {
+    (:full, :load_whole) => Database { last: piece.last, base: piece.name }
+    (:partial(base), :load_whole) if database?.base == base => Database {
+      last: piece.last,
+      base: none,
+    }
+    (:log(first), :replay(from, through))
+      if database?.last == from - 1 and first <= from => Database {
+        last: max(from - 1, min(piece.last, @last_within(through))),
+        base: none,
+      }
+    else => panic("{piece.name} doesn't fit the database")
+  }
+}
+
+// The best that can be done: the fewest transactions missing, then the least time, then the fewest
+// steps. `is_unsure` puts a chain last if no piece's date shows that it got to a target time.
+pub data Score is Ordered { missing: Int, is_unsure: Bool, time: Duration, steps: Int }
+
+pub fn World.score(self, end: Piece, time: Duration, steps: Int) -> Score {
+  is_unsure = @target is :time(moment)
+    and not @entries.any(entry => entry.piece.as_of >= moment and entry.piece.last <= end.last)
+  Score { missing: max(@wanted() - end.last, 0), is_unsure, time, steps }
+}
+
+// `end` is the piece that was loaded last.
+pub fn World.best_score(self, end: Piece?, time: Duration = 0s, steps: Int = 0) -> Score? {
+  var scores = List<Score>()
+  if end is some(loaded) { scores.push(@score(loaded, time, steps)) }
+  for Entry { piece, is_damaged } in @entries {
+    is_early = match @target {
+      :transaction(number) => piece.last <= number
+      :time(moment) => piece.as_of <= moment
+    }
+
+    fits = match piece.kind {
+      :full => steps == 0 and is_early
+      :partial(base) => end?.name == base and is_early
+      :log(first) => end is some(loaded) and first <= loaded.last + 1 <= piece.last
+    }
+
+    if fits
+        and not is_damaged
+        and @best_score(piece, time + piece.load_time, steps + 1) is some(score) {
+      scores.push(score)
+    }
+  }
+
+  scores.min()
+}

@@ -1,0 +1,49 @@
+import random
+import ./model
+import ./samples { entries_of, full, log, minute, partial, week }
+
+fn names(entries: [Entry], target: Target) -> Text {
+  quickest_chain(entries, target).pieces.map(piece => piece.name).join(" ")
+}
+
+test "each damaged piece leads to the next best chain" {
+  target: Target = each(:transaction(35), :time(minute(35)))
+  expect names(entries_of(week), target) == "f p c"
+  expect names(entries_of(week, damaged: ["p"]), target) == "f a b c"
+  expect names(entries_of(week, damaged: ["p", "b"]), target) == "f a"
+  expect names(entries_of(week, damaged: ["f"]), target) == ""
+}
+
+test "an older full backup wins if it's quicker" {
+  entries = entries_of([full("tape", 20, 3h), full("disk", 10), log("a", 11, 20)])
+  expect names(entries, :transaction(20)) == "disk a"
+}
+
+test "the highest transaction number can be reached" {
+  last = Int.max_value()
+  top = Piece { name: "top", kind: :log(last), last, as_of: minute(2), load_time: 1m }
+  expect names(entries_of([top, Piece { ..full("f", 1), last: last - 1 }]), :transaction(last))
+    == "f top"
+}
+
+test "the chain is as good as the best of every possible order, and a database accepts it" {
+  var rng = random.new(1)
+  for _ in 0..5_000 {
+    world = model.random_world(edit rng)
+    found = quickest_chain(world.entries, world.target)
+    var database: model.Database? = none, time = 0s
+    for at, piece in found.pieces {
+      database = world.obey(database, piece, found.action(at))
+      expect database is some(state) and state.last <= world.wanted()
+      time += piece.load_time
+    }
+
+    expect found.pieces.last().map(end => world.score(end, time, found.pieces.size))
+      == world.best_score(none)
+    match reach.reach_of(world.entries, found) {
+      :exact => expect database?.last == world.wanted()
+      :earlier(last, _) => expect database?.last == last
+      :nowhere => expect database is none
+    }
+  }
+}
