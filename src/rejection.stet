@@ -11,6 +11,13 @@ pub type Rejection =
   | bad_base(Name)
   | contradicts(Name)
   | catalog_full
+  | stale_plan
+  | already_confirmed
+  | must_settle(plan: Int)
+  | nothing_to_settle(plan: Int)
+  | no_route
+  | no_step
+  | wrong_piece(expected: Name)
 
 // A word for scripts, and then a sentence for people.
 pub fn Rejection.explain(self) -> Text {
@@ -25,5 +32,13 @@ pub fn Rejection.explain(self) -> Text {
     :contradicts(name) =>
       "history: Of this piece and {name}, the one with later transactions has the earlier time."
     :catalog_full => "full: The catalog has no room. FORGET some old pieces."
+    :stale_plan => "stale: That isn't this database's current plan. STATUS shows the one that is."
+    :already_confirmed => "confirmed: That plan is confirmed already. STATUS shows the next step."
+    :must_settle(plan) =>
+      "earlier: Plan {plan} ends before your moment. To accept that, use SETTLE."
+    :nothing_to_settle(plan) => "exact: Plan {plan} reaches your moment, so use CONFIRM."
+    :no_route => "stuck: There's no chain to follow."
+    :no_step => "unconfirmed: No step is under way. STATUS shows what to do."
+    :wrong_piece(name) => "order: The current step is {name}."
   }
 }
