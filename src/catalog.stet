@@ -37,6 +37,10 @@ fn Catalog.entry(self, database: Name, name: Name) -> Entry {
   @entries.get((database, name)) else fail Rejection.no_piece(name)
 }
 
+pub fn Catalog.entries_of(self, database: Name) -> List<Entry> {
+  @entries_after(database, none, max_pieces_per_database)
+}
+
 // Returns the entries in the order of their last transactions.
 pub fn Catalog.entries_after(self, database: Name, after: Name?, limit: Int) -> List<Entry> {
   if @count(database) == 0 { fail Rejection.no_database(database) }

@@ -15,6 +15,24 @@ fn send(connection: Str, request: Str) -> Text {
 
 const add_sunday = "ADD shop FULL sun 1000 2027-01-03T00:00:00Z 40m"
 
+const add_shop = """
+  {add_sunday}
+  ADD shop LOG mon 1001 2000 2027-01-05T00:00:00Z 20m
+  ADD shop LOG wed 2001 3000 2027-01-07T00:00:00Z 20m
+  ADD shop PARTIAL diff sun 3000 2027-01-07T00:00:00Z 10m
+  ADD shop LOG fri 3001 4000 2027-01-08T03:00:00Z 15m
+  """
+
+const plan_shop = "PLAN shop BEFORE 2027-01-08T02:47:00Z"
+
+// Sends each request, and expects it to be accepted.
+fn send_all(requests: [Str]) {
+  for request in requests {
+    reply = send("ann", request)
+    expect reply.contains("OK ") and not reply.contains("ERR ")
+  }
+}
+
 test "the catalog survives a power failure" {
   with_server(() => {
     expect send("before", add_sunday) == "OK added: sun"
@@ -46,5 +64,43 @@ test "a typo leaves the console open, and QUIT closes it" {
 test "a line that's too long closes the connection" {
   with_server(() => {
     expect send("ann", "ADD {"x".repeat(2_000)}") == "ERR closing: That line was too long."
+  })
+}
+
+test "a technician is led through a restore" {
+  with_server(() => {
+    send_all([add_shop])
+    expect send("ann", plan_shop) == """
+        Plan 1 restores shop through 2027-01-08T02:46:59.999999Z, as requested.
+        It takes 3 steps and about 1h5m.
+        1. Replace the database with full backup sun (40m)
+        2. Apply partial backup diff on top of sun (10m)
+        3. Replay log fri from #3001 through 2027-01-08T02:46:59.999999Z and STOP there (15m)
+      OK proposed: To begin, send CONFIRM shop 1
+      """
+    send_all(["CONFIRM shop 1"])
+    expect send("ann", "DONE shop sun") == """
+        Plan 1 has 2 steps and about 25m to go.
+        2. Apply partial backup diff on top of sun (10m)
+      OK step: When it's in, send DONE shop diff
+      """
+    send_all(["DONE shop diff"])
+    expect send("ann", "DONE shop fri")
+      .ends_with("OK finished: shop is restored through 2027-01-08T02:46:59.999999Z, as requested.")
+    expect send("ann", "PLAN shop AT #2000")
+      .contains("2. Replay log mon from #1001 through #2000 (")
+  })
+}
+
+test "a proposal can be replaced, but a restore under way has to be canceled" {
+  with_server(() => {
+    send_all([add_shop, plan_shop, "PLAN shop BEFORE #1001"])
+    expect send("bob", "PLAN shop BEFORE #1000").starts_with("ERR stuck:")
+    expect send("bob", "CONFIRM shop 1").starts_with("ERR stale:")
+    send_all(["CONFIRM shop 2"])
+    expect send("bob", plan_shop).starts_with("ERR busy:")
+    expect send("bob", "DATABASES").starts_with("  shop: 5 pieces, being restored")
+    send_all(["CANCEL shop", plan_shop])
+    expect send("bob", "CONFIRM shop 1").starts_with("ERR stale:")
   })
 }

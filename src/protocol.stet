@@ -1,17 +1,34 @@
 // Parses a line into a request. Keywords may be in either case, but names are exact.
 import time
+import ./chain { Target }
 import ./piece { Kind, LoadTime, Name, Piece, Transaction }
 import ./rejection { Rejection }
+import ./restore { Consent }
 
 pub type Request = help | quit | query(Query) | command(database: Name, command: Command)
 
-pub type Query = databases(after: Name?) | list(database: Name, after: Name?)
+pub type Query =
+  | databases(after: Name?)
+  | list(database: Name, after: Name?)
+  | status(database: Name)
 
 // A request that changes what's saved about one database.
-pub type Command = add(Piece)
+pub type Command =
+  | add(Piece)
+  | plan(Target)
+  | confirm(plan: Int, consent: Consent)
+  | done(piece: Name)
+  | cancel
 
 // Each form of each command, and what it's for.
 pub const forms: List<(Text, Text)> = [
+  ("PLAN db BEFORE moment", "propose a restore to just before a moment"),
+  ("PLAN db AT moment", "the same, but including that moment"),
+  ("CONFIRM db plan", "accept a plan that reaches the moment"),
+  ("SETTLE db plan", "accept a plan that ends earlier"),
+  ("DONE db piece", "finish a step, and get the next"),
+  ("STATUS db", "show what to do next"),
+  ("CANCEL db", "abandon the restore"),
   ("DATABASES [after]", "list the databases"),
   ("LIST db [after]", "list a database's pieces"),
   ("ADD db FULL piece last as-of load-time", "catalog a full backup"),
@@ -32,6 +49,7 @@ pub fn parse(line: [u8]) -> Request {
     ("DATABASES", [after]) => :query(:databases(parse_name(after)))
     ("LIST", [database]) => :query(:list(parse_name(database), none))
     ("LIST", [database, after]) => :query(:list(parse_name(database), parse_name(after)))
+    ("STATUS", [database]) => :query(:status(parse_name(database)))
     (_, [database, ..]) => {
       command = parse_command(verb, words[2..])
       :command(parse_name(database), command)
@@ -43,6 +61,13 @@ pub fn parse(line: [u8]) -> Request {
 fn parse_command(verb: Str, arguments: [Str]) -> Command {
   match (verb, arguments) {
     ("ADD", [kind, ..]) => :add(parse_piece(kind.upper_ascii(), arguments[1..]))
+    ("PLAN", [bound, moment]) if bound.equals_no_case_ascii("AT") => :plan(parse_target(moment))
+    ("PLAN", [bound, moment]) if bound.equals_no_case_ascii("BEFORE") =>
+      :plan(just_before(parse_target(moment)))
+    ("CONFIRM", [plan]) => :confirm(parse_plan_number(plan), :confirm)
+    ("SETTLE", [plan]) => :confirm(parse_plan_number(plan), :settle)
+    ("DONE", [name]) => :done(parse_name(name))
+    ("CANCEL", []) => :cancel
     else => fail misuse(verb)
   }
 }
@@ -76,6 +101,24 @@ fn piece_of(name: Str, kind: Kind, last_word: Str, as_of: Str, load_time: Str) -
     as_of: parse_time(as_of),
     load_time: parse_load_time(load_time),
   }
+}
+
+// A transaction needs its #, so that 0247 can't be meant as a time and taken for one.
+fn parse_target(word: Str) -> Target {
+  digits = word.strip_prefix("#") else return :time(parse_time(word))
+  :transaction(parse_transaction(digits))
+}
+
+fn just_before(target: Target) -> Target {
+  match target {
+    :transaction(0) => fail Rejection.bad_value("a transaction from #1 on")
+    :transaction(number) => :transaction(number - 1)
+    :time(moment) => :time(moment - 1us)
+  }
+}
+
+fn parse_plan_number(word: Str) -> Int {
+  word.parse_digits(10) else fail Rejection.bad_value("a plan's number")
 }
 
 fn parse_name(word: Str) -> Name {

@@ -11,6 +11,7 @@ pub fn run(state: State, query: Query) -> Reply {
   match query {
     :databases(after) => list_databases(state, after)
     :list(database, after) => list_pieces(state, database, after)
+    :status(database) => wording.show_restore(database, state.restore_of(database))
   }
 }
 
@@ -20,7 +21,9 @@ fn list_databases(state: State, after: Name?) -> Reply {
 }
 
 fn show_database(state: State, name: Name) -> Text {
-  "{name}: {state.catalog.count(name).with_noun("piece", "pieces")}"
+  line = "{name}: {state.catalog.count(name).with_noun("piece", "pieces")}"
+  is_under_way = state.restores.read(name, restore => restore.is_under_way()) else false
+  if is_under_way { "{line}, being restored" } else { line }
 }
 
 fn list_pieces(state: State, database: Name, after: Name?) -> Reply {

@@ -1,7 +1,7 @@
 import ./samples { full }
 
 test "pieces are listed oldest first, a page at a time" {
-  var state = State {}
+  var state = State()
   for n in reverse 1..=101 { state.catalog.add("shop", full("f{n}", n)) }
   state.catalog.add("shop2", full("other", 500))
 
@@ -17,7 +17,7 @@ test "pieces are listed oldest first, a page at a time" {
 }
 
 test "each database is listed once" {
-  var state = State {}
+  var state = State()
   for name in ["shop2", "shop", "blog"] {
     for n in 1..=2 { state.catalog.add(name, full("f{n}", n)) }
   }

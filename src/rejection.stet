@@ -11,6 +11,8 @@ pub type Rejection =
   | bad_base(Name)
   | contradicts(Name)
   | catalog_full
+  | no_restore(Name)
+  | under_way(Name)
   | stale_plan
   | already_confirmed
   | must_settle(plan: Int)
@@ -32,12 +34,14 @@ pub fn Rejection.explain(self) -> Text {
     :contradicts(name) =>
       "history: Of this piece and {name}, the one with later transactions has the earlier time."
     :catalog_full => "full: The catalog has no room. FORGET some old pieces."
+    :no_restore(name) => "missing: {name} has no restore. Begin with PLAN."
+    :under_way(name) => "busy: {name} is being restored. See STATUS {name}, or CANCEL {name}."
     :stale_plan => "stale: That isn't this database's current plan. STATUS shows the one that is."
     :already_confirmed => "confirmed: That plan is confirmed already. STATUS shows the next step."
     :must_settle(plan) =>
       "earlier: Plan {plan} ends before your moment. To accept that, use SETTLE."
     :nothing_to_settle(plan) => "exact: Plan {plan} reaches your moment, so use CONFIRM."
-    :no_route => "stuck: There's no chain to follow."
+    :no_route => "stuck: No readable full backup is old enough to start from."
     :no_step => "unconfirmed: No step is under way. STATUS shows what to do."
     :wrong_piece(name) => "order: The current step is {name}."
   }

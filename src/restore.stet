@@ -29,6 +29,8 @@ pub fn Restore.current_piece(self) -> Piece? {
 
 pub fn Restore.is_finished(self) -> Bool { @is_confirmed and @done == @plan.chain.pieces.size }
 
+pub fn Restore.is_under_way(self) -> Bool { @is_confirmed and not @is_finished() }
+
 pub fn Restore.confirm(edit self, number: Int, consent: Consent) {
   // A plan is accepted just by its own number, and one that ends early just by settling for it.
   claim succeeds

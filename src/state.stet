@@ -2,13 +2,33 @@
 import server/saved_state
 import server/store
 import ./catalog { Catalog }
+import ./piece { Name }
+import ./rejection { Rejection }
+import ./restore { Restore }
 
-pub type State { pub catalog: Catalog = Catalog() }
+pub type State {
+  pub catalog: Catalog = Catalog(),
+
+  // Each database's latest restore. Only a database in the catalog has one.
+  pub restores: store.Table<Name, Restore> = store.Table(),
+  plans_made: Int = 0,
+}
 
 pub State is store.Tables
 
 pub const saved = saved_state.Database<State>.new()
 
+pub fn State.new() -> State { State {} }
+
 pub State is saved_state.Stored {
   fn rules(_before: State, _after: State, edit _tx: saved_state.Tx) {}
+}
+
+pub fn State.restore_of(self, database: Name) -> Restore {
+  @restores.get(database) else fail Rejection.no_restore(database)
+}
+
+pub fn State.new_plan_number(edit self) -> Int {
+  @plans_made += 1
+  @plans_made
 }

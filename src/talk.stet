@@ -73,7 +73,7 @@ fn carry_out(request: Request) -> Reply {
 fn help() -> Reply {
   Reply {
     details: protocol.forms.map(((usage, purpose)) => "{usage.pad_end(48)}{purpose}"),
-    summary: "help: Write a time as 2027-01-08T02:47:00Z, and a load time as 90s or 1h20m.",
+    summary: "help: A moment is a time (2027-01-08T02:47:00Z) or a transaction (#1234).",
   }
 }
 

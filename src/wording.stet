@@ -1,12 +1,26 @@
 // How things are put to the technician.
 import time
 import ./catalog { Entry }
-import ./piece { Piece }
+import ./chain { Chain, Target }
+import ./piece { Name, Piece }
+import ./plan { Plan }
+import ./reply { Reply }
+import ./restore { Restore }
+
+// A long plan is shown as this many steps from each end.
+const steps_per_end = 20
 
 fn show_time(moment: Moment) -> Text { "{time.Timestamp.of(moment)}" }
 
 fn show_duration(length: Duration) -> Text {
   time.format_duration(length).replace("m0s", "m").replace("h0m", "h")
+}
+
+fn show_target(target: Target) -> Text {
+  match target {
+    :transaction(number) => "#{number}"
+    :time(moment) => show_time(moment)
+  }
 }
 
 fn show_contents(piece: Piece) -> Text {
@@ -21,4 +35,80 @@ pub fn show_entry(entry: Entry) -> Text {
   piece = entry.piece
   "{piece.name}: {show_contents(piece)}, as of {show_time(piece.as_of)}"
     + " ({show_duration(piece.load_time)}){if entry.is_damaged { " DAMAGED" } else { "" }}"
+}
+
+// ## Restores
+
+// Says where a restore stands, and ends with what to send next.
+pub fn show_restore(database: Name, restore: Restore) -> Reply {
+  plan = restore.plan
+  if not restore.is_confirmed { return show_proposal(database, plan) }
+  piece = restore.current_piece() else return Reply {
+    details: [
+      "Catalog its later backups under a new name, since their numbers may repeat old ones.",
+    ],
+    summary: "finished: {database} is restored through {show_end(plan)}.",
+  }
+
+  Reply {
+    details: [
+      "Plan {plan.number} has {show_work(plan.chain.pieces[restore.done..])} to go.",
+      show_step(plan.chain, restore.done),
+    ],
+    summary: "step: When it's in, send DONE {database} {piece.name}",
+  }
+}
+
+fn show_proposal(database: Name, plan: Plan) -> Reply {
+  heading = "Plan {plan.number} restores {database} through {show_end(plan)}."
+  Reply {
+    details: [heading, "It takes {show_work(plan.chain.pieces)}."] + show_steps(plan.chain),
+    summary: if plan.reach is :exact {
+      "proposed: To begin, send CONFIRM {database} {plan.number}"
+    } else {
+      "earlier: Anything later will be LOST. To accept that, send SETTLE {database} {plan.number}"
+    },
+  }
+}
+
+fn show_end(plan: Plan) -> Text {
+  requested = show_target(plan.chain.target)
+  match plan.reach {
+    :exact => "{requested}, as requested"
+    :earlier(last, as_of) => "#{last} ({show_time(as_of)}), SHORT of the requested {requested}"
+    :nowhere => panic("a plan with no chain has no end")
+  }
+}
+
+fn show_work(pieces: [Piece]) -> Text {
+  var total = 0s
+  for piece in pieces { total += piece.load_time }
+  "{pieces.size.with_noun("step", "steps")} and about {show_duration(total)}"
+}
+
+fn show_steps(chain: Chain) -> List<Text> {
+  var lines = List<Text>()
+  for at in 0..chain.pieces.size {
+    if at < steps_per_end or at >= chain.pieces.size - steps_per_end {
+      lines.push(show_step(chain, at))
+    } else if at == steps_per_end {
+      lines.push("...")
+    }
+  }
+
+  lines
+}
+
+fn show_step(chain: Chain, at: Int) -> Text {
+  piece = chain.pieces[at]
+  instruction = match (chain.action(at), piece.kind) {
+    (:load_whole, :partial(base)) => "Apply partial backup {piece.name} on top of {base}"
+    (:load_whole, _) => "Replace the database with full backup {piece.name}"
+    (:replay(from, through), _) => {
+      warning = if through == :transaction(piece.last) { "" } else { " and STOP there" }
+      "Replay log {piece.name} from #{from} through {show_target(through)}{warning}"
+    }
+  }
+
+  "{at + 1}. {instruction} ({show_duration(piece.load_time)})"
 }
