@@ -69,6 +69,12 @@ pub fn Chain.push(edit self, take piece: Piece) {
   @pieces.push(piece)
 }
 
+pub fn Chain.prefix(self, size: Int) -> Chain {
+  require 0 <= size <= @pieces.size
+
+  Chain { target: @target, pieces: @pieces[..size] }
+}
+
 // A replay begins at transaction `from`, and includes nothing after `through`.
 pub type Action = load_whole | replay(from: Transaction, through: Target)
 

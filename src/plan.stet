@@ -11,6 +11,6 @@ pub type Plan { pub readonly number: Int, pub readonly chain: Chain, pub readonl
 pub Plan is Bytes
 
 pub fn Plan.new(number: Int, entries: [Entry], target: Target) -> Plan {
-  chain = planner.quickest_chain(entries, target)
+  chain = planner.quickest_route(entries, Chain(target)).chain
   Plan { number, reach: reach_of(entries, chain), chain }
 }

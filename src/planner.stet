@@ -3,19 +3,20 @@
 // Pieces are taken in the order of their last transactions, so whatever a piece can follow has been
 // seen before it. Each becomes a node, which stands for the quickest chain that ends with it.
 import ./catalog { Entry }
-import ./chain { can_follow, can_start, Chain, passes, Target }
+import ./chain { can_follow, can_start, Chain, passes }
 import ./piece { Name, Piece, Transaction }
 import ./reach
 
 // The time to load some pieces, and then, to break a tie, how many there are.
 type Cost = (Duration, Int)
 
-type Origin = start | after(node: Size)
+// A `loaded` node is the end of what's in the database already, and costs nothing.
+type Origin = start | loaded | after(node: Size)
 
 data Node { piece: Piece, origin: Origin, cost: Cost }
 
 type Search {
-  target: Target,
+  loaded: Chain,
   nodes: List<Node> = [],
 
   // The node of each full backup.
@@ -24,12 +25,13 @@ type Search {
   // The nodes that a log might follow. Each gets as far as the one before, and costs more.
   frontier: List<Size> = [],
 }
-  claim every at, node in @nodes { is_linked(node, @nodes[..at], @target) }
+  claim every at, node in @nodes { is_linked(node, @nodes[..at], @loaded) }
 
-spec fn is_linked(node: Node, earlier: [Node], target: Target) -> Bool {
+spec fn is_linked(node: Node, earlier: [Node], loaded: Chain) -> Bool {
   match node.origin {
-    :start => can_start(node.piece, target)
-    :after(at) => at < earlier.size and can_follow(earlier[at].piece, node.piece, target)
+    :start => can_start(node.piece, loaded.target)
+    :loaded => loaded.pieces.last() == node.piece
+    :after(at) => at < earlier.size and can_follow(earlier[at].piece, node.piece, loaded.target)
   }
 }
 
@@ -37,33 +39,67 @@ pub spec fn is_readable(entries: [Entry], piece: Piece) -> Bool {
   any entry in entries { entry.piece == piece and not entry.is_damaged }
 }
 
-// Returns the quickest of the chains that get closest to the target, which is empty if there's
-// none.
-pub fn quickest_chain(entries: [Entry], target: Target) -> Chain {
-  claim result.target == target
+// The first `kept` pieces of the chain are in the database already.
+pub data Route { chain: Chain, kept: Size }
+
+// Returns the quickest of the routes that get closest to the target. It may go on from what's
+// loaded, or start over. Its chain is empty if there's nothing to start from.
+pub fn quickest_route(entries: [Entry], loaded: Chain) -> Route {
+  claim is_route_from(loaded, result)
 
   // Only readable pieces from the catalog are used.
-  claim every piece in result.pieces { is_readable(entries, piece) }
+  claim every piece in result.chain.pieces { is_readable(entries, piece) }
 
-  var search = Search { target }
+  var search = Search {
+    loaded: if is_trusted(entries, loaded) { loaded } else { Chain(loaded.target) },
+  }
+
+  spec start = search.loaded
   for entry in entries.sorted_by(entry => search_order(entry.piece)) {
-    invariant search.target == target
+    invariant search.loaded == start
     invariant every node in search.nodes { is_readable(entries, node.piece) }
 
     if not entry.is_damaged { search.consider(entry.piece) }
   }
 
-  end = search.best_end(reach.last_needed(entries, target)) else return Chain(target)
-  search.chain_to(end)
+  end = search.best_end(reach.last_needed(entries, loaded.target))
+    else return Route { chain: Chain(loaded.target), kept: 0 }
+  search.route_to(end)
+}
+
+// A route has the same target, and keeps either all that's loaded or none of it.
+pub spec fn is_route_from(loaded: Chain, route: Route) -> Bool {
+  route.chain.target == loaded.target
+    and route.kept <= route.chain.pieces.size
+    and (route.kept == 0 or route.chain.pieces[..route.kept] == loaded.pieces)
+}
+
+// Nothing is built on a piece that was reported as damaged after it went in.
+fn is_trusted(entries: [Entry], loaded: Chain) -> Bool {
+  claim if result {
+    every piece in loaded.pieces { is_readable(entries, piece) }
+  }
+
+  var readable = Set<Piece>()
+  for entry in entries {
+    invariant every piece in readable { is_readable(entries, piece) }
+
+    if not entry.is_damaged { readable.add(entry.piece) }
+  }
+
+  loaded.pieces.all(piece => readable.has(piece))
 }
 
 // A partial backup may have the same last transaction as its base, and has to come after it.
 fn search_order(piece: Piece) -> (Transaction, Bool) { (piece.last, piece.kind is not :full) }
 
 fn Search.consider(edit self, piece: Piece) {
-  if can_start(piece, @target) {
+  if @loaded.pieces.last() == piece {
+    @add(Node { piece, origin: :loaded, cost: (0s, 0) })
+  } else if can_start(piece, @loaded.target) {
     @add(Node { piece, origin: :start, cost: (piece.load_time, 1) })
-  } else if @quickest_before(piece) is some(at) and can_follow(@nodes[at].piece, piece, @target) {
+  } else if @quickest_before(piece) is some(at)
+      and can_follow(@nodes[at].piece, piece, @loaded.target) {
     (time, count) = @nodes[at].cost
     @add(Node { piece, origin: :after(at), cost: (time + piece.load_time, count + 1) })
   }
@@ -80,10 +116,10 @@ fn Search.quickest_before(self, piece: Piece) -> Size? {
 }
 
 fn Search.add(edit self, take node: Node) {
-  proved require is_linked(node, @nodes, @target)
+  proved require is_linked(node, @nodes, @loaded)
 
   if node.piece.kind is :full { @bases[node.piece.name] = @nodes.size }
-  if not passes(node.piece, @target) {
+  if not passes(node.piece, @loaded.target) {
     while @frontier.last() is some(top) and @nodes[top].cost >= node.cost { @frontier.pop() }
     @frontier.push(@nodes.size)
   }
@@ -98,11 +134,9 @@ fn Search.best_end(self, needed: Transaction?) -> Size? {
   })
 }
 
-fn Search.chain_to(self, end: Size) -> Chain {
-  claim result.target == @target
-  claim every piece in result.pieces {
-    any node in @nodes { node.piece == piece }
-  }
+fn Search.route_to(self, end: Size) -> Route {
+  claim is_route_from(@loaded, result)
+  claim every piece in result.chain.pieces { @has_piece(piece) }
 
   var path: List<Size> = [end]
   while @nodes[path[path.size - 1]].origin is :after(previous) {
@@ -114,21 +148,24 @@ fn Search.chain_to(self, end: Size) -> Chain {
     path.push(previous)
   }
 
-  var built = Chain(@target)
-  for i in reverse 0..path.size {
-    invariant built.target == @target
-    invariant if i == path.size {
-      built.pieces.is_empty()
-    } else {
-      built.pieces.last() == @nodes[path[i]].piece
-    }
-
-    invariant every piece in built.pieces {
-      any node in @nodes { node.piece == piece }
-    }
-
-    built.push(@nodes[path[i]].piece)
+  root = @nodes[path[path.size - 1]]
+  var route = Route { chain: @loaded, kept: @loaded.pieces.size }
+  if root.origin is :start {
+    route = Route { chain: Chain(@loaded.target), kept: 0 }
+    route.chain.push(root.piece)
   }
 
-  built
+  for i in reverse 0..path.size - 1 {
+    invariant is_route_from(@loaded, route)
+    invariant route.chain.pieces.last() == @nodes[path[i]].piece
+    invariant every piece in route.chain.pieces { @has_piece(piece) }
+
+    route.chain.push(@nodes[path[i]].piece)
+  }
+
+  route
+}
+
+spec fn Search.has_piece(self, piece: Piece) -> Bool {
+  @loaded.pieces.has(piece) or any node in @nodes { node.piece == piece }
 }

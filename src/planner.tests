@@ -1,9 +1,10 @@
 import random
+import ./chain { Target }
 import ./model
-import ./samples { entries_of, full, log, minute, partial, week }
+import ./samples { chain_of, entries_of, full, log, minute, partial, week }
 
 fn names(entries: [Entry], target: Target) -> Text {
-  quickest_chain(entries, target).pieces.map(piece => piece.name).join(" ")
+  quickest_route(entries, Chain(target)).chain.pieces.map(piece => piece.name).join(" ")
 }
 
 test "each damaged piece leads to the next best chain" {
@@ -26,11 +27,32 @@ test "the highest transaction number can be reached" {
     == "f top"
 }
 
+// The pieces that are left to load on the way to transaction 35.
+fn remaining(entries: [Entry], loaded: [Piece]) -> Text {
+  route = quickest_route(entries, chain_of(:transaction(35), loaded))
+  route.chain.pieces[route.kept..].map(piece => piece.name).join(" ")
+}
+
+test "what's loaded is kept only if that's quicker" {
+  expect remaining(entries_of(week + [full("g", 30, 5m)]), week[..2]) == "b c"
+  expect remaining(entries_of(week + [full("g", 30, 3m)]), week[..2]) == "g c"
+}
+
+test "after a log, a partial needs its base to be loaded again" {
+  entries = entries_of(week, damaged: ["b"])
+  expect remaining(entries, week[..1]) == "p c"
+  expect remaining(entries, week[..2]) == "f p c"
+}
+
+test "nothing is built on a loaded piece that's damaged" {
+  expect remaining(entries_of(week, damaged: ["a"]), week[..3]) == "f p c"
+}
+
 test "the chain is as good as the best of every possible order, and a database accepts it" {
   var rng = random.new(1)
   for _ in 0..5_000 {
     world = model.random_world(edit rng)
-    found = quickest_chain(world.entries, world.target)
+    found = quickest_route(world.entries, Chain(world.target)).chain
     var database: model.Database? = none, time = 0s
     for at, piece in found.pieces {
       database = world.obey(database, piece, found.action(at))
