@@ -1,7 +1,6 @@
 // The requests that write. Each edits a draft of the State, which is discarded if it's refused.
 import ./chain { Target }
 import ./piece { Name }
-import ./plan { Plan }
 import ./protocol { Command }
 import ./rejection { Rejection }
 import ./reply { Reply }
@@ -35,13 +34,13 @@ pub fn run(edit state: State, database: Name, command: Command) -> Reply {
 }
 
 fn propose(edit state: State, database: Name, target: Target) -> Reply {
-  if state.restores.get(database) is some(restore) and restore.is_under_way() {
+  if state.restores.get(database) is some(previous) and previous.is_under_way() {
     fail Rejection.under_way(database)
   }
 
-  plan = Plan(state.new_plan_number(), state.catalog.entries_of(database), target)
-  if plan.reach is :nowhere { fail Rejection.no_route }
-  save(edit state, database, Restore(plan))
+  restore = Restore(state.new_plan_number(), state.catalog.entries_of(database), target)
+  if restore.plan.reach is :nowhere { fail Rejection.no_route }
+  save(edit state, database, restore)
 }
 
 fn save(edit state: State, database: Name, take restore: Restore) -> Reply {

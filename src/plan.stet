@@ -1,16 +1,21 @@
 // What's put to the technician for confirmation.
 import bytes { Bytes }
 import ./catalog { Entry }
-import ./chain { Chain, Target }
-import ./planner
+import ./chain { Chain }
+import ./planner { Route }
 import ./reach { Reach, reach_of }
 
-// No two plans have the same number, so a confirmation that names one can't be used for another.
-pub type Plan { pub readonly number: Int, pub readonly chain: Chain, pub readonly reach: Reach }
+pub type Plan {
+  // No two plans have the same number, so a confirmation of one can't be used for another.
+  pub readonly number: Int,
+  pub readonly chain: Chain,
+  pub readonly kept: Size,  // How many of its pieces were loaded under earlier plans.
+  pub readonly reach: Reach,
+}
 
 pub Plan is Bytes
 
-pub fn Plan.new(number: Int, entries: [Entry], target: Target) -> Plan {
-  chain = planner.quickest_route(entries, Chain(target)).chain
-  Plan { number, reach: reach_of(entries, chain), chain }
+pub fn Plan.new(number: Int, entries: [Entry], loaded: Chain) -> Plan {
+  Route { chain, kept } = planner.quickest_route(entries, loaded)
+  Plan { number, reach: reach_of(entries, chain), chain, kept }
 }

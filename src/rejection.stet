@@ -19,6 +19,7 @@ pub type Rejection =
   | nothing_to_settle(plan: Int)
   | no_route
   | no_step
+  | finished
   | wrong_piece(expected: Name)
 
 // A word for scripts, and then a sentence for people.
@@ -42,7 +43,8 @@ pub fn Rejection.explain(self) -> Text {
       "earlier: Plan {plan} ends before your moment. To accept that, use SETTLE."
     :nothing_to_settle(plan) => "exact: Plan {plan} reaches your moment, so use CONFIRM."
     :no_route => "stuck: No readable full backup is old enough to start from."
-    :no_step => "unconfirmed: No step is under way. STATUS shows what to do."
+    :no_step => "order: No step is under way. STATUS shows what to do."
+    :finished => "finished: That restore is over. Begin another with PLAN."
     :wrong_piece(name) => "order: The current step is {name}."
   }
 }

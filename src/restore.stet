@@ -1,7 +1,10 @@
 // One database's restore, from the first proposal to the last step.
 import bytes { Bytes }
+import ./catalog { Entry }
+import ./chain { Chain, Target }
 import ./piece { Name, Piece }
 import ./plan { Plan }
+import ./planner { is_readable }
 import ./rejection { Rejection }
 
 // Losing data takes a word of its own, so that nobody agrees to it out of habit.
@@ -10,26 +13,55 @@ pub type Consent = confirm | settle
 pub type Restore {
   pub readonly plan: Plan,
   pub readonly is_confirmed: Bool = false,
-  pub readonly done: Size = 0,  // How many pieces are in the database.
+
+  // The chain that the technician agreed to. While a new plan waits to be confirmed, it's cut off
+  // after the step that they had already been given.
+  approved: Chain,
+  pub readonly done: Size = 0,  // How many of its pieces are in the database.
 }
-  claim @done <= @plan.chain.pieces.size
+  claim @done <= @approved.pieces.size and @approved.target == @plan.chain.target
+  claim if @is_confirmed { @approved == @plan.chain }
+
+  // A proposal either starts over, or goes on from just what's in the database.
+  claim @plan.kept <= @plan.chain.pieces.size
+  claim @is_confirmed
+    or @plan.kept == 0
+    or @plan.chain.pieces[..@plan.kept] == @approved.pieces[..@done]
+
+  // The requested moment never changes, and a new plan always waits for confirmation.
+  claim every method { @plan.chain.target == old @plan.chain.target }
+  claim every method { @plan == old @plan or not @is_confirmed }
+
+  // Nothing but a confirmation gives the technician more to load.
+  claim every method except [confirm] {
+    (old @is_confirmed or not @is_confirmed)
+      and @approved.pieces == (old @approved.pieces).first_items(@approved.pieces.size)
+  }
 
 pub Restore is Bytes
 
-pub fn Restore.new(take plan: Plan) -> Restore {
+pub fn Restore.new(number: Int, entries: [Entry], target: Target) -> Restore {
+  claim result.plan.chain.target == target
   claim not result.is_confirmed and result.current_piece() is none
 
-  Restore { plan }
+  Restore { plan: Plan(number, entries, Chain(target)), approved: Chain(target) }
 }
+
+// ## Reading
 
 // The piece that the technician has been told to load.
-pub fn Restore.current_piece(self) -> Piece? {
-  if @is_confirmed { @plan.chain.pieces.get(@done) } else { none }
+pub fn Restore.current_piece(self) -> Piece? { @approved.pieces.get(@done) }
+
+pub fn Restore.is_finished(self) -> Bool { @is_confirmed and @done == @approved.pieces.size }
+
+pub fn Restore.is_under_way(self) -> Bool { not @approved.pieces.is_empty() and not @is_finished() }
+
+pub fn Restore.relies_on(self, name: Name) -> Bool {
+  @plan.chain.pieces.any(piece => piece.name == name)
+    or @approved.pieces.any(piece => piece.name == name)
 }
 
-pub fn Restore.is_finished(self) -> Bool { @is_confirmed and @done == @plan.chain.pieces.size }
-
-pub fn Restore.is_under_way(self) -> Bool { @is_confirmed and not @is_finished() }
+// ## Following a plan
 
 pub fn Restore.confirm(edit self, number: Int, consent: Consent) {
   // A plan is accepted just by its own number, and one that ends early just by settling for it.
@@ -39,7 +71,11 @@ pub fn Restore.confirm(edit self, number: Int, consent: Consent) {
       :settle => @plan.reach is :earlier(_, _)
     })
 
-  claim if succeeds { @is_confirmed and @plan == old @plan } else { self == old self }
+  claim if succeeds {
+    @is_confirmed and @plan == old @plan and @done == @plan.kept
+  } else {
+    self == old self
+  }
 
   if number != @plan.number { fail Rejection.stale_plan }
   if @is_confirmed { fail Rejection.already_confirmed }
@@ -50,14 +86,71 @@ pub fn Restore.confirm(edit self, number: Int, consent: Consent) {
   }
 
   @is_confirmed = true
+  @approved = @plan.chain
+  @done = @plan.kept
 }
 
 // The piece is named so that a line that's sent twice can't skip a step.
 pub fn Restore.finish_step(edit self, name: Name) {
-  claim succeeds == ((old self).current_piece() is some(piece) and piece.name == name)
+  claim succeeds
+    == (@is_confirmed and (old self).current_piece() is some(piece) and piece.name == name)
   claim @done == old @done + if succeeds { 1 } else { 0 }
 
+  if not @is_confirmed { fail Rejection.no_step }
+  @check_is_current(name)
+  @done += 1
+}
+
+fn Restore.check_is_current(self, name: Name) {
   current = @current_piece() else fail Rejection.no_step
   if current.name != name { fail Rejection.wrong_piece(current.name) }
-  @done += 1
+}
+
+// ## Replanning
+
+pub fn Restore.replan(edit self, number: Int, entries: [Entry]) {
+  claim succeeds == not (old self).is_finished()
+  claim if succeeds { @is_fresh_proposal(number, entries) }
+
+  if @is_finished() { fail Rejection.finished }
+  @propose(number, entries, done: @done, has_step: @can_read_current_piece(entries))
+}
+
+// Replans as if nothing were loaded.
+pub fn Restore.restart(edit self, number: Int, entries: [Entry]) {
+  claim if succeeds { @is_fresh_proposal(number, entries) and @plan.kept == 0 }
+
+  if @is_finished() { fail Rejection.finished }
+  @propose(number, entries, done: 0, has_step: false)
+}
+
+// Records a step that was under way when its plan was replaced. The waiting proposal no longer
+// matches the database, so it's replaced too.
+pub fn Restore.finish_interrupted_step(edit self, name: Name, number: Int, entries: [Entry]) {
+  claim if succeeds {
+    @is_fresh_proposal(number, entries) and @done == old @done + 1
+  }
+
+  @check_is_current(name)
+  @propose(number, entries, done: @done + 1, has_step: false)
+}
+
+// Neither the plan nor the step in hand has a damaged piece.
+pub spec fn Restore.is_fresh_proposal(self, number: Int, entries: [Entry]) -> Bool {
+  @plan.number == number
+    and not @is_confirmed
+    and every piece in @plan.chain.pieces { is_readable(entries, piece) }
+    and if @current_piece() is some(piece) { is_readable(entries, piece) }
+}
+
+fn Restore.can_read_current_piece(self, entries: [Entry]) -> Bool {
+  piece = @current_piece() else return false
+  entries.any(entry => entry.piece == piece and not entry.is_damaged)
+}
+
+fn Restore.propose(edit self, number: Int, entries: [Entry], done: Size, has_step: Bool) {
+  @plan = Plan(number, entries, @approved.prefix(done))
+  @is_confirmed = false
+  @approved = @approved.prefix(if has_step { done + 1 } else { done })
+  @done = done
 }

@@ -1,13 +1,14 @@
+import random
+import ./model
 import ./piece { Transaction }
 import ./samples { entries_of, week }
 
-fn proposed(target: Transaction) -> Restore {
-  Restore(Plan(1, entries_of(week), :transaction(target)))
-}
+fn proposed(target: Transaction) -> Restore { Restore(1, entries_of(week), :transaction(target)) }
 
 test "steps begin after confirmation, and go in order" {
   var restore = proposed(35)
   expect restore.finish_step("f") fails :no_step
+  expect restore.finish_interrupted_step("f", 2, entries_of(week)) fails :no_step
   expect restore.confirm(2, :confirm) fails :stale_plan
   expect restore.confirm(1, :settle) fails :nothing_to_settle(1)
   restore.confirm(1, :confirm)
@@ -32,4 +33,87 @@ test "a plan with no chain can't be accepted" {
   var restore = proposed(9)
   expect restore.confirm(1, each(Consent.all)) fails :no_route
   expect not restore.is_finished()
+}
+
+test "having settled once doesn't cover a still earlier moment" {
+  var restore = proposed(35)
+  restore.replan(2, entries_of(week, damaged: ["c"]))
+  restore.confirm(2, :settle)
+  restore.finish_step("f")
+  restore.replan(3, entries_of(week, damaged: ["c", "p", "b"]))
+  expect restore.plan.reach is :earlier(20, _)
+  expect restore.current_piece() is none
+  expect restore.confirm(2, :settle) fails :stale_plan
+  restore.confirm(3, :settle)
+  expect restore.current_piece()?.name == "a"
+}
+
+test "a finished restore can't be replanned, since its database may be in use" {
+  var restore = proposed(10)
+  restore.confirm(1, :confirm)
+  restore.finish_step("f")
+  expect restore.replan(2, entries_of(week)) fails :finished
+  expect restore.restart(2, entries_of(week)) fails :finished
+}
+
+// Checks a proposal against the best that the model finds, by starting over or by going on.
+fn expect_best(world: model.World, loaded: [Piece], plan: Plan) {
+  var scores = [world.best_score(none)].filter_map(score => score)
+  is_intact = loaded.all(piece => world.entries.has(Entry { piece }))
+  if is_intact and world.best_score(loaded.last()) is some(score) { scores.push(score) }
+
+  steps = plan.chain.pieces[plan.kept..]
+  time = Duration.from_seconds(steps.sum(piece => piece.load_time.seconds()))
+  expect plan.chain.pieces.last().map(end => world.score(end, time, steps.size)) == scores.min()
+}
+
+// Follows a restore to its end, while pieces are reported as damaged before, during and after use.
+fn work_a_night(edit rng: random.Rng) {
+  var world = model.random_world(edit rng)
+  var restore = Restore(1, world.entries, world.target)
+  var database: model.Database? = none, loaded = List<Piece>()
+  while not restore.is_finished() {
+    number = restore.plan.number
+    if not restore.is_confirmed {
+      expect_best(world, loaded, restore.plan)
+      if restore.plan.reach is :nowhere { return }
+      restore.confirm(number, if restore.plan.reach is :exact { :confirm } else { :settle })
+      continue
+    }
+
+    piece = restore.current_piece() else panic("an unfinished restore has a step")
+    action = restore.plan.chain.action(restore.done)
+    expect world.entries.has(Entry { piece })
+
+    // Loading a full backup wipes the database, even if the backup then proves unreadable.
+    if piece.kind is :full {
+      loaded.clear()
+      database = none
+    }
+
+    if rng.below(2) == 0 {
+      edit entry = world.entries[rng.below(world.entries.size)]
+      entry.is_damaged = true
+      name = entry.piece.name
+      if restore.relies_on(name) { restore.replan(number + 1, world.entries) }
+      if name == piece.name { continue }
+    }
+
+    database = world.obey(database, piece, action)
+    expect database is some(state) and state.last <= world.wanted()
+    loaded.push(piece)
+    if restore.is_confirmed {
+      restore.finish_step(piece.name)
+    } else {
+      restore.finish_interrupted_step(piece.name, number + 2, world.entries)
+    }
+  }
+
+  expect database?.last
+    == if restore.plan.reach is :earlier(last, _) { last } else { world.wanted() }
+}
+
+test "whatever is damaged, each plan is the best there is, and the database ends where it says" {
+  var rng = random.new(2)
+  for _ in 0..5_000 { work_a_night(edit rng) }
 }
