@@ -74,6 +74,10 @@ pub fn Catalog.add(edit self, database: Name, piece: Piece) {
   @entries.insert((database, piece.name), Entry { piece })
 }
 
+pub fn Catalog.set_damaged(edit self, database: Name, name: Name, is_damaged: Bool) {
+  @entries.put((database, name), Entry { ..@entry(database, name), is_damaged })
+}
+
 fn check_base(partial: Piece, base: Piece) {
   if base.kind is not :full or base.last > partial.last or base.as_of > partial.as_of {
     fail Rejection.bad_base(base.name)

@@ -22,7 +22,24 @@ pub fn run(edit state: State, database: Name, command: Command) -> Reply {
     }
     :done(name) => {
       var restore = state.restore_of(database)
-      restore.finish_step(name)
+      if restore.is_confirmed {
+        restore.finish_step(name)
+      } else {
+        number = state.new_plan_number()
+        restore.finish_interrupted_step(name, number, state.catalog.entries_of(database))
+      }
+
+      save(edit state, database, restore)
+    }
+    :damaged(name) => report_damage(edit state, database, name)
+    :readable(name) => {
+      state.catalog.set_damaged(database, name, false)
+      Reply("readable: The next PLAN or REPLAN may use {name}.")
+    }
+    :replan => replan(edit state, database)
+    :restart => {
+      var restore = state.restore_of(database)
+      restore.restart(state.new_plan_number(), state.catalog.entries_of(database))
       save(edit state, database, restore)
     }
     :cancel => {
@@ -40,6 +57,29 @@ fn propose(edit state: State, database: Name, target: Target) -> Reply {
 
   restore = Restore(state.new_plan_number(), state.catalog.entries_of(database), target)
   if restore.plan.reach is :nowhere { fail Rejection.no_route }
+  save(edit state, database, restore)
+}
+
+fn report_damage(edit state: State, database: Name, name: Name) -> Reply {
+  state.catalog.set_damaged(database, name, true)
+  var reply = Reply("damaged: No plan will use {name}.")
+  restore = state.restores.get(database) else return reply
+  match (restore.relies_on(name), restore.is_finished()) {
+    (true, false) => {
+      reply = replan(edit state, database)
+      reply.details.insert(0, "{name} is marked as damaged, so plan {restore.plan.number} is off.")
+    }
+    (true, true) => reply.details.push("The last restore used it. If in doubt, PLAN that again.")
+    (false, false) => reply.details.push("Plan {restore.plan.number} doesn't need it, so carry on.")
+    (false, true) => {}
+  }
+
+  reply
+}
+
+fn replan(edit state: State, database: Name) -> Reply {
+  var restore = state.restore_of(database)
+  restore.replan(state.new_plan_number(), state.catalog.entries_of(database))
   save(edit state, database, restore)
 }
 

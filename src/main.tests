@@ -26,7 +26,7 @@ const add_shop = """
 const plan_shop = "PLAN shop BEFORE 2027-01-08T02:47:00Z"
 
 // Sends each request, and expects it to be accepted.
-fn send_all(requests: [Str]) {
+fn send_all(requests: [Text]) {
   for request in requests {
     reply = send("ann", request)
     expect reply.contains("OK ") and not reply.contains("ERR ")
@@ -102,5 +102,59 @@ test "a proposal can be replaced, but a restore under way has to be canceled" {
     expect send("bob", "DATABASES").starts_with("  shop: 5 pieces, being restored")
     send_all(["CANCEL shop", plan_shop])
     expect send("bob", "CONFIRM shop 1").starts_with("ERR stale:")
+  })
+}
+
+const begin_shop: List<Text> = [add_shop, plan_shop, "CONFIRM shop 1", "DONE shop sun"]
+
+test "damage leads to another route, and then to the latest moment in reach" {
+  with_server(() => {
+    send_all(begin_shop)
+    expect send("ann", "DAMAGED shop diff") == """
+        diff is marked as damaged, so plan 1 is off.
+        Plan 2 restores shop through 2027-01-08T02:46:59.999999Z, as requested.
+        It goes on from sun, which is loaded already.
+        If a later piece went in partly, this plan isn't safe, so send RESTART shop
+        It takes 3 steps and about 55m.
+        2. Replay log mon from #1001 through #2000 (20m)
+        3. Replay log wed from #2001 through #3000 (20m)
+        4. Replay log fri from #3001 through 2027-01-08T02:46:59.999999Z and STOP there (15m)
+      OK proposed: To begin, send CONFIRM shop 2
+      """
+    expect send("ann", "DONE shop {each("diff", "mon")}").starts_with("ERR order:")
+    send_all(["CONFIRM shop 2", "DONE shop mon"])
+
+    offer = send("ann", "DAMAGED shop wed")
+    expect offer.contains("through #2000 (2027-01-05T00:00:00Z), SHORT of the requested")
+    expect offer.ends_with("send SETTLE shop 3")
+    expect send("ann", "CONFIRM shop 3").starts_with("ERR earlier:")
+    expect send("ann", "SETTLE shop 2").starts_with("ERR stale:")
+    expect send("ann", "SETTLE shop 3").contains("OK finished: shop is restored through #2000")
+  })
+}
+
+test "damage that's off the route changes nothing, and damage ahead keeps the step in hand" {
+  with_server(() => {
+    send_all(begin_shop)
+    expect send("bob", "DAMAGED shop mon").starts_with("  Plan 1 doesn't need it")
+    expect send("bob", "DAMAGED shop fri").contains("first finish it and send DONE shop diff")
+    expect send("ann", "DONE shop diff").contains("It goes on from diff")
+    expect send("bob", "SETTLE shop 2").starts_with("ERR stale:")
+  })
+}
+
+test "a restore with nothing to start from waits for a readable full backup" {
+  with_server(() => {
+    send_all(begin_shop)
+    expect send("ann", "DAMAGED shop sun").contains("OK stuck:")
+    expect send("ann", "SETTLE shop 2").starts_with("ERR stuck:")
+    send_all(["ADD shop FULL copy 1000 2027-01-03T00:00:00Z 2h"])
+
+    // The partial backup belongs to sun, and not to the copy.
+    offer = send("ann", "REPLAN shop")
+    expect offer.contains("STARTS OVER") and offer.contains("4 steps and about 2h55m")
+    send_all(["READABLE shop sun"])
+    expect send("ann", "REPLAN shop").contains("2 steps and about 25m")
+    expect send("ann", "RESTART shop").contains("3 steps and about 1h5m")
   })
 }

@@ -18,6 +18,10 @@ pub type Command =
   | plan(Target)
   | confirm(plan: Int, consent: Consent)
   | done(piece: Name)
+  | damaged(piece: Name)
+  | readable(piece: Name)
+  | replan
+  | restart
   | cancel
 
 // Each form of each command, and what it's for.
@@ -27,6 +31,10 @@ pub const forms: List<(Text, Text)> = [
   ("CONFIRM db plan", "accept a plan that reaches the moment"),
   ("SETTLE db plan", "accept a plan that ends earlier"),
   ("DONE db piece", "finish a step, and get the next"),
+  ("DAMAGED db piece", "report an unreadable piece"),
+  ("READABLE db piece", "take that report back"),
+  ("REPLAN db", "search again, as after an ADD"),
+  ("RESTART db", "search again, as if nothing were loaded"),
   ("STATUS db", "show what to do next"),
   ("CANCEL db", "abandon the restore"),
   ("DATABASES [after]", "list the databases"),
@@ -67,6 +75,10 @@ fn parse_command(verb: Str, arguments: [Str]) -> Command {
     ("CONFIRM", [plan]) => :confirm(parse_plan_number(plan), :confirm)
     ("SETTLE", [plan]) => :confirm(parse_plan_number(plan), :settle)
     ("DONE", [name]) => :done(parse_name(name))
+    ("DAMAGED", [name]) => :damaged(parse_name(name))
+    ("READABLE", [name]) => :readable(parse_name(name))
+    ("REPLAN", []) => :replan
+    ("RESTART", []) => :restart
     ("CANCEL", []) => :cancel
     else => fail misuse(verb)
   }

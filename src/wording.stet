@@ -42,7 +42,8 @@ pub fn show_entry(entry: Entry) -> Text {
 // Says where a restore stands, and ends with what to send next.
 pub fn show_restore(database: Name, restore: Restore) -> Reply {
   plan = restore.plan
-  if not restore.is_confirmed { return show_proposal(database, plan) }
+  if plan.reach is :nowhere { return show_dead_end(database) }
+  if not restore.is_confirmed { return show_proposal(database, restore) }
   piece = restore.current_piece() else return Reply {
     details: [
       "Catalog its later backups under a new name, since their numbers may repeat old ones.",
@@ -59,10 +60,36 @@ pub fn show_restore(database: Name, restore: Restore) -> Reply {
   }
 }
 
-fn show_proposal(database: Name, plan: Plan) -> Reply {
-  heading = "Plan {plan.number} restores {database} through {show_end(plan)}."
+fn show_dead_end(database: Name) -> Reply {
   Reply {
-    details: [heading, "It takes {show_work(plan.chain.pieces)}."] + show_steps(plan.chain),
+    details: ["No readable full backup is old enough to start from, so no moment is in reach."],
+    summary: "stuck: ADD another copy and send REPLAN {database}, or CANCEL {database}",
+  }
+}
+
+fn show_proposal(database: Name, restore: Restore) -> Reply {
+  plan = restore.plan
+  var details: List<Text> = ["Plan {plan.number} restores {database} through {show_end(plan)}."]
+  if plan.kept > 0 {
+    details.push(
+      "It goes on from {plan.chain.pieces[plan.kept - 1].name}, which is loaded already."
+    )
+    details.push(
+      "If a later piece went in partly, this plan isn't safe, so send RESTART {database}"
+    )
+  } else if restore.done > 0 {
+    details.push("It STARTS OVER, and discards what's loaded.")
+  }
+
+  if restore.current_piece() is some(piece) {
+    details.push(
+      "If you've begun on {piece.name}, first finish it and send DONE {database} {piece.name}"
+    )
+  }
+
+  details.push("It takes {show_work(plan.chain.pieces[plan.kept..])}.")
+  Reply {
+    details: details + show_steps(plan.chain, from: plan.kept),
     summary: if plan.reach is :exact {
       "proposed: To begin, send CONFIRM {database} {plan.number}"
     } else {
@@ -86,12 +113,12 @@ fn show_work(pieces: [Piece]) -> Text {
   "{pieces.size.with_noun("step", "steps")} and about {show_duration(total)}"
 }
 
-fn show_steps(chain: Chain) -> List<Text> {
+fn show_steps(chain: Chain, from: Size) -> List<Text> {
   var lines = List<Text>()
-  for at in 0..chain.pieces.size {
-    if at < steps_per_end or at >= chain.pieces.size - steps_per_end {
+  for at in from..chain.pieces.size {
+    if at < from + steps_per_end or at >= chain.pieces.size - steps_per_end {
       lines.push(show_step(chain, at))
-    } else if at == steps_per_end {
+    } else if at == from + steps_per_end {
       lines.push("...")
     }
   }
