@@ -18,6 +18,10 @@ pub fn run(edit state: State, database: Name, command: Command) -> Reply {
     :confirm(number, consent) => {
       var restore = state.restore_of(database)
       restore.confirm(number, consent)
+      if consent is :settle and restore.can_get_further(state.catalog.entries_of(database)) {
+        fail Rejection.outdated(database)
+      }
+
       save(edit state, database, restore)
     }
     :done(name) => {

@@ -158,3 +158,13 @@ test "a restore with nothing to start from waits for a readable full backup" {
     expect send("ann", "RESTART shop").contains("3 steps and about 1h5m")
   })
 }
+
+test "nobody settles for an earlier moment once the missing log has turned up" {
+  with_server(() => {
+    send_all([add_shop, "PLAN shop AT #4500"])
+    send_all(["ADD shop LOG tail 4001 {each(4001, 5000)} 2027-01-08T04:00:00Z 1m"])
+    expect send("ann", "SETTLE shop 1").starts_with("ERR outdated:")
+    expect send("ann", "DONE shop sun").starts_with("ERR order:")
+    expect send("ann", "REPLAN shop").contains("Replay log tail")
+  })
+}

@@ -17,6 +17,7 @@ pub type Rejection =
   | already_confirmed
   | must_settle(plan: Int)
   | nothing_to_settle(plan: Int)
+  | outdated(database: Name)
   | no_route
   | no_step
   | finished
@@ -42,6 +43,7 @@ pub fn Rejection.explain(self) -> Text {
     :must_settle(plan) =>
       "earlier: Plan {plan} ends before your moment. To accept that, use SETTLE."
     :nothing_to_settle(plan) => "exact: Plan {plan} reaches your moment, so use CONFIRM."
+    :outdated(name) => "outdated: A later moment has come within reach. Send REPLAN {name}"
     :no_route => "stuck: No readable full backup is old enough to start from."
     :no_step => "order: No step is under way. STATUS shows what to do."
     :finished => "finished: That restore is over. Begin another with PLAN."

@@ -61,6 +61,16 @@ pub fn Restore.relies_on(self, name: Name) -> Bool {
     or @approved.pieces.any(piece => piece.name == name)
 }
 
+// Whether pieces that were added or repaired since the plan was made would lose less.
+pub fn Restore.can_get_further(self, entries: [Entry]) -> Bool {
+  :earlier(planned, _) = @plan.reach else return false
+  match Plan(@plan.number, entries, @approved.prefix(@done)).reach {
+    :exact => true
+    :earlier(possible, _) => possible > planned
+    :nowhere => false
+  }
+}
+
 // ## Following a plan
 
 pub fn Restore.confirm(edit self, number: Int, consent: Consent) {
