@@ -11,12 +11,16 @@ pub data Entry { piece: Piece, is_damaged: Bool = false }
 // A database, and a piece's name.
 type EntryKey = (Name, Name)
 
-data Indexes { position: store.Index<(Name, Transaction, Moment, Name)> }
+data Indexes {
+  position: store.Index<(Name, Transaction, Moment, Name)>,
+  base: store.Index<EntryKey>,
+}
 
 Indexes is store.Indexes<EntryKey, Entry> {
   fn add_keys(edit self, key: EntryKey, entry: Entry) {
     (database, name) = key
     @position.add((database, entry.piece.last, entry.piece.as_of, name))
+    if entry.piece.kind is :partial(base) { @base.add((database, base)) }
   }
 }
 
@@ -72,6 +76,13 @@ pub fn Catalog.add(edit self, database: Name, piece: Piece) {
   }
 
   @entries.insert((database, piece.name), Entry { piece })
+}
+
+// A base outlives its partials, or another full backup could take its name and inherit them.
+pub fn Catalog.forget(edit self, database: Name, name: Name) {
+  if not @entries.has((database, name)) { fail Rejection.no_piece(name) }
+  if @entries.count_by(it => it.base, (database, name)) > 0 { fail Rejection.has_partials(name) }
+  @entries.remove((database, name))
 }
 
 pub fn Catalog.set_damaged(edit self, database: Name, name: Name, is_damaged: Bool) {

@@ -14,6 +14,7 @@ pub fn run(edit state: State, database: Name, command: Command) -> Reply {
       state.catalog.add(database, piece)
       Reply("added: {piece.name}")
     }
+    :forget(name) => forget(edit state, database, name)
     :plan(target) => propose(edit state, database, target)
     :confirm(number, consent) => {
       var restore = state.restore_of(database)
@@ -52,6 +53,18 @@ pub fn run(edit state: State, database: Name, command: Command) -> Reply {
       Reply("canceled: {done.with_noun("piece", "pieces")} had been loaded into {database}.")
     }
   }
+}
+
+fn forget(edit state: State, database: Name, name: Name) -> Reply {
+  if state.restores.get(database) is some(restore)
+      and not restore.is_finished()
+      and restore.relies_on(name) {
+    fail Rejection.in_use(name)
+  }
+
+  state.catalog.forget(database, name)
+  if state.catalog.count(database) == 0 { state.restores.remove(database) }
+  Reply("forgotten: {name}")
 }
 
 fn propose(edit state: State, database: Name, target: Target) -> Reply {

@@ -168,3 +168,16 @@ test "nobody settles for an earlier moment once the missing log has turned up" {
     expect send("ann", "REPLAN shop").contains("Replay log tail")
   })
 }
+
+test "a piece can be forgotten unless a restore or a partial backup needs it" {
+  with_server(() => {
+    send_all(begin_shop)
+    expect send("bob", "FORGET shop fri").starts_with("ERR needed:")
+    send_all(["FORGET shop mon", "DONE shop diff", "DONE shop fri", "FORGET shop fri"])
+    expect send("bob", "FORGET shop fri").starts_with("ERR missing:")
+    expect send("bob", "FORGET shop sun").starts_with("ERR needed:")
+    send_all(["FORGET shop diff", "FORGET shop sun", "FORGET shop wed"])
+    expect send("bob", "DATABASES") == "OK listed: That's all."
+    expect send("bob", "STATUS shop").starts_with("ERR missing:")
+  })
+}

@@ -15,6 +15,7 @@ pub type Query =
 // A request that changes what's saved about one database.
 pub type Command =
   | add(Piece)
+  | forget(piece: Name)
   | plan(Target)
   | confirm(plan: Int, consent: Consent)
   | done(piece: Name)
@@ -42,6 +43,7 @@ pub const forms: List<(Text, Text)> = [
   ("ADD db FULL piece last as-of load-time", "catalog a full backup"),
   ("ADD db PARTIAL piece base last as-of load-time", "catalog the changes since a full backup"),
   ("ADD db LOG piece first last as-of load-time", "catalog a run of transactions"),
+  ("FORGET db piece", "remove a piece from the catalog"),
   ("HELP", "show this list"),
   ("QUIT", "disconnect"),
 ]
@@ -69,6 +71,7 @@ pub fn parse(line: [u8]) -> Request {
 fn parse_command(verb: Str, arguments: [Str]) -> Command {
   match (verb, arguments) {
     ("ADD", [kind, ..]) => :add(parse_piece(kind.upper_ascii(), arguments[1..]))
+    ("FORGET", [name]) => :forget(parse_name(name))
     ("PLAN", [bound, moment]) if bound.equals_no_case_ascii("AT") => :plan(parse_target(moment))
     ("PLAN", [bound, moment]) if bound.equals_no_case_ascii("BEFORE") =>
       :plan(just_before(parse_target(moment)))

@@ -10,6 +10,8 @@ pub type Rejection =
   | name_taken(Name)
   | bad_base(Name)
   | contradicts(Name)
+  | has_partials(Name)
+  | in_use(Name)
   | catalog_full
   | no_restore(Name)
   | under_way(Name)
@@ -35,6 +37,8 @@ pub fn Rejection.explain(self) -> Text {
     :bad_base(name) => "base: {name} isn't a full backup from before this one."
     :contradicts(name) =>
       "history: Of this piece and {name}, the one with later transactions has the earlier time."
+    :has_partials(name) => "needed: {name} is the base of partial backups. FORGET those first."
+    :in_use(name) => "needed: {name} is part of a restore that isn't finished."
     :catalog_full => "full: The catalog has no room. FORGET some old pieces."
     :no_restore(name) => "missing: {name} has no restore. Begin with PLAN."
     :under_way(name) => "busy: {name} is being restored. See STATUS {name}, or CANCEL {name}."
