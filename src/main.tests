@@ -1,5 +1,6 @@
 // These tests run the real main on a simulated network, disk and clock.
-import server/scenarios { power_loss, start, write_bytes }
+import tasks
+import server/scenarios { power_loss, set_disk_fault, start, wait, write_bytes }
 
 with scenarios
 
@@ -179,5 +180,64 @@ test "a piece can be forgotten unless a restore or a partial backup needs it" {
     send_all(["FORGET shop diff", "FORGET shop sun", "FORGET shop wed"])
     expect send("bob", "DATABASES") == "OK listed: That's all."
     expect send("bob", "STATUS shop").starts_with("ERR missing:")
+  })
+}
+
+// ## Races and failures
+
+test "when two technicians finish the same step at once, it counts once" {
+  with_server(() => {
+    send_all(begin_shop)
+    replies =
+      simulate(only: [], () => tasks.map(["ann", "bob"], who => send(who, "DONE shop diff")))
+    expect replies.count(reply => reply == "ERR order: The current step is fri.") == 1
+    expect send("ann", "STATUS shop").ends_with("send DONE shop fri")
+  })
+}
+
+test "a confirmation that races with a report of damage doesn't cover the new plan" {
+  with_server(() => {
+    send_all([add_shop, plan_shop])
+    simulate(only: [], () => {
+      _ = tasks.all(() => send("ann", "CONFIRM shop 1"), () => send("bob", "DAMAGED shop fri"))
+    })
+
+    expect send("ann", "STATUS shop").ends_with("send SETTLE shop 2")
+  })
+}
+
+test "a restore outlasts a long step and a power failure" {
+  with_server(() => {
+    send_all(begin_shop)
+    wait(3h, jumps: 10)
+    step = send("ann", "DONE shop diff")
+    expect step.ends_with("send DONE shop fri")
+    power_loss()
+    start([])
+    expect send("bob", "STATUS shop") == step
+  })
+}
+
+test "a step that can't be saved isn't counted" {
+  with_server(() => {
+    send_all(begin_shop)
+    set_disk_fault(:full)
+    expect send("ann", "DONE shop diff").starts_with("ERR unsaved:")
+    expect send("ann", "STATUS shop").ends_with("send DONE shop diff")
+    set_disk_fault(:ok)
+    expect send("ann", "DONE shop diff").ends_with("send DONE shop fri")
+  })
+}
+
+test "whatever fails, a report of damage and its new plan are saved together" {
+  with_server(() => {
+    send_all(begin_shop)
+    reply = simulate(() => send("ann", "DAMAGED shop diff"))
+    status = send("bob", "STATUS shop")
+    if send("bob", "LIST shop").contains("DAMAGED") {
+      expect status.ends_with("send CONFIRM shop 2")
+    } else {
+      expect status.ends_with("send DONE shop diff") and not reply.contains("OK ")
+    }
   })
 }

@@ -21,7 +21,16 @@ pub const saved = saved_state.Database<State>.new()
 pub fn State.new() -> State { State {} }
 
 pub State is saved_state.Stored {
-  fn rules(_before: State, _after: State, edit _tx: saved_state.Tx) {}
+  fn rules(before: State, after: State, edit tx: saved_state.Tx) {
+    plans_are_fresh = after.restores.all_changes(before.restores, (_, was, now) => {
+      restore = now else return true
+      was?.plan == restore.plan
+        or (not restore.is_confirmed
+          and before.plans_made < restore.plan.number <= after.plans_made)
+    })
+
+    tx.guard_rule("a new plan has a new number, and waits for confirmation", plans_are_fresh)
+  }
 }
 
 pub fn State.restore_of(self, database: Name) -> Restore {
