@@ -1,0 +1,94 @@
+#!/usr/bin/env python3
+"""Runs each command of the built server on the largest catalog that a database may have: one chain
+of 50,000 pieces with the longest names. Then it kills the server, and picks the restore up again."""
+import os
+import socket
+import subprocess
+import time
+from concurrent.futures import ThreadPoolExecutor
+
+PIECES = 50_000
+CLIENTS = 100
+DB = "d" * 128
+
+
+def start_server():
+    command = [os.environ["PROGRAM"], "--port", os.environ["PORT"], "--data", "data"]
+    server = subprocess.Popen(command, stdout=subprocess.PIPE)
+    assert server.stdout.readline().startswith(b"listening")
+    return server
+
+
+class Console:
+    def __init__(self):
+        connection = socket.create_connection(("127.0.0.1", int(os.environ["PORT"])), timeout=60)
+        self.stream = connection.makefile("rw")
+        assert self.stream.readline().startswith("OK ready:")
+
+    def send(self, request, expected):
+        print(request, file=self.stream, flush=True)
+        lines = [self.stream.readline()]
+        while lines[-1].startswith("  "):
+            lines.append(self.stream.readline())
+        assert lines[-1].startswith(expected), (request, lines[-1])
+        return "".join(lines)
+
+    def timed(self, verb, arguments, expected):
+        began = time.monotonic()
+        reply = self.send(f"{verb} {DB} {arguments}", expected)
+        print(f"{verb}: {time.monotonic() - began:.3f} s")
+        return reply
+
+
+def name(n):
+    return str(n).zfill(128)
+
+
+def piece(n):
+    as_of = time.strftime("%Y-%m-%dT%H:%M:%SZ", time.gmtime(300 * n))
+    if n == 0:
+        return f"FULL {name(n)} 0 {as_of} 30d"
+    return f"LOG {name(n)} {10 * n - 9} {10 * n} {as_of} 30d"
+
+
+def add_share(client):
+    console = Console()
+    for n in range(client, PIECES, CLIENTS):
+        console.send(f"ADD {DB} {piece(n)}", "OK added:")
+
+
+server = start_server()
+try:
+    with ThreadPoolExecutor(CLIENTS) as pool:
+        list(pool.map(add_share, range(CLIENTS)))
+
+    ann = Console()
+    ann.timed("ADD", piece(PIECES), "ERR full:")
+    assert "50000 pieces" in ann.send("DATABASES", "OK listed:").replace(",", "")
+    ann.timed("LIST", name(PIECES // 2), "OK more:")
+    plan = ann.timed("PLAN", "BEFORE #499985", "OK proposed:")
+    assert f"50000. Replay log {name(PIECES - 1)} from #499981 through #499984 and STOP" in plan
+    assert len(plan.splitlines()) == 44
+    ann.timed("CONFIRM", 1, "OK step:")
+    ann.timed("DONE", name(0), "OK step:")
+    assert "through #499980 (" in ann.timed("DAMAGED", name(PIECES - 1), "OK earlier:")
+    ann.timed("SETTLE", 2, "OK step:")
+    step = ann.timed("DONE", name(1), "OK step:")
+
+    server.kill()
+    server.wait()
+    server = start_server()
+    bob = Console()
+    assert bob.timed("STATUS", "", "OK step:") == step
+    bob.timed("READABLE", name(PIECES - 1), "OK readable:")
+    bob.timed("REPLAN", "", "OK proposed:")
+    bob.timed("RESTART", "", "OK proposed:")
+    bob.timed("FORGET", name(PIECES - 1), "ERR needed:")
+    bob.timed("CANCEL", "", "OK canceled:")
+    bob.timed("FORGET", name(PIECES - 1), "OK forgotten:")
+
+    server.terminate()
+    assert bob.stream.readline().startswith("ERR closing:")
+    assert server.wait(30) == 0
+finally:
+    server.kill()
