@@ -16,6 +16,8 @@ pub type Plan {
 pub Plan is Bytes
 
 pub fn Plan.new(number: Int, entries: [Entry], loaded: Chain) -> Plan {
+  claim result.reach == reach_of(entries, result.chain)
+
   Route { chain, kept } = planner.quickest_route(entries, loaded)
   Plan { number, reach: reach_of(entries, chain), chain, kept }
 }

@@ -42,7 +42,7 @@ pub Restore is Bytes
 
 pub fn Restore.new(number: Int, entries: [Entry], target: Target) -> Restore {
   claim result.plan.chain.target == target
-  claim not result.is_confirmed and result.current_piece() is none
+  claim result.is_fresh_proposal(number, entries) and result.current_piece() is none
 
   Restore { plan: Plan(number, entries, Chain(target)), approved: Chain(target) }
 }
