@@ -18,3 +18,28 @@
 5. Once I report a piece as damaged, I'm not sent to it again.
 6. I'm offered the quickest chain to my moment or, if there's none, to the latest one in reach.
 7. Nothing that the console has acknowledged is lost if my connection or the server goes down.
+
+## Other rules
+- The quickest chain has the least total load time, and then the fewest steps. A log counts in full
+  even if only part of it is replayed.
+- Logs may overlap each other and the backups. Only a log can be stopped partway, so a full or
+  partial backup dated after a requested time is never used.
+- A time later than every piece can only be settled for, since nobody knows what happened by then.
+- A time needs its zone, and may be as fine as a microsecond. `BEFORE` means one microsecond, or one
+  transaction, earlier.
+- Every new route needs confirming, even one that still reaches the moment.
+- `SETTLE` is refused if a later moment has come within reach since the plan was made.
+- A database has one restore at a time, which any connection may carry on. `PLAN` replaces one that
+  hasn't begun or is finished. A finished restore can't be replanned.
+- A piece stays marked as damaged for later restores too. If it was loaded already, the new plan
+  starts over. Once a plan that starts over is confirmed, what was loaded counts as gone.
+- A step that was under way when its plan was replaced can still be reported as `DONE`, which leads
+  to a new proposal.
+- `ADD` refuses a partial backup whose base isn't an earlier full backup in the catalog, and a piece
+  that would give later transactions an earlier time.
+- `FORGET` refuses the base of a partial backup, and a piece of an unfinished restore.
+- Keywords may be in either case, but names are exact. Blank lines are ignored.
+- A connection is closed if its first line isn't a command, if a line is over 1,024 bytes, or after
+  12 idle hours, and sooner if it's idle while the server is full.
+- The limits are 50,000 pieces for a database and a million in all, 128 printable ASCII characters
+  for a name, and 30 days for a load time.
