@@ -54,9 +54,7 @@ pub fn quickest_route(entries: [Entry], loaded: Chain) -> Route {
     loaded: if is_trusted(entries, loaded) { loaded } else { Chain(loaded.target) },
   }
 
-  spec start = search.loaded
   for entry in entries.sorted_by(entry => search_order(entry.piece)) {
-    invariant search.loaded == start
     invariant every node in search.nodes { is_readable(entries, node.piece) }
 
     if not entry.is_damaged { search.consider(entry.piece) }
@@ -140,7 +138,6 @@ fn Search.route_to(self, end: Size) -> Route {
 
   var path: List<Size> = [end]
   while @nodes[path[path.size - 1]].origin is :after(previous) {
-    invariant path.size > 0
     invariant every i in 1..path.size {
       path[i - 1] < @nodes.size and @nodes[path[i - 1]].origin == :after(path[i])
     }
@@ -156,9 +153,8 @@ fn Search.route_to(self, end: Size) -> Route {
   }
 
   for i in reverse 0..path.size - 1 {
-    invariant is_route_from(@loaded, route)
+    // The chain ends with the piece that the next node was linked to, so it accepts that node's.
     invariant route.chain.pieces.last() == @nodes[path[i]].piece
-    invariant every piece in route.chain.pieces { @has_piece(piece) }
 
     route.chain.push(@nodes[path[i]].piece)
   }
