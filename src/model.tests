@@ -3,7 +3,7 @@
 import random
 import ./catalog { Entry }
 import ./chain { Action, Target }
-import ./piece { Kind, Piece }
+import ./piece { Kind, Name, Piece }
 import ./samples { minute }
 
 // Transaction n was committed at commits[n - 1].
@@ -12,36 +12,40 @@ pub data World { commits: List<Moment>, entries: List<Entry>, target: Target }
 // A short history with quiet spells, and pieces that overlap, tie and leave gaps.
 pub fn random_world(edit rng: random.Rng) -> World {
   commits = List.filled_by(12, _ => minute(rng.below(20))).sorted()
-  var entries = List<Entry>()
+  var world = World { commits, entries: [], target: :transaction(0) }
   for index in 0..rng.below(16) {
-    as_of = minute(rng.below(if index == 0 { 4 } else { 22 }))
-    last = commits.count(commit => commit <= as_of)
-    bases = entries.filter(entry => entry.piece.kind is :full and entry.piece.as_of <= as_of)
-    kind: Kind = match rng.below(5) {
-      0 if not bases.is_empty() => :partial(bases[rng.below(bases.size)].piece.name)
-      1..=3 if last > 0 and index > 0 => :log(max(1, last - rng.below(7)))
-      else => :full
-    }
-
-    load_time = 1m * rng.below(if kind is :full { 12 } else { 4 })
-    piece = Piece { name: "p{index}", kind, last, as_of, load_time }
-    entries.push(Entry { piece, is_damaged: rng.below(8) == 0 })
+    piece = world.random_piece("p{index}", edit rng)
+    world.entries.push(Entry { piece, is_damaged: rng.below(8) == 0 })
   }
 
-  rng.shuffle(edit entries)
-  target: Target = if rng.below(2) == 0 {
-    :transaction(rng.below(14))
-  } else {
-    :time(minute(rng.below(23)))
+  rng.shuffle(edit world.entries)
+  world.target = random_target(edit rng)
+  world
+}
+
+// A backup that's true to the history. The first is an early full one.
+pub fn World.random_piece(self, name: Name, edit rng: random.Rng) -> Piece {
+  is_first = @entries.is_empty()
+  as_of = minute(rng.below(if is_first { 4 } else { 22 }))
+  last = @last_within(:time(as_of))
+  bases = @entries.filter(entry => entry.piece.kind is :full and entry.piece.as_of <= as_of)
+  kind: Kind = match rng.below(5) {
+    0 if not bases.is_empty() => :partial(bases[rng.below(bases.size)].piece.name)
+    1..=3 if last > 0 and not is_first => :log(max(1, last - rng.below(7)))
+    else => :full
   }
 
-  World { commits, entries, target }
+  Piece { name, kind, last, as_of, load_time: 1m * rng.below(if kind is :full { 12 } else { 4 }) }
+}
+
+pub fn random_target(edit rng: random.Rng) -> Target {
+  if rng.below(2) == 0 { :transaction(rng.below(14)) } else { :time(minute(rng.below(23))) }
 }
 
 // The latest transaction that the technician asked for.
 pub fn World.wanted(self) -> Int { @last_within(@target) }
 
-fn World.last_within(self, target: Target) -> Int {
+pub fn World.last_within(self, target: Target) -> Int {
   match target {
     :transaction(number) => number
     :time(moment) => @commits.count(commit => commit <= moment)
@@ -102,4 +106,18 @@ pub fn World.best_score(self, end: Piece?, time: Duration = 0s, steps: Int = 0) 
   }
 
   scores.min()
+}
+
+// The best that can be done, by starting over or by going on from pieces that are all readable.
+pub fn World.best_score_from(self, loaded: [Piece]) -> Score? {
+  var scores = [@best_score(none)].filter_map(score => score)
+  is_intact = loaded.all(piece => @entries.has(Entry { piece }))
+  if is_intact and @best_score(loaded.last()) is some(score) { scores.push(score) }
+  scores.min()
+}
+
+// The score of a chain whose first `kept` pieces are loaded already.
+pub fn World.score_of(self, pieces: [Piece], kept: Size) -> Score? {
+  time = Duration.from_seconds(pieces[kept..].sum(piece => piece.load_time.seconds()))
+  pieces.last().map(end => @score(end, time, pieces.size - kept))
 }

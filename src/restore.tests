@@ -56,17 +56,6 @@ test "a finished restore can't be replanned, since its database may be in use" {
   expect restore.restart(2, entries_of(week)) fails :finished
 }
 
-// Checks a proposal against the best that the model finds, by starting over or by going on.
-fn expect_best(world: model.World, loaded: [Piece], plan: Plan) {
-  var scores = [world.best_score(none)].filter_map(score => score)
-  is_intact = loaded.all(piece => world.entries.has(Entry { piece }))
-  if is_intact and world.best_score(loaded.last()) is some(score) { scores.push(score) }
-
-  steps = plan.chain.pieces[plan.kept..]
-  time = Duration.from_seconds(steps.sum(piece => piece.load_time.seconds()))
-  expect plan.chain.pieces.last().map(end => world.score(end, time, steps.size)) == scores.min()
-}
-
 // Follows a restore to its end, while pieces are reported as damaged before, during and after use.
 fn work_a_night(edit rng: random.Rng) {
   var world = model.random_world(edit rng)
@@ -75,7 +64,8 @@ fn work_a_night(edit rng: random.Rng) {
   while not restore.is_finished() {
     number = restore.plan.number
     if not restore.is_confirmed {
-      expect_best(world, loaded, restore.plan)
+      expect world.score_of(restore.plan.chain.pieces, restore.plan.kept)
+        == world.best_score_from(loaded)
       if restore.plan.reach is :nowhere { return }
       restore.confirm(number, if restore.plan.reach is :exact { :confirm } else { :settle })
       continue

@@ -1,0 +1,301 @@
+// A night of random commands on two databases, typed at a console and checked against the rules in
+// NOTES.md. It knows what each reply has to be, and carries out each step on a model database.
+import random
+import ./catalog { Entry }
+import ./model { World }
+import ./piece { Name, Piece }
+import ./protocol { Command }
+import ./reach { Reach }
+import ./restore { Consent }
+import ./samples { minute }
+import ./technician { read_reach, read_steps, Step, type_command, word_after }
+
+// A restore, as the technician knows it.
+data Job {
+  number: Int = 0,
+  reach: Reach = :nowhere,
+  is_confirmed: Bool = false,
+  steps: List<Step> = [],  // What's left of the latest plan.
+  in_hand: Step? = none,
+  loaded: List<Piece> = [],
+  database: model.Database? = none,
+}
+
+fn Job.is_finished(self) -> Bool { @is_confirmed and @steps.is_empty() }
+
+fn Job.has_begun(self) -> Bool { @in_hand is not none or not @loaded.is_empty() }
+
+fn Job.needs(self, name: Name) -> Bool {
+  not @is_finished()
+    and (@in_hand?.name == name
+      or @steps.any(step => step.name == name)
+      or @loaded.any(piece => piece.name == name))
+}
+
+// One database. Its world's entries are the ones that the console has accepted.
+data Site { name: Name, world: World, job: Job? = none }
+
+fn Site.piece(self, name: Name) -> Piece? {
+  @world.entries.first_where(entry => entry.piece.name == name)?.piece
+}
+
+fn Site.contradicts(self, piece: Piece) -> Bool {
+  @world.entries.any(
+    entry => (entry.piece.last - piece.last) * (entry.piece.as_of - piece.as_of).seconds() < 0
+  )
+}
+
+// ## Choosing a command
+
+// Nearly half are the one that the console asked for, so that restores get somewhere.
+fn Site.random_command(self, edit rng: random.Rng) -> Command {
+  name: Name = "p{rng.below(16)}"
+  job = @job else Job {}
+  on_route = job.loaded.map(piece => piece.name) + job.steps.map(step => step.name)
+  likely: Name = if rng.below(2) == 0 { rng.choice(on_route) else name } else { name }
+  damaged = @world.entries.filter(entry => entry.is_damaged).map(entry => entry.piece.name)
+  match rng.below(32) {
+    0..=3 => :add(@random_piece(name, edit rng))
+    4..=5 => :forget(likely)
+    6 => :plan(model.random_target(edit rng))
+    7..=8 => :confirm(max(job.number - rng.below(2), 0), Consent.all[rng.below(2)])
+    9 => :done(likely)
+    10..=12 => :damaged(likely)
+    13..=15 => :readable(rng.choice(damaged) else name)
+    16 => :replan
+    17 => :restart
+    18 => :cancel
+    _ if job.in_hand is some(step) and (job.is_confirmed or rng.below(2) == 0) => :done(step.name)
+    _ if job.is_confirmed or job.reach is :nowhere => :plan(model.random_target(edit rng))
+    else => :confirm(job.number, if job.reach is :exact { :confirm } else { :settle })
+  }
+}
+
+// Now and then it has just any base, or a date that the catalog can tell is wrong.
+fn Site.random_piece(self, name: Name, edit rng: random.Rng) -> Piece {
+  piece = @world.random_piece(name, edit rng)
+  misdated = Piece { ..piece, as_of: minute(rng.below(22)) }
+  match rng.below(6) {
+    0 => Piece { ..piece, kind: :partial("p{rng.below(16)}") }
+    1 if @contradicts(misdated) => misdated
+    else => piece
+  }
+}
+
+// ## What has to be refused
+
+// The word after ERR, or none if the command has to be accepted.
+fn Site.refusal(self, command: Command) -> Text? {
+  match (command, @job) {
+    (:add(piece), _) => @refusal_to_add(piece)
+    (:forget(name) | :damaged(name) | :readable(name), _) if @piece(name) is none => "missing"
+    (:forget(name), some(job)) if job.needs(name) => "needed"
+    (:forget(name), _) if @world.entries.any(entry => entry.piece.kind == :partial(name)) =>
+      "needed"
+    (:plan(_), _) if @world.entries.is_empty() => "missing"
+    (:plan(_), some(job)) if job.has_begun() and not job.is_finished() => "busy"
+    (:plan(target), _) if World { ..@world, target }.best_score(none) is none => "stuck"
+    (:confirm(_, _) | :done(_) | :replan | :restart | :cancel, none) => "missing"
+    (:confirm(number, consent), some(job)) => @refusal_to_confirm(job, number, consent)
+    (:done(name), some(job)) if job.in_hand?.name != name => "order"
+    (:replan | :restart, some(job)) if job.is_finished() => "finished"
+    else => none
+  }
+}
+
+fn Site.refusal_to_add(self, piece: Piece) -> Text? {
+  if @piece(piece.name) is not none { return "exists" }
+  if piece.kind is :partial(name) {
+    base = @piece(name) else return "missing"
+    if base.kind is not :full or base.as_of > piece.as_of or base.last > piece.last {
+      return "base"
+    }
+  }
+
+  if @contradicts(piece) { "history" } else { none }
+}
+
+fn Site.refusal_to_confirm(self, job: Job, number: Int, consent: Consent) -> Text? {
+  if number != job.number { return "stale" }
+  if job.is_confirmed { return "confirmed" }
+  match (job.reach, consent) {
+    (:nowhere, _) => "stuck"
+    (:exact, :confirm) => none
+    (:exact, :settle) => "exact"
+    (:earlier(_, _), :confirm) => "earlier"
+    (:earlier(last, _), :settle) => {
+      best = @world.best_score_from(job.loaded) else panic("a waiting plan has lost its pieces")
+      is_exact = best.missing == 0 and not best.is_unsure
+      if is_exact or @world.wanted() - best.missing > last { "outdated" } else { none }
+    }
+  }
+}
+
+// ## Following a command that was accepted
+
+// Returns whether the reply has to be a new plan.
+fn Site.apply(edit self, command: Command) -> Bool {
+  match command {
+    :add(piece) => @world.entries.push(Entry { piece })
+    :forget(name) => {
+      @world.entries.retain(entry => entry.piece.name != name)
+      if @world.entries.is_empty() { @job = none }
+    }
+    :plan(target) => {
+      @world.target = target
+      @job = Job {}
+    }
+    :damaged(name) | :readable(name) => for edit entry in @world.entries {
+      if entry.piece.name == name { entry.is_damaged = command is :damaged(_) }
+    }
+    :restart => @job = Job {}
+    :cancel => @job = none
+    :confirm(_, _) | :done(_) | :replan => {}
+  }
+
+  edit job = @job else return false
+  match command {
+    :confirm(_, _) => job.begin(@world)
+    :done(_) => job.finish_step(@world)
+    :damaged(name) if job.needs(name) => {
+      if job.in_hand?.name == name { job.in_hand = none }
+      return true
+    }
+    else => return command is :plan(_) | :replan | :restart
+  }
+
+  not job.is_confirmed
+}
+
+// Whenever the technician is sent to a piece, it has to be there, and not be marked as damaged.
+fn fetch(world: World, step: Step) -> Piece {
+  entry = world.entries.first_where(entry => entry.piece.name == step.name)
+    else panic("a step's piece has left the catalog")
+  expect not entry.is_damaged
+  entry.piece
+}
+
+fn Job.begin(edit self, world: World) {
+  @is_confirmed = true
+  @in_hand = @steps.first()
+  if @in_hand is some(step) and fetch(world, step).kind is :full {
+    @loaded.clear()
+    @database = none
+  }
+}
+
+fn Job.finish_step(edit self, world: World) {
+  step = @in_hand.take() else panic("no step is in hand")
+  piece = fetch(world, step)
+  database = world.obey(@database, piece, step.action)
+  expect database.last <= world.wanted()
+  expect step.warns_to_stop or database.last == piece.last
+  @database = database
+  @loaded.push(piece)
+  if @is_confirmed {
+    @steps.remove(0)
+    @in_hand = @steps.first()
+  }
+}
+
+// Takes a new plan from a reply, and expects it to be the best there is and to say where it ends.
+fn Job.read_plan(edit self, world: World, number: Int, reply: Str) {
+  @number = number
+  @is_confirmed = false
+  @reach = read_reach(reply, world.target)
+  @steps = read_steps(reply)
+  goes_on_from = word_after(reply, "It goes on from ")
+  expect goes_on_from is none or goes_on_from == @loaded.last()?.name
+
+  kept = if goes_on_from is none { 0 } else { @loaded.size }
+  pieces = @loaded[..kept] + @steps.map(step => fetch(world, step))
+  score = world.score_of(pieces, kept)
+  expect score == world.best_score_from(@loaded)
+  expect (@reach is :exact) == (score?.missing == 0 and score?.is_unsure == false)
+  if @reach is :earlier(last, as_of) {
+    expect pieces.last()?.last == last and world.last_within(:time(as_of)) == last
+    expect world.entries.all(entry => entry.piece.last > last or entry.piece.as_of <= as_of)
+  }
+}
+
+// ## Looking at the console
+
+fn Site.expect_status(self, status: Str) {
+  job = @job else {
+    expect status.starts_with("ERR missing:")
+    return
+  }
+
+  for step in job.steps { _ = fetch(@world, step) }
+  if job.reach is :nowhere {
+    expect status.contains("OK stuck:")
+    return
+  }
+
+  expect word_after(status, "send DONE {@name} ") == job.in_hand?.name
+  if job.is_finished() {
+    expect status.contains("OK finished:") and read_reach(status, @world.target) == job.reach
+    expect job.database?.last == if job.reach is :earlier(last, _) { last } else { @world.wanted() }
+  } else if job.is_confirmed {
+    expect read_steps(status) == job.steps[..1]
+  } else {
+    verb = if job.reach is :exact { "CONFIRM" } else { "SETTLE" }
+    expect status.ends_with("send {verb} {@name} {job.number}")
+    expect read_steps(status) == job.steps and read_reach(status, @world.target) == job.reach
+  }
+}
+
+fn Site.expect_list(self, list: Str) {
+  lines = list.lines().filter(line => line.starts_with("  "))
+  listed = lines.map(line => "{line.trim().cut(':').0} {line.ends_with("DAMAGED")}")
+  expect listed.sorted()
+    == @world.entries.map(entry => "{entry.piece.name} {entry.is_damaged}").sorted()
+}
+
+// ## A whole night
+
+pub type Night { rng: random.Rng, sites: List<Site> = [], plans_made: Int = 0 }
+
+// Fills two catalogs, whose pieces have the same names. `send` returns the console's reply to a
+// line.
+pub fn Night.new(seed: u64, send: fn(Str) -> Text) -> Night {
+  var night = Night { rng: random.new(seed) }
+  for at, name in ["shop", "shop2"] {
+    world = model.random_world(edit night.rng)
+    night.sites.push(Site { name, world: World { ..world, entries: [] } })
+    for entry in world.entries.sorted_by(entry => entry.piece.kind is :partial(_)) {
+      night.try_command(at, :add(entry.piece), send)
+    }
+  }
+
+  night
+}
+
+// Sends one command, and then looks at both databases.
+pub fn Night.take_turn(edit self, send: fn(Str) -> Text) {
+  at = if @rng.below(4) == 0 { 1 } else { 0 }
+  command = @sites[at].random_command(edit @rng)
+  @try_command(at, command, send)
+  for site in @sites {
+    site.expect_status(send("STATUS {site.name}"))
+    site.expect_list(send("LIST {site.name}"))
+  }
+}
+
+fn Night.try_command(edit self, at: Int, command: Command, send: fn(Str) -> Text) {
+  edit site = @sites[at]
+  reply = send(type_command(site.name, command, says_before: @rng.below(2) == 0))
+  if site.refusal(command) is some(word) {
+    expect reply.starts_with("ERR {word}:")
+    return
+  }
+
+  expect reply.contains("OK ")
+  if site.apply(command) and edit site.job is some(job) {
+    @plans_made += 1
+    job.read_plan(site.world, @plans_made, reply)
+    site.expect_status(reply)
+  } else if command is :confirm(_, _) | :done(_) {
+    site.expect_status(reply)
+  }
+}
