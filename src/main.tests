@@ -1,6 +1,7 @@
 // These tests run the real main on a simulated network, disk and clock.
 import tasks
-import server/scenarios { power_loss, set_disk_fault, start, wait, write_bytes }
+import server/scenarios { close, kill, power_loss, set_disk_fault, start, wait, write_bytes }
+import ./night { Night }
 
 with scenarios
 
@@ -206,6 +207,21 @@ test "a confirmation that races with a report of damage doesn't cover the new pl
   })
 }
 
+test "a piece that's forgotten as a plan is made is either kept or left out of it" {
+  with_server(() => {
+    send_all([add_shop])
+    (offer, forgetting) = simulate(
+      only: [],
+      () => tasks.all(() => send("ann", plan_shop), () => send("bob", "FORGET shop diff")),
+    )
+
+    expect offer.ends_with("send CONFIRM shop 1")
+    expect forgetting.starts_with(
+      if offer.contains("diff") { "ERR needed:" } else { "OK forgotten:" }
+    )
+  })
+}
+
 test "a restore outlasts a long step and a power failure" {
   with_server(() => {
     send_all(begin_shop)
@@ -238,6 +254,20 @@ test "whatever fails, a report of damage and its new plan are saved together" {
       expect status.ends_with("send CONFIRM shop 2")
     } else {
       expect status.ends_with("send DONE shop diff") and not reply.contains("OK ")
+    }
+  })
+}
+
+test "a random night loses nothing to crashes and power failures" (seed: u64) {
+  with_server(() => {
+    var night = Night(seed, line => send("ann", line))
+    for turn in 1..=40 {
+      night.take_turn(line => send("ann", line))
+      if turn % 9 == 0 {
+        if turn % 2 == 0 { kill() } else { power_loss() }
+        close("ann")
+        start([])
+      }
     }
   })
 }
