@@ -29,9 +29,32 @@ pub State is saved_state.Stored {
           and before.plans_made < restore.plan.number <= after.plans_made)
     })
 
-    tx.guard_rule("a new plan has a new number, and waits for confirmation", plans_are_fresh)
+    kept_plans_are_fresh =
+      tx.keeps_rule("a new plan has a new number, and waits for confirmation", plans_are_fresh)
+    proved require kept_plans_are_fresh
+
+    kept_count =
+      tx.keeps_rule("the count of plans never falls", before.plans_made <= after.plans_made)
+    proved require kept_count
+
+    if not tx.skips_proof {
+      proved require if before.has_unique_numbers() { after.has_unique_numbers() }
+    }
   }
 }
+
+// Each saved plan's number has been counted, and no other database's plan has it.
+spec fn State.has_unique_numbers(self) -> Bool {
+  every database: Name {
+    if @restores.row(database) is some(restore) {
+      restore.plan.number <= @plans_made and every other: Name {
+        other == database or @restores.row(other)?.plan.number != restore.plan.number
+      }
+    }
+  }
+}
+
+pub proof fn new_state_is_valid() { claim State().has_unique_numbers() }
 
 pub fn State.restore_of(self, database: Name) -> Restore {
   @restores.get(database) else fail Rejection.no_restore(database)

@@ -1,4 +1,4 @@
-// These tests break the rule in `State.rules` on purpose, which the commands never do.
+// These tests break the rules in `State.rules` on purpose, which the commands never do.
 import ./samples { entries_of, week }
 
 fn propose(edit state: State, number: Int, last: u8) {
@@ -31,5 +31,13 @@ test "a plan can't be made and confirmed at once" {
     number = state.new_plan_number()
     propose(edit state, number, 20)
     _ = state.restores.update("shop", restore => restore.confirm(number, :confirm))
+  })
+}
+
+test "the count of plans can't be wound back, even if no plan is left" {
+  expect is_allowed(state => state.restores.remove("shop"))
+  expect not is_allowed(state => {
+    state.restores.remove("shop")
+    state.plans_made = 0
   })
 }
