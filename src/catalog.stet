@@ -33,6 +33,52 @@ pub Catalog is store.Tables
 
 pub fn Catalog.new() -> Catalog { Catalog {} }
 
+// ## Rules, which `State.rules` proves of every change
+
+pub spec fn Catalog.is_valid(self) -> Bool {
+  @is_filed_by_name() and @is_in_time_order() and @has_every_base()
+}
+
+spec fn Catalog.is_filed_by_name(self) -> Bool {
+  every key: EntryKey {
+    if @entries.row(key) is some(entry) { entry.piece.name == key.1 }
+  }
+}
+
+// Later transactions never have an earlier time.
+spec fn Catalog.is_in_time_order(self) -> Bool {
+  every one: EntryKey, other: EntryKey {
+    if one.0 == other.0 and @entries.row(one) is some(a) and @entries.row(other) is some(b) {
+      times_agree(a.piece, b.piece)
+    }
+  }
+}
+
+pub spec fn times_agree(a: Piece, b: Piece) -> Bool {
+  (a.last >= b.last or a.as_of <= b.as_of) and (a.last <= b.last or a.as_of >= b.as_of)
+}
+
+// Each partial backup's base is in the catalog, and is a full backup from no later than it.
+spec fn Catalog.has_every_base(self) -> Bool {
+  every key: EntryKey {
+    if @entries.row(key) is some(entry) and entry.piece.kind is :partial(name) {
+      @entries.row((key.0, name)) is some(base)
+        and base.piece.kind is :full
+        and base.piece.last <= entry.piece.last
+        and base.piece.as_of <= entry.piece.as_of
+    }
+  }
+}
+
+// Whether a change left each piece that it kept as it was, apart from the mark of damage. Otherwise
+// a base could be swapped for another full backup of the same name.
+pub fn Catalog.keeps_pieces_of(self, before: Catalog) -> Bool {
+  @entries.all_changes(
+    before.entries,
+    (_, was, now) => was is none or now is none or was?.piece == now?.piece,
+  )
+}
+
 // ## Reading
 
 pub fn Catalog.count(self, database: Name) -> Int { @entries.count_under(database) }
@@ -68,6 +114,8 @@ pub fn Catalog.databases_after(self, after: Name?, limit: Int) -> List<Name> {
 // ## Changing
 
 pub fn Catalog.add(edit self, database: Name, piece: Piece) {
+  claim if (old self).is_valid() { @is_valid() }
+
   if @entries.has((database, piece.name)) { fail Rejection.name_taken(piece.name) }
   if piece.kind is :partial(base) { check_base(piece, @entry(database, base).piece) }
   @check_history(database, piece)
@@ -80,12 +128,16 @@ pub fn Catalog.add(edit self, database: Name, piece: Piece) {
 
 // A base outlives its partials, or another full backup could take its name and inherit them.
 pub fn Catalog.forget(edit self, database: Name, name: Name) {
+  claim if (old self).is_valid() { @is_valid() }
+
   if not @entries.has((database, name)) { fail Rejection.no_piece(name) }
   if @entries.count_by(it => it.base, (database, name)) > 0 { fail Rejection.has_partials(name) }
   @entries.remove((database, name))
 }
 
 pub fn Catalog.set_damaged(edit self, database: Name, name: Name, is_damaged: Bool) {
+  claim if (old self).is_valid() { @is_valid() }
+
   @entries.put((database, name), Entry { ..@entry(database, name), is_damaged })
 }
 
@@ -99,14 +151,47 @@ fn check_base(partial: Piece, base: Piece) {
 // to another history, and could carry a restore past its moment. The catalog is in order already,
 // so it's enough to compare the piece with its neighbors.
 fn Catalog.check_history(self, database: Name, piece: Piece) {
-  position = (database, piece.last)
-  earlier = @entries.all_by(it => it.position).under(database).before(position).reversed()
-  for entry in earlier.limit(1).values() {
-    if entry.piece.as_of > piece.as_of { fail Rejection.contradicts(entry.piece.name) }
+  claim if succeeds and @is_in_time_order() {
+    every key: EntryKey {
+      if key.0 == database and @entries.row(key) is some(entry) { times_agree(entry.piece, piece) }
+    }
   }
 
-  later = @entries.all_by(it => it.position).under(database).after(position)
-  for entry in later.limit(1).values() {
-    if entry.piece.as_of < piece.as_of { fail Rejection.contradicts(entry.piece.name) }
+  (earlier, later) = @neighbors(database, piece)
+  if earlier is some((owner, name))
+      and not may_precede(owner, @entry(owner, name).piece, database, piece) {
+    fail Rejection.contradicts(name)
   }
+
+  if later is some((owner, name))
+      and not may_precede(database, piece, owner, @entry(owner, name).piece) {
+    fail Rejection.contradicts(name)
+  }
+}
+
+// The catalog is in order by database, and then both by transaction and by time.
+fn may_precede(database: Name, piece: Piece, next_database: Name, next: Piece) -> Bool {
+  (database, piece.last) <= (next_database, next.last)
+    and (database, piece.as_of) <= (next_database, next.as_of)
+}
+
+// The entries on each side of a new piece's position. They may be another database's.
+fn Catalog.neighbors(self, database: Name, piece: Piece) -> (EntryKey?, EntryKey?) {
+  claim every key: EntryKey {
+    @entries.row(key) is none
+      or (result.0 is some(earlier) and @are_in_order(key, earlier))
+      or (result.1 is some(later) and @are_in_order(later, key))
+  }
+
+  position = (database, piece.last, piece.as_of, piece.name)
+  before = @entries.all_by(it => it.position).reversed().before(position).limit(1).keys()
+  after = @entries.all_by(it => it.position).from(position).limit(1).keys()
+  (before.first(), after.first())
+}
+
+spec fn Catalog.are_in_order(self, one: EntryKey, other: EntryKey) -> Bool {
+  @entries.row(one) is some(a)
+    and @entries.row(other) is some(b)
+    and (one.0, a.piece.last, a.piece.as_of, one.1)
+      <= (other.0, b.piece.last, b.piece.as_of, other.1)
 }

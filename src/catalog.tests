@@ -21,6 +21,26 @@ test "a partial's base is an earlier full backup of the same database" {
   expect catalog.add("shop", partial("q", "p", 30)) fails :bad_base("p")
 }
 
+test "a partial can't be dated before its base, even with the same last transaction" {
+  var catalog = catalog_of([full("f", 10)])
+  expect catalog.add("shop", Piece { ..partial("p", "f", 10), as_of: minute(9) }) fails :bad_base(
+    "f"
+  )
+  catalog.add("shop", partial("p", "f", 10))
+}
+
+test "a base is kept until its last partial is gone, whatever other databases have" {
+  var catalog = catalog_of([full("f", 10), partial("p", "f", 20), partial("q", "f", 30)])
+  for piece in [full("f", 10), partial("p", "f", 20)] { catalog.add("blog", piece) }
+  catalog.set_damaged("shop", "q", true)
+  for name in ["p", "q"] {
+    expect catalog.forget("shop", "f") fails :has_partials("f")
+    catalog.forget("shop", name)
+  }
+
+  catalog.forget("shop", "f")
+}
+
 type Small = Int where 0 <= it <= 4
 
 test "a piece is refused just when its time contradicts another's" (points: List<(Small, Small)>) {

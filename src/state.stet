@@ -37,7 +37,12 @@ pub State is saved_state.Stored {
       tx.keeps_rule("the count of plans never falls", before.plans_made <= after.plans_made)
     proved require kept_count
 
+    kept_pieces =
+      tx.keeps_rule("a piece is never altered", after.catalog.keeps_pieces_of(before.catalog))
+    proved require kept_pieces
+
     if not tx.skips_proof {
+      proved require if before.catalog.is_valid() { after.catalog.is_valid() }
       proved require if before.has_unique_numbers() { after.has_unique_numbers() }
     }
   }
@@ -54,7 +59,9 @@ spec fn State.has_unique_numbers(self) -> Bool {
   }
 }
 
-pub proof fn new_state_is_valid() { claim State().has_unique_numbers() }
+pub proof fn new_state_is_valid() {
+  claim State().catalog.is_valid() and State().has_unique_numbers()
+}
 
 pub fn State.restore_of(self, database: Name) -> Restore {
   @restores.get(database) else fail Rejection.no_restore(database)

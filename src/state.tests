@@ -1,5 +1,5 @@
 // These tests break the rules in `State.rules` on purpose, which the commands never do.
-import ./samples { entries_of, week }
+import ./samples { entries_of, full, week }
 
 fn propose(edit state: State, number: Int, last: u8) {
   state.restores.put("shop", Restore(number, entries_of(week), :transaction(last)))
@@ -39,5 +39,13 @@ test "the count of plans can't be wound back, even if no plan is left" {
   expect not is_allowed(state => {
     state.restores.remove("shop")
     state.plans_made = 0
+  })
+}
+
+test "a base can be marked as damaged, but not swapped for another backup" {
+  expect is_allowed(state => state.catalog.set_damaged("shop", "f", true))
+  expect not is_allowed(state => {
+    for name in ["p", "f"] { state.catalog.forget("shop", name) }
+    for piece in [full("f", 9), week[3]] { state.catalog.add("shop", piece) }
   })
 }
