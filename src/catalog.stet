@@ -81,6 +81,19 @@ pub fn Catalog.keeps_pieces_of(self, before: Catalog) -> Bool {
 
 // ## Reading
 
+pub spec fn Catalog.row(self, database: Name, name: Name) -> Entry? {
+  @entries.row((database, name))
+}
+
+pub spec fn Catalog.is_damaged(self, database: Name, name: Name) -> Bool {
+  @row(database, name)?.is_damaged == true
+}
+
+// This very piece is in the catalog, and isn't marked as damaged.
+pub spec fn Catalog.can_read(self, database: Name, piece: Piece) -> Bool {
+  @row(database, piece.name) is some(entry) and entry.piece == piece and not entry.is_damaged
+}
+
 pub fn Catalog.count(self, database: Name) -> Int { @entries.count_under(database) }
 
 fn Catalog.entry(self, database: Name, name: Name) -> Entry {
@@ -88,7 +101,26 @@ fn Catalog.entry(self, database: Name, name: Name) -> Entry {
 }
 
 pub fn Catalog.entries_of(self, database: Name) -> List<Entry> {
-  @entries_after(database, none, max_pieces_per_database)
+  claim if succeeds and @is_valid() { @is_listed_in(database, result) }
+
+  if @count(database) == 0 { fail Rejection.no_database(database) }
+  entries = @entries.all_by(it => it.position).under(database).values()
+  prove every entry in entries {
+    any key: EntryKey { key.0 == database and @entries.row(key) == entry }
+  }
+
+  prove every key: EntryKey {
+    if key.0 == database and @entries.row(key) is some(entry) { entries.has(entry) }
+  }
+
+  entries
+}
+
+// The list has all of a database's entries, and no others.
+pub spec fn Catalog.is_listed_in(self, database: Name, entries: [Entry]) -> Bool {
+  every entry in entries { @row(database, entry.piece.name) == entry } and every name: Name {
+    if @row(database, name) is some(entry) { entries.has(entry) }
+  }
 }
 
 // Returns the entries in the order of their last transactions.

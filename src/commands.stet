@@ -9,6 +9,18 @@ import ./state { State }
 import ./wording
 
 pub fn run(edit state: State, database: Name, command: Command) -> Reply {
+  // A report of damage is never refused, and stands until that piece is found readable or
+  // forgotten.
+  claim if command is :damaged(name) and (old state).catalog.row(database, name) is not none {
+    succeeds and state.catalog.is_damaged(database, name)
+  }
+
+  claim every owner: Name, name: Name {
+    if (old state).catalog.is_damaged(owner, name) and not state.catalog.is_damaged(owner, name) {
+      owner == database and (command == :readable(name) or command == :forget(name))
+    }
+  }
+
   match command {
     :add(piece) => {
       state.catalog.add(database, piece)

@@ -43,7 +43,22 @@ pub State is saved_state.Stored {
 
     if not tx.skips_proof {
       proved require if before.catalog.is_valid() { after.catalog.is_valid() }
+      proved require if before.catalog.is_valid() and before.has_readable_routes() {
+        after.has_readable_routes()
+      }
+
       proved require if before.has_unique_numbers() { after.has_unique_numbers() }
+    }
+  }
+}
+
+// No unfinished restore leads to a piece that's damaged or has left the catalog, either by its plan
+// or by the step in hand.
+pub spec fn State.has_readable_routes(self) -> Bool {
+  every database: Name {
+    if @restores.row(database) is some(restore) and not restore.is_finished() {
+      every piece in restore.plan.chain.pieces { @catalog.can_read(database, piece) }
+        and if restore.current_piece() is some(piece) { @catalog.can_read(database, piece) }
     }
   }
 }
@@ -60,7 +75,9 @@ spec fn State.has_unique_numbers(self) -> Bool {
 }
 
 pub proof fn new_state_is_valid() {
-  claim State().catalog.is_valid() and State().has_unique_numbers()
+  claim State().catalog.is_valid()
+    and State().has_readable_routes()
+    and State().has_unique_numbers()
 }
 
 pub fn State.restore_of(self, database: Name) -> Restore {
