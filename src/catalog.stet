@@ -54,8 +54,17 @@ spec fn Catalog.is_in_time_order(self) -> Bool {
   }
 }
 
-pub spec fn times_agree(a: Piece, b: Piece) -> Bool {
+spec fn times_agree(a: Piece, b: Piece) -> Bool {
   (a.last >= b.last or a.as_of <= b.as_of) and (a.last <= b.last or a.as_of >= b.as_of)
+}
+
+// What a search relies on in one database's entries.
+pub spec fn is_one_history(entries: [Entry]) -> Bool {
+  every a in entries {
+    every b in entries {
+      times_agree(a.piece, b.piece) and (a.piece.name != b.piece.name or a == b)
+    }
+  }
 }
 
 // Each partial backup's base is in the catalog, and is a full backup from no later than it.
@@ -101,7 +110,7 @@ fn Catalog.entry(self, database: Name, name: Name) -> Entry {
 }
 
 pub fn Catalog.entries_of(self, database: Name) -> List<Entry> {
-  claim if succeeds and @is_valid() { @is_listed_in(database, result) }
+  claim if succeeds and @is_valid() { @is_listed_in(database, result) and is_one_history(result) }
 
   if @count(database) == 0 { fail Rejection.no_database(database) }
   entries = @entries.all_by(it => it.position).under(database).values()

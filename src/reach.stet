@@ -1,15 +1,37 @@
 // Whether a chain gets all the way to its target. Damaged pieces count here, since what the catalog
 // says of their times is still true.
-import ./catalog { Entry }
+import ./catalog { Entry, is_one_history }
 import ./chain { Chain, Target }
 import ./piece { Transaction }
 
 // Where a chain ends. For `earlier`, `as_of` is the latest time known to have had that state.
 pub type Reach = exact | earlier(last: Transaction, as_of: Moment) | nowhere
 
+// The catalog shows that a database with the transactions through `last` misses nothing.
+pub spec fn is_enough(entries: [Entry], target: Target, last: Transaction) -> Bool {
+  match target {
+    :transaction(number) => last >= number
+    :time(moment) => entries.any(entry => entry.piece.as_of >= moment and entry.piece.last <= last)
+      and entries.all(entry => entry.piece.as_of > moment or entry.piece.last <= last)
+  }
+}
+
+// `as_of` is the latest date that the catalog gives to a database whose last transaction is `last`,
+// and no piece from before then has a later one.
+pub spec fn is_date_of(entries: [Entry], last: Transaction, as_of: Moment) -> Bool {
+  any entry in entries { entry.piece.last == last and entry.piece.as_of == as_of }
+    and every entry in entries {
+      if entry.piece.last <= last { entry.piece.as_of <= as_of } else { entry.piece.as_of >= as_of }
+    }
+}
+
 // A chain arrives if it holds this transaction. It's none for a time after every piece, since
 // nobody knows what was committed by then.
 pub fn last_needed(entries: [Entry], target: Target) -> Transaction? {
+  claim every last: Transaction {
+    is_enough(entries, target, last) == (result is some(needed) and last >= needed)
+  }
+
   match target {
     :transaction(number) => number
     :time(moment) => {
@@ -32,12 +54,20 @@ pub fn reach_of(entries: [Entry], chain: Chain) -> Reach {
 
   // A chain is called exact just when the catalog shows that it misses nothing.
   claim if chain.pieces.last() is some(end) {
-    (result is :exact) == match chain.target {
-      :transaction(number) => end.last >= number
-      :time(moment) => entries.any(
-        entry => entry.piece.as_of >= moment and entry.piece.last <= end.last
-      ) and entries.all(entry => entry.piece.as_of > moment or entry.piece.last <= end.last)
-    }
+    (result is :exact) == is_enough(entries, chain.target, end.last)
+  }
+
+  // A short chain is said to reach the last transaction of its last piece. All of that piece is
+  // within the target, so it's loaded to its end. The time is that transaction's, and within it
+  // too.
+  claim if result is :earlier(last, as_of) and chain.pieces.last() is some(end) {
+    last == end.last
+      and if is_one_history(entries) and any entry in entries { entry.piece == end } {
+        is_date_of(entries, last, as_of) and match chain.target {
+          :transaction(number) => last < number
+          :time(moment) => end.as_of <= as_of <= moment
+        }
+      }
   }
 
   end = chain.pieces.last() else return :nowhere

@@ -23,3 +23,15 @@ test "of two pieces dated at the target, only the further one is exact" {
   expect reach_of(entries, chain_of(:time(minute(10)), [further])) == :exact
   expect reach_of(entries, chain_of(:time(minute(10)), [full("f", 10)])) is :earlier(10, _)
 }
+
+test "a short chain's time is its own transaction's, in a tie or for a far target" {
+  pieces = [
+    full("later", 30),
+    Piece { ..full("tie", 12), as_of: minute(10) },
+    full("f", 10),
+    full("old", 5),
+  ]
+  target: Target =
+    each(:time(minute(10)), :time(minute(4_000_000_000)), :transaction(Int.max_value()))
+  expect reach_of(entries_of(pieces), chain_of(target, [full("f", 10)])) == :earlier(10, minute(10))
+}
