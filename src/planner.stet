@@ -2,10 +2,12 @@
 //
 // Pieces are taken in the order of their last transactions, so whatever a piece can follow has been
 // seen before it. Each becomes a node, which stands for the quickest chain that ends with it.
-import ./catalog { Entry }
-import ./chain { can_follow, can_start, Chain, passes }
+part proofs/planner
+
+import ./catalog { Entry, is_one_history }
+import ./chain { can_follow, can_start, Chain, passes, Target }
 import ./piece { Name, Piece, Transaction }
-import ./reach
+import ./reach { is_enough }
 
 // The time to load some pieces, and then, to break a tie, how many there are.
 type Cost = (Duration, Int)
@@ -26,6 +28,7 @@ type Search {
   frontier: List<Size> = [],
 }
   claim every at, node in @nodes { is_linked(node, @nodes[..at], @loaded) }
+  claim every at, node in @nodes { is_costed(node, @nodes[..at]) }
 
 spec fn is_linked(node: Node, earlier: [Node], loaded: Chain) -> Bool {
   match node.origin {
@@ -50,19 +53,56 @@ pub fn quickest_route(entries: [Entry], loaded: Chain) -> Route {
   // Only readable pieces from the catalog are used.
   claim every piece in result.chain.pieces { is_readable(entries, piece) }
 
+  // No other route gets later, and none that gets as late is quicker.
+  claim if is_one_history(entries) { is_best(entries, loaded, result) }
+
   var search = Search {
     loaded: if is_trusted(entries, loaded) { loaded } else { Chain(loaded.target) },
   }
 
-  for entry in entries.sorted_by(entry => search_order(entry.piece)) {
-    invariant every node in search.nodes { is_readable(entries, node.piece) }
-
-    if not entry.is_damaged { search.consider(entry.piece) }
-  }
-
+  search.explore(entries)
+  proof covers_every_route(search, entries, loaded)
   end = search.best_end(reach.last_needed(entries, loaded.target))
     else return Route { chain: Chain(loaded.target), kept: 0 }
   search.route_to(end)
+}
+
+// The total load time in microseconds, and then the number of steps.
+spec data Work { time: Int, steps: Int }
+
+spec fn work_of(pieces: [Piece]) -> Work {
+  Work { time: pieces.sum(piece => piece.load_time.micros()), steps: pieces.size }
+}
+
+spec fn Work.is_within(self, other: Work) -> Bool {
+  @time < other.time or (@time == other.time and @steps <= other.steps)
+}
+
+// A Duration stops at about 36,000 years, which is over eight times the slowest possible chain.
+const longest_time = 1 << 60
+
+pub spec fn is_best(entries: [Entry], loaded: Chain, route: Route) -> Bool {
+  every rival: Route {
+    if is_open(entries, loaded, rival) and rival.chain.pieces.last() is some(rival_end) {
+      rival_work = work_of(rival.chain.pieces[rival.kept..])
+      route.chain.pieces.last() is some(end)
+        and route.kept <= route.chain.pieces.size
+        and gets_as_late(entries, loaded.target, end, rival_end)
+        and if gets_as_late(entries, loaded.target, rival_end, end)
+            and rival_work.time < longest_time {
+              work_of(route.chain.pieces[route.kept..]).is_within(rival_work)
+            }
+    }
+  }
+}
+
+// Any chain of readable pieces will do, whether it starts over or goes on from what's loaded.
+spec fn is_open(entries: [Entry], loaded: Chain, route: Route) -> Bool {
+  is_route_from(loaded, route) and every piece in route.chain.pieces { is_readable(entries, piece) }
+}
+
+spec fn gets_as_late(entries: [Entry], target: Target, end: Piece, other: Piece) -> Bool {
+  end.last >= other.last or is_enough(entries, target, end.last)
 }
 
 // A route has the same target, and keeps either all that's loaded or none of it.
@@ -74,13 +114,12 @@ pub spec fn is_route_from(loaded: Chain, route: Route) -> Bool {
 
 // Nothing is built on a piece that was reported as damaged after it went in.
 fn is_trusted(entries: [Entry], loaded: Chain) -> Bool {
-  claim if result {
-    every piece in loaded.pieces { is_readable(entries, piece) }
-  }
+  claim result == every piece in loaded.pieces { is_readable(entries, piece) }
 
   var readable = Set<Piece>()
-  for entry in entries {
+  for at, entry in entries {
     invariant every piece in readable { is_readable(entries, piece) }
+    invariant every i in 0..at { entries[i].is_damaged or readable.has(entries[i].piece) }
 
     if not entry.is_damaged { readable.add(entry.piece) }
   }
@@ -91,7 +130,44 @@ fn is_trusted(entries: [Entry], loaded: Chain) -> Bool {
 // A partial backup may have the same last transaction as its base, and has to come after it.
 fn search_order(piece: Piece) -> (Transaction, Bool) { (piece.last, piece.kind is not :full) }
 
+fn Search.explore(edit self, entries: [Entry]) {
+  proved require @nodes.is_empty() and @frontier.is_empty() and @bases.is_empty()
+  claim every node in @nodes { is_readable(entries, node.piece) }
+  claim if is_one_history(entries) {
+    every entry in entries { entry.is_damaged or @has_tried(entry.piece) }
+  }
+
+  ordered = entries.sorted_by(entry => search_order(entry.piece))
+  for at, entry in ordered {
+    invariant @has_frontier() and @has_bases()
+    invariant every node in @nodes { is_readable(entries, node.piece) }
+    invariant every node in @nodes {
+      every i in at..ordered.size { search_order(node.piece) <= search_order(ordered[i].piece) }
+    }
+
+    invariant if is_one_history(entries) {
+      every i in 0..at { ordered[i].is_damaged or @has_tried(ordered[i].piece) }
+    }
+
+    if entry.is_damaged { continue }
+    spec before = self
+    prove if is_one_history(entries) { @has_unique_names() }
+    @consider(entry.piece)
+    prove every i in 0..at {
+      if before.has_tried(ordered[i].piece) { @has_tried(ordered[i].piece) }
+    } by {
+      stays_tried(before, self, entry.piece, ordered[i].piece)
+    }
+  }
+}
+
 fn Search.consider(edit self, piece: Piece) {
+  proved require @has_frontier() and @has_bases()
+  proved require every node in @nodes { search_order(node.piece) <= search_order(piece) }
+  claim @has_frontier() and @has_bases()
+  claim @is_after(old self, piece)
+  claim if (old self).has_unique_names() { @has_tried(piece) }
+
   if @loaded.pieces.last() == piece {
     @add(Node { piece, origin: :loaded, cost: (0s, 0) })
   } else if can_start(piece, @loaded.target) {
@@ -106,6 +182,20 @@ fn Search.consider(edit self, piece: Piece) {
 // For a log, this is the cheapest node that leaves no gap. If that one already holds all of the
 // log's transactions, the log is of no use.
 fn Search.quickest_before(self, piece: Piece) -> Size? {
+  proved require @has_frontier() and @has_bases()
+  claim if @has_unique_names() {
+    every node in @nodes {
+      if can_follow(node.piece, piece, @loaded.target) {
+        result is some(at)
+          and at < @nodes.size
+          and @nodes[at].cost <= node.cost
+          and not passes(@nodes[at].piece, @loaded.target)
+          and (can_follow(@nodes[at].piece, piece, @loaded.target)
+            or @nodes[at].piece.last >= piece.last)
+      }
+    }
+  }
+
   match piece.kind {
     :full => none
     :partial(base) => @bases.get(base)
@@ -114,11 +204,25 @@ fn Search.quickest_before(self, piece: Piece) -> Size? {
 }
 
 fn Search.add(edit self, take node: Node) {
-  proved require is_linked(node, @nodes, @loaded)
+  proved require is_linked(node, @nodes, @loaded) and is_costed(node, @nodes)
+  proved require (node.origin is :loaded) == (@loaded.pieces.last() == node.piece)
+  proved require every earlier in @nodes { earlier.piece.last <= node.piece.last }
+  proved require @has_frontier() and @has_bases()
+  claim @nodes == old @nodes + [node]
+  claim @has_frontier()
+  claim @has_bases()
 
   if node.piece.kind is :full { @bases[node.piece.name] = @nodes.size }
   if not passes(node.piece, @loaded.target) {
-    while @frontier.last() is some(top) and @nodes[top].cost >= node.cost { @frontier.pop() }
+    while @frontier.last() is some(top) and @nodes[top].cost >= node.cost {
+      invariant @frontier.is_prefix_of(old @frontier)
+      invariant every i in @frontier.size..(old @frontier).size {
+        @nodes[(old @frontier)[i]].cost >= node.cost
+      }
+
+      @frontier.pop()
+    }
+
     @frontier.push(@nodes.size)
   }
 
@@ -135,6 +239,8 @@ fn Search.best_end(self, needed: Transaction?) -> Size? {
 fn Search.route_to(self, end: Size) -> Route {
   claim is_route_from(@loaded, result)
   claim every piece in result.chain.pieces { @has_piece(piece) }
+  claim result.chain.pieces.last() == @nodes[end].piece
+  claim is_cost_of(@nodes[end].cost, work_of(result.chain.pieces[result.kept..]))
 
   var path: List<Size> = [end]
   while @nodes[path[path.size - 1]].origin is :after(previous) {
@@ -155,6 +261,8 @@ fn Search.route_to(self, end: Size) -> Route {
   for i in reverse 0..path.size - 1 {
     // The chain ends with the piece that the next node was linked to, so it accepts that node's.
     invariant route.chain.pieces.last() == @nodes[path[i]].piece
+    invariant route.kept <= route.chain.pieces.size
+      and is_cost_of(@nodes[path[i]].cost, work_of(route.chain.pieces[route.kept..]))
 
     route.chain.push(@nodes[path[i]].piece)
   }
