@@ -4,7 +4,7 @@ import ./piece { Name }
 import ./protocol { Command }
 import ./rejection { Rejection }
 import ./reply { Reply }
-import ./restore { Restore }
+import ./restore { Consent, Restore }
 import ./state { State }
 import ./wording
 
@@ -28,15 +28,7 @@ pub fn run(edit state: State, database: Name, command: Command) -> Reply {
     }
     :forget(name) => forget(edit state, database, name)
     :plan(target) => propose(edit state, database, target)
-    :confirm(number, consent) => {
-      var restore = state.restore_of(database)
-      restore.confirm(number, consent)
-      if consent is :settle and restore.can_get_further(state.catalog.entries_of(database)) {
-        fail Rejection.outdated(database)
-      }
-
-      save(edit state, database, restore)
-    }
+    :confirm(number, consent) => confirm(edit state, database, number, consent)
     :done(name) => {
       var restore = state.restore_of(database)
       if restore.is_confirmed {
@@ -86,6 +78,27 @@ fn propose(edit state: State, database: Name, target: Target) -> Reply {
 
   restore = Restore(state.new_plan_number(), state.catalog.entries_of(database), target)
   if restore.plan.reach is :nowhere { fail Rejection.no_route }
+  save(edit state, database, restore)
+}
+
+fn confirm(edit state: State, database: Name, number: Int, consent: Consent) -> Reply {
+  // Settling for the waiting plan is refused just when a later moment is in reach.
+  claim if (old state).restores.row(database) is some(waiting)
+      and not waiting.is_confirmed
+      and waiting.plan.number == number
+      and waiting.plan.reach is :earlier(_, _)
+      and consent is :settle
+      and (old state).catalog.is_valid()
+      and (old state).catalog.entries_of(database) returns entries {
+    fails == waiting.is_outdated(entries)
+  }
+
+  var restore = state.restore_of(database)
+  restore.confirm(number, consent)
+  if consent is :settle and restore.can_get_further(state.catalog.entries_of(database)) {
+    fail Rejection.outdated(database)
+  }
+
   save(edit state, database, restore)
 }
 

@@ -96,6 +96,21 @@ pub spec fn is_best(entries: [Entry], loaded: Chain, route: Route) -> Bool {
   }
 }
 
+// Since a route may start over, what's loaded never limits how late the best one gets.
+pub proof fn best_is_latest(entries: [Entry], loaded: Chain, route: Route) {
+  claim every rival: Chain {
+    if is_best(entries, loaded, route)
+        and rival.target == loaded.target
+        and every piece in rival.pieces { is_readable(entries, piece) }
+        and rival.pieces.last() is some(rival_end) {
+      route.chain.pieces.last() is some(end)
+        and gets_as_late(entries, loaded.target, end, rival_end)
+    }
+  } by {
+    prove is_open(entries, loaded, Route { chain: rival, kept: 0 })
+  }
+}
+
 // Any chain of readable pieces will do, whether it starts over or goes on from what's loaded.
 spec fn is_open(entries: [Entry], loaded: Chain, route: Route) -> Bool {
   is_route_from(loaded, route) and every piece in route.chain.pieces { is_readable(entries, piece) }

@@ -1,10 +1,11 @@
 // One database's restore, from the first proposal to the last step.
 import bytes { Bytes }
-import ./catalog { Entry }
+import ./catalog { Entry, is_one_history }
 import ./chain { Chain, Target }
 import ./piece { Name, Piece }
 import ./plan { Plan }
-import ./planner { is_readable }
+import ./planner { is_readable, Route }
+import ./reach { is_enough }
 import ./rejection { Rejection }
 
 // Losing data takes a word of its own, so that nobody agrees to it out of habit.
@@ -63,11 +64,26 @@ pub fn Restore.relies_on(self, name: Name) -> Bool {
 
 // Whether pieces that were added or repaired since the plan was made would lose less.
 pub fn Restore.can_get_further(self, entries: [Entry]) -> Bool {
+  claim if is_one_history(entries) { result == @is_outdated(entries) }
+
   :earlier(planned, _) = @plan.reach else return false
-  match Plan(@plan.number, entries, @approved.prefix(@done)).reach {
+  loaded = @approved.prefix(@done)
+  best = Plan(@plan.number, entries, loaded)
+  proof planner.best_is_latest(entries, loaded, Route { chain: best.chain, kept: best.kept })
+  match best.reach {
     :exact => true
     :earlier(possible, _) => possible > planned
     :nowhere => false
+  }
+}
+
+// The plan is short, and some chain of readable pieces gets past its end, or all the way.
+pub spec fn Restore.is_outdated(self, entries: [Entry]) -> Bool {
+  @plan.reach is :earlier(planned, _) and any rival: Chain {
+    rival.target == @plan.chain.target
+      and every piece in rival.pieces { is_readable(entries, piece) }
+      and rival.pieces.last() is some(end)
+      and (end.last > planned or is_enough(entries, rival.target, end.last))
   }
 }
 

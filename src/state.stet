@@ -1,7 +1,7 @@
 // All that the server saves.
 import server/saved_state
 import server/store
-import ./catalog { Catalog }
+import ./catalog { Catalog, Entry }
 import ./piece { Name }
 import ./rejection { Rejection }
 import ./restore { Restore }
@@ -47,6 +47,7 @@ pub State is saved_state.Stored {
         after.has_readable_routes()
       }
 
+      proved require if before.catalog.is_valid() { after.settles_only_for_latest(before) }
       proved require if before.has_unique_numbers() { after.has_unique_numbers() }
     }
   }
@@ -54,11 +55,25 @@ pub State is saved_state.Stored {
 
 // No unfinished restore leads to a piece that's damaged or has left the catalog, either by its plan
 // or by the step in hand.
-pub spec fn State.has_readable_routes(self) -> Bool {
+spec fn State.has_readable_routes(self) -> Bool {
   every database: Name {
     if @restores.row(database) is some(restore) and not restore.is_finished() {
       every piece in restore.plan.chain.pieces { @catalog.can_read(database, piece) }
         and if restore.current_piece() is some(piece) { @catalog.can_read(database, piece) }
+    }
+  }
+}
+
+// No short plan is accepted while a later moment is in reach.
+spec fn State.settles_only_for_latest(self, before: State) -> Bool {
+  every database: Name {
+    if @restores.row(database) is some(restore)
+        and restore.is_confirmed
+        and restore.plan.reach is not :exact
+        and before.restores.row(database)?.is_confirmed != true {
+      any entries: List<Entry> {
+        @catalog.is_listed_in(database, entries) and not restore.is_outdated(entries)
+      }
     }
   }
 }
