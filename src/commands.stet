@@ -9,6 +9,31 @@ import ./state { State }
 import ./wording
 
 pub fn run(edit state: State, database: Name, command: Command) -> Reply {
+  // A command leaves every other database alone.
+  claim every other: Name, name: Name {
+    other == database
+      or (state.restores.row(other) == (old state).restores.row(other)
+        and state.catalog.row(other, name) == (old state).catalog.row(other, name))
+  }
+
+  // A restore's moment is the one that PLAN was given, and no other command changes it.
+  claim if succeeds and state.restores.row(database) is some(restore) {
+    if command is :plan(target) {
+      restore.plan.chain.target == target
+    } else {
+      (old state).restores.row(database)?.plan.chain.target == restore.plan.chain.target
+    }
+  }
+
+  // A plan is confirmed only by its own number, and a short one only by SETTLE.
+  claim if state.restores.row(database) is some(restore) and restore.is_confirmed {
+    (old state).restores.row(database) is some(was)
+      and was.plan == restore.plan
+      and (was.is_confirmed
+        or command
+          == :confirm(was.plan.number, if was.plan.reach is :exact { :confirm } else { :settle }))
+  }
+
   // A report of damage is never refused, and stands until that piece is found readable or
   // forgotten.
   claim if command is :damaged(name) and (old state).catalog.row(database, name) is not none {

@@ -18,10 +18,25 @@ pub spec fn is_enough(entries: [Entry], target: Target, last: Transaction) -> Bo
 
 // `as_of` is the latest date that the catalog gives to a database whose last transaction is `last`,
 // and no piece from before then has a later one.
-pub spec fn is_date_of(entries: [Entry], last: Transaction, as_of: Moment) -> Bool {
+spec fn is_date_of(entries: [Entry], last: Transaction, as_of: Moment) -> Bool {
   any entry in entries { entry.piece.last == last and entry.piece.as_of == as_of }
     and every entry in entries {
       if entry.piece.last <= last { entry.piece.as_of <= as_of } else { entry.piece.as_of >= as_of }
+    }
+}
+
+// A short chain is said to reach the last transaction of its last piece. All of that piece is
+// within the target, so it's loaded to its end. The time is that transaction's, and is within it
+// too.
+pub spec fn is_reach_of(entries: [Entry], chain: Chain, reach: Reach) -> Bool {
+  end = chain.pieces.last() else return reach is :nowhere
+  if is_enough(entries, chain.target, end.last) { return reach is :exact }
+  reach is :earlier(last, as_of)
+    and last == end.last
+    and is_date_of(entries, last, as_of)
+    and match chain.target {
+      :transaction(number) => last < number
+      :time(moment) => end.as_of <= as_of <= moment
     }
 }
 
@@ -57,17 +72,10 @@ pub fn reach_of(entries: [Entry], chain: Chain) -> Reach {
     (result is :exact) == is_enough(entries, chain.target, end.last)
   }
 
-  // A short chain is said to reach the last transaction of its last piece. All of that piece is
-  // within the target, so it's loaded to its end. The time is that transaction's, and within it
-  // too.
-  claim if result is :earlier(last, as_of) and chain.pieces.last() is some(end) {
-    last == end.last
-      and if is_one_history(entries) and any entry in entries { entry.piece == end } {
-        is_date_of(entries, last, as_of) and match chain.target {
-          :transaction(number) => last < number
-          :time(moment) => end.as_of <= as_of <= moment
-        }
-      }
+  claim if is_one_history(entries) and every piece in chain.pieces {
+    any entry in entries { entry.piece == piece }
+  } {
+    is_reach_of(entries, chain, result)
   }
 
   end = chain.pieces.last() else return :nowhere

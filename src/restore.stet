@@ -44,6 +44,7 @@ pub Restore is Bytes
 pub fn Restore.new(number: Int, entries: [Entry], target: Target) -> Restore {
   claim result.plan.chain.target == target
   claim result.is_fresh_proposal(number, entries) and result.current_piece() is none
+  claim if is_one_history(entries) { result.has_best_plan(entries) }
 
   Restore { plan: Plan(number, entries, Chain(target)), approved: Chain(target) }
 }
@@ -169,12 +170,20 @@ pub spec fn Restore.is_fresh_proposal(self, number: Int, entries: [Entry]) -> Bo
     and if @current_piece() is some(piece) { is_readable(entries, piece) }
 }
 
+// The plan is the best route from what's loaded, and says where that route ends.
+pub spec fn Restore.has_best_plan(self, entries: [Entry]) -> Bool {
+  planner.is_best(entries, @approved.prefix(@done), Route { chain: @plan.chain, kept: @plan.kept })
+    and reach.is_reach_of(entries, @plan.chain, @plan.reach)
+}
+
 fn Restore.can_read_current_piece(self, entries: [Entry]) -> Bool {
   piece = @current_piece() else return false
   entries.any(entry => entry.piece == piece and not entry.is_damaged)
 }
 
 fn Restore.propose(edit self, number: Int, entries: [Entry], done: Size, has_step: Bool) {
+  claim if is_one_history(entries) { @has_best_plan(entries) }
+
   @plan = Plan(number, entries, @approved.prefix(done))
   @is_confirmed = false
   @approved = @approved.prefix(if has_step { done + 1 } else { done })

@@ -47,6 +47,7 @@ pub State is saved_state.Stored {
         after.has_readable_routes()
       }
 
+      proved require if before.catalog.is_valid() { after.offers_best_plans(before) }
       proved require if before.catalog.is_valid() { after.settles_only_for_latest(before) }
       proved require if before.has_unique_numbers() { after.has_unique_numbers() }
     }
@@ -60,6 +61,18 @@ spec fn State.has_readable_routes(self) -> Bool {
     if @restores.row(database) is some(restore) and not restore.is_finished() {
       every piece in restore.plan.chain.pieces { @catalog.can_read(database, piece) }
         and if restore.current_piece() is some(piece) { @catalog.can_read(database, piece) }
+    }
+  }
+}
+
+// A new plan is the best that its own database's catalog allows, as that's saved with it.
+spec fn State.offers_best_plans(self, before: State) -> Bool {
+  every database: Name {
+    if @restores.row(database) is some(restore)
+        and before.restores.row(database)?.plan != restore.plan {
+      any entries: List<Entry> {
+        @catalog.is_listed_in(database, entries) and restore.has_best_plan(entries)
+      }
     }
   }
 }
