@@ -25,8 +25,8 @@
 - Logs may overlap each other and the backups. Only a log can be stopped partway, so a full or
   partial backup dated after a requested time is never used.
 - A time later than every piece can only be settled for, since nobody knows what happened by then.
-- A time needs its zone, and may be as fine as a microsecond. `BEFORE` means one microsecond, or one
-  transaction, earlier.
+- A time needs its zone, may be as fine as a microsecond, and can't be in a leap second. `BEFORE`
+  means one microsecond, or one transaction, earlier.
 - Every new route needs confirming, even one that still reaches the moment.
 - `SETTLE` is refused if a later moment has come within reach since the plan was made.
 - A database has one restore at a time, which any connection may carry on. `PLAN` replaces one that

@@ -144,14 +144,25 @@ fn parse_transaction(word: Str) -> Transaction {
   word.parse_digits(10) else fail Rejection.bad_value("a transaction number")
 }
 
-// A finer time than a Moment holds is refused, since rounding could move a piece across a target.
+const decimal_digits = ascii_set("0123456789")
+const seconds_at = "2027-01-08T02:47:".size
+
+// A time that a Moment can't hold is refused, since rounding could move a piece across a target.
 fn parse_time(word: Str) -> Moment {
   exact = time.Timestamp.parse(word) catch _ {
     fail Rejection.bad_value("a time with its zone, such as 2027-01-08T02:47:00Z")
   }
 
-  if time.Timestamp.of(exact.moment()) != exact {
+  // A Timestamp has already lost any digits after the ninth, so those are read from the text.
+  fraction = word.cut('.').1 else ""
+  digits = fraction[..fraction.skip(0, decimal_digits)].trim_end_chars("0")
+  if exact.to_parts().1 % 1_000 != 0 or digits.size > 9 {
     fail Rejection.bad_value("a time in whole microseconds")
+  }
+
+  // It also takes a leap second for the second after it.
+  if word[seconds_at..].starts_with("60") {
+    fail Rejection.bad_value("a time that isn't in a leap second")
   }
 
   exact.moment()
