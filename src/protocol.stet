@@ -48,7 +48,39 @@ pub const forms: List<(Text, Text)> = [
   ("QUIT", "disconnect"),
 ]
 
+// The word spells the transaction, or the microsecond, that's `offset` after the target.
+pub spec fn spells(word: [u8], target: Target, offset: Int) -> Bool {
+  match target {
+    :transaction(number) => word.first() == '#' and parsed_int(word[1..]) == number + offset
+    :time(moment) => time.parsed_timestamp(word) is some((seconds, nanos, _))
+      and seconds * 1_000_000_000 + nanos == (moment.micros() + offset) * 1_000
+  }
+}
+
+spec fn is_keyword(word: [u8], keyword: [u8]) -> Bool {
+  word.size == keyword.size and every at, letter in word { letter.upper_ascii() == keyword[at] }
+}
+
 pub fn parse(line: [u8]) -> Request {
+  // AT includes the very moment that was typed, and BEFORE leaves out just that.
+  claim if succeeds and result is :command(database, :plan(target)) {
+    line.utf8_lossy().word_list() is [_, name, bound, moment]
+      and name == database
+      and if is_keyword(bound, "AT") {
+        spells(moment, target, offset: 0)
+      } else {
+        is_keyword(bound, "BEFORE") and spells(moment, target, offset: 1)
+      }
+  }
+
+  // Only the word SETTLE settles, and only for the plan that it names.
+  claim if succeeds and result is :command(database, :confirm(number, consent)) {
+    line.utf8_lossy().word_list() is [verb, name, plan]
+      and name == database
+      and parsed_int(plan) == number
+      and is_keyword(verb, if consent is :settle { "SETTLE" } else { "CONFIRM" })
+  }
+
   text = line.utf8_lossy()
   words = text.words().list()
   verb = (words.first() else fail Rejection.unknown_command).upper_ascii()
@@ -120,6 +152,9 @@ fn piece_of(name: Str, kind: Kind, last_word: Str, as_of: Str, load_time: Str) -
 
 // A transaction needs its #, so that 0247 can't be meant as a time and taken for one.
 fn parse_target(word: Str) -> Target {
+  claim if succeeds { spells(word, result, offset: 0) }
+  claim if succeeds and result is :time(_) { time.is_valid_timestamp(word) }
+
   digits = word.strip_prefix("#") else return :time(parse_time(word))
   :transaction(parse_transaction(digits))
 }

@@ -27,6 +27,28 @@ test "a value that's malformed or out of range is refused" {
   expect parse("ADD shop {fields}") fails :bad_value(_)
 }
 
+test "any transaction can be asked for, and BEFORE leaves it out" (number: Transaction) {
+  expect parse("plan shop at #{number}") == :command("shop", :plan(:transaction(number)))
+  if number == 0 {
+    expect parse("PLAN shop BEFORE #0") fails :bad_value(_)
+  } else {
+    expect parse("PLAN shop Before #{number}") == :command("shop", :plan(:transaction(number - 1)))
+  }
+}
+
+// The years 0 to 9999, which are all that can be typed.
+type Micros = Int where -62_167_219_200_000_000 <= it < 253_402_300_800_000_000
+
+test "any time can be asked for in any zone, and BEFORE leaves it out" (
+  micros: Micros,
+  zone: time.Offset,
+) {
+  moment = Moment.epoch() + 1us * micros
+  word = time.Timestamp.of(moment).format_with_offset(zone)
+  expect parse("PLAN shop AT {word}") == :command("shop", :plan(:time(moment)))
+  expect parse("PLAN shop BEFORE {word}") == :command("shop", :plan(:time(moment - 1us)))
+}
+
 test "a time that would be read as another one is refused" {
   moment = each(
     "2016-12-31T23:59:60.5Z",
@@ -43,6 +65,8 @@ test "zeros may follow the microseconds" {
     == :command("shop", :plan(:time(Moment.epoch() + 1us)))
 }
 
+expect parse("DATABASES shop") == :query(:databases("shop"))
+expect parse("LIST shop a") == :query(:list("shop", "a"))
 expect parse("ADD shop FULL a") fails :usage(_)
 expect parse("quit now") fails :usage("QUIT")
 expect parse("EHLO there") fails :unknown_command
