@@ -46,6 +46,15 @@ pub fn run(edit state: State, database: Name, command: Command) -> Reply {
     }
   }
 
+  // A command that changes a restore shows it as it's saved, after a line about any damage.
+  claim if succeeds
+      and state.restores.row(database) is some(restore)
+      and (old state).restores.row(database) != restore {
+    shown = wording.show_restore(database, restore)
+    result.summary == shown.summary
+      and result.details.last_items(shown.details.size) == shown.details
+  }
+
   match command {
     :add(piece) => {
       state.catalog.add(database, piece)

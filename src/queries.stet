@@ -8,6 +8,10 @@ import ./wording
 const page_size = 100
 
 pub fn run(state: State, query: Query) -> Reply {
+  claim if query is :status(database) and state.restores.row(database) is some(restore) {
+    succeeds and result == wording.show_restore(database, restore)
+  }
+
   match query {
     :databases(after) => list_databases(state, after)
     :list(database, after) => list_pieces(state, database, after)

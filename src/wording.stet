@@ -4,19 +4,37 @@ import ./catalog { Entry }
 import ./chain { Chain, Target }
 import ./piece { Name, Piece }
 import ./plan { Plan }
+import ./protocol { spells }
 import ./reply { Reply }
 import ./restore { Restore }
 
 // A long plan is shown as this many steps from each end.
 const steps_per_end = 20
 
-fn show_time(moment: Moment) -> Text { "{time.Timestamp.of(moment)}" }
+fn show_time(moment: Moment) -> Text {
+  claim if can_be_spelled(:time(moment)) { spells(result, :time(moment), offset: 0) }
+
+  exact = time.Timestamp.of(moment)
+  text = exact.text()
+  prove time.Timestamp.parse(text) == exact
+  text
+}
 
 fn show_duration(length: Duration) -> Text {
   time.format_duration(length).replace("m0s", "m").replace("h0m", "h")
 }
 
+// A time outside the years 0 to 9999 has no spelling. No piece can have one, so no chain ends
+// there.
+spec fn can_be_spelled(target: Target) -> Bool {
+  if target is :time(moment) {
+    -62_167_219_200_000_000 <= moment.micros() < 253_402_300_800_000_000
+  }
+}
+
 fn show_target(target: Target) -> Text {
+  claim if can_be_spelled(target) { spells(result, target, offset: 0) }
+
   match target {
     :transaction(number) => "#{number}"
     :time(moment) => show_time(moment)
@@ -41,6 +59,24 @@ pub fn show_entry(entry: Entry) -> Text {
 
 // Says where a restore stands, and ends with what to send next.
 pub fn show_restore(database: Name, restore: Restore) -> Reply {
+  // A confirmed plan shows the very next step, or else where it ended.
+  claim if restore.is_confirmed and restore.plan.reach is not :nowhere {
+    if restore.done < restore.plan.chain.pieces.size {
+      result.details is [_, line] and gives_step(line, restore.plan.chain, restore.done)
+    } else {
+      result.summary == "finished: {database} is restored through {show_end(restore.plan)}."
+    }
+  }
+
+  // A proposal begins with where it ends, and a short one warns of the loss.
+  claim if not restore.is_confirmed and restore.plan.reach is not :nowhere {
+    result.details.first()
+        == "Plan {restore.plan.number} restores {database} through {show_end(restore.plan)}."
+      and if restore.plan.reach is :earlier(_, _) {
+        result.summary.starts_with("earlier: Anything later will be LOST.")
+      }
+  }
+
   plan = restore.plan
   if plan.reach is :nowhere { return show_dead_end(database) }
   if not restore.is_confirmed { return show_proposal(database, restore) }
@@ -99,6 +135,11 @@ fn show_proposal(database: Name, restore: Restore) -> Reply {
 }
 
 fn show_end(plan: Plan) -> Text {
+  claim if plan.reach is :exact { result == "{show_target(plan.chain.target)}, as requested" }
+  claim if plan.reach is :earlier(last, as_of) {
+    result.starts_with("#{last} ({show_target(:time(as_of))}), SHORT")
+  }
+
   requested = show_target(plan.chain.target)
   match plan.reach {
     :exact => "{requested}, as requested"
@@ -114,6 +155,10 @@ fn show_work(pieces: [Piece]) -> Text {
 }
 
 fn show_steps(chain: Chain, from: Size) -> List<Text> {
+  claim every line in result {
+    line == "..." or any at in from..chain.pieces.size { gives_step(line, chain, at) }
+  }
+
   var lines = List<Text>()
   for at in from..chain.pieces.size {
     if at < from + steps_per_end or at >= chain.pieces.size - steps_per_end {
@@ -126,7 +171,34 @@ fn show_steps(chain: Chain, from: Size) -> List<Text> {
   lines
 }
 
+// The line names the piece and its base, or where its replay starts and stops. This goes by the
+// pieces and the target, and not by `Chain.action`.
+spec fn gives_step(line: [u8], chain: Chain, at: Int) -> Bool {
+  piece = chain.pieces.get(at) else return false
+  previous = chain.pieces.get(at - 1)
+    else return line.starts_with("1. Replace the database with full backup {piece.name} (")
+  if piece.kind is :partial(_) {
+    return line.starts_with("2. Apply partial backup {piece.name} on top of {previous.name} (")
+  }
+
+  from = previous.last + 1
+  holds_too_much = match chain.target {
+    :transaction(number) => piece.last > number
+    :time(moment) => piece.as_of > moment
+  }
+
+  if holds_too_much {
+    line.starts_with(
+      "{at + 1}. Replay log {piece.name} from #{from} through {show_target(chain.target)} and STOP there ("
+    )
+  } else {
+    line.starts_with("{at + 1}. Replay log {piece.name} from #{from} through #{piece.last} (")
+  }
+}
+
 fn show_step(chain: Chain, at: Int) -> Text {
+  claim gives_step(result, chain, at)
+
   piece = chain.pieces[at]
   instruction = match (chain.action(at), piece.kind) {
     (:load_whole, :partial(base)) => "Apply partial backup {piece.name} on top of {base}"
