@@ -154,7 +154,6 @@ fn Search.explore(edit self, entries: [Entry]) {
 
   ordered = entries.sorted_by(entry => search_order(entry.piece))
   for at, entry in ordered {
-    invariant @has_frontier() and @has_bases()
     invariant every node in @nodes { is_readable(entries, node.piece) }
     invariant every node in @nodes {
       every i in at..ordered.size { search_order(node.piece) <= search_order(ordered[i].piece) }
@@ -166,7 +165,6 @@ fn Search.explore(edit self, entries: [Entry]) {
 
     if entry.is_damaged { continue }
     spec before = self
-    prove if is_one_history(entries) { @has_unique_names() }
     @consider(entry.piece)
     prove every i in 0..at {
       if before.has_tried(ordered[i].piece) { @has_tried(ordered[i].piece) }

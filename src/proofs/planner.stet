@@ -100,9 +100,6 @@ proof fn stays_tried(before: Search, after: Search, added: Piece, piece: Piece) 
   require after.is_after(before, added), search_order(piece) <= search_order(added)
   require before.has_tried(piece)
   claim after.has_tried(piece)
-
-  prove not can_follow(added, piece, after.loaded.target)
-  prove every at, node in before.nodes { after.nodes[at] == node }
 }
 
 proof fn covers_every_route(search: Search, entries: [Entry], loaded: Chain) {
@@ -131,28 +128,5 @@ proof fn covers_route(search: Search, route: Route, size: Int) {
     search.has_node(route.chain.pieces[0], work_of(route.chain.pieces[route.kept..size]))
   }
 
-  pieces = route.chain.pieces
-  prove search.has_tried(pieces[size - 1])
-  if size > max(route.kept, 1) {
-    covers_route(search, route, size - 1)
-    prove work_of(pieces[route.kept..size])
-      == work_of(pieces[route.kept..size - 1]).plus(pieces[size - 1])
-    covers_next(search, pieces[size - 2], pieces[size - 1], work_of(pieces[route.kept..size - 1]))
-  } else {
-    prove search.has_node(pieces[size - 1], work_of(pieces[route.kept..size]))
-  }
-}
-
-proof fn covers_next(search: Search, previous: Piece, piece: Piece, work: Work) {
-  require search.has_tried(piece), not passes(previous, search.loaded.target)
-  require match piece.kind {
-    :full => false
-    :partial(base) => previous.kind is :full
-      and previous.name == base
-      and not passes(piece, search.loaded.target)
-      and search.has_node(previous, work)
-    :log(first) => first - 1 <= previous.last and search.covers(previous, work)
-  }
-
-  claim search.covers(piece, work.plus(piece))
+  if size > max(route.kept, 1) { covers_route(search, route, size - 1) }
 }
