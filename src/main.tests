@@ -245,16 +245,40 @@ test "a step that can't be saved isn't counted" {
   })
 }
 
+fn has_new_plan() -> Bool {
+  status = send("bob", "STATUS shop")
+  if status.ends_with("send CONFIRM shop 2") { return true }
+  expect status.ends_with("send DONE shop diff")
+  false
+}
+
+// A report that got no reply may still be on its way to the disk, and land between two reads. But
+// once it's acknowledged, or any of it is seen, each later read has to show it.
+fn expect_saved_together(reply: Str) {
+  seen = [
+    reply.contains("OK "),
+    has_new_plan(),
+    send("bob", "LIST shop").contains("DAMAGED"),
+    has_new_plan(),
+  ]
+  expect seen.is_sorted()
+}
+
 test "whatever fails, a report of damage and its new plan are saved together" {
   with_server(() => {
     send_all(begin_shop)
-    reply = simulate(() => send("ann", "DAMAGED shop diff"))
-    status = send("bob", "STATUS shop")
-    if send("bob", "LIST shop").contains("DAMAGED") {
-      expect status.ends_with("send CONFIRM shop 2")
-    } else {
-      expect status.ends_with("send DONE shop diff") and not reply.contains("OK ")
-    }
+    expect_saved_together(simulate(() => send("ann", "DAMAGED shop diff")))
+  })
+}
+
+test "a report is saved whole when its connection is reset during a slow flush" {
+  with_server(() => {
+    send_all(begin_shop)
+    reply = simulate(
+      replay: "random_fault(step, 1), random_fault(step, 2), random_fault(step, 8), order(3740919648), dice(398359)",
+      () => send("ann", "DAMAGED shop diff"),
+    )
+    expect_saved_together(reply)
   })
 }
 
