@@ -6,6 +6,9 @@
 - **What happens to transaction numbers after a restore?** A restored database may use them again,
   and the catalog can't tell two such histories apart. We assume one history for each database
   name, so backups taken after a restore go under a new name.
+- **May two pieces have the same date, but different last transactions?** We allow it, since dates
+  may be coarse, and a restore `AT` that date then needs the further one. But if the further one is
+  added after the plan was made, that plan still says "as requested" until `REPLAN`.
 - **Who may use the console?** The spec names no accounts. There's no sign-in, and the server
   listens only on the loopback address.
 
@@ -15,9 +18,14 @@
 3. The database that I restore never goes past the moment that I asked for.
 4. I'm led only through a plan that I confirmed, and I never end up at an earlier moment unless I
    agreed to that very plan.
-5. Once I report a piece as damaged, I'm not sent to it again.
+5. Once I report a piece as damaged, I'm not sent to it again. Nor am I sent to one that has left
+   the catalog.
 6. I'm offered the quickest chain to my moment or, if there's none, to the latest one in reach.
 7. Nothing that the console has acknowledged is lost if my connection or the server goes down.
+8. In my database's catalog, later transactions never have an earlier time, and a full backup stays,
+   unaltered, for as long as a partial backup names it.
+9. A plan's number is never used twice.
+10. A short plan tells me the transaction that I'll really end at, and its time.
 
 ## Other rules
 - The quickest chain has the least total load time, and then the fewest steps. A log counts in full
@@ -34,7 +42,7 @@
 - A piece stays marked as damaged for later restores too. If it was loaded already, the new plan
   starts over. Once a plan that starts over is confirmed, what was loaded counts as gone.
 - A step that was under way when its plan was replaced can still be reported as `DONE`, which leads
-  to a new proposal.
+  to a new proposal. Confirming the new plan instead says that the step wasn't begun.
 - `ADD` refuses a partial backup whose base isn't an earlier full backup in the catalog, and a piece
   that would give later transactions an earlier time.
 - `FORGET` refuses the base of a partial backup, and a piece of an unfinished restore.
