@@ -171,6 +171,33 @@ test "nobody settles for an earlier moment once the missing log has turned up" {
   })
 }
 
+// The log fri has the same date as this moment, and so does tail, which goes further.
+const plan_at_fri = "PLAN shop AT 2027-01-08T03:00:00Z"
+const add_tail = "ADD shop LOG tail 4001 4100 2027-01-08T03:00:00Z 1m"
+
+test "a plan is off once a new piece shows that it stops short of the moment" {
+  with_server(() => {
+    send_all([add_shop, plan_at_fri])
+    if each(false, true) {
+      send_all(["CONFIRM shop 1", "DONE shop sun", "DONE shop diff"])
+    }
+
+    send_all([add_tail])
+    expect send("bob", "CONFIRM shop 1").starts_with("ERR stale:")
+    offer = send("bob", "STATUS shop")
+    expect offer.contains("4. Replay log tail from #4001 through #4100 (")
+    expect offer.ends_with("send CONFIRM shop 2")
+  })
+}
+
+test "a restore that turns out to be short has to be settled for" {
+  with_server(() => {
+    send_all([add_shop, plan_at_fri, "CONFIRM shop 1", "DONE shop sun", "DONE shop diff"])
+    send_all(["ADD shop LOG after_gap 4050 4100 2027-01-08T03:00:00Z 1m"])
+    expect send("ann", "DONE shop fri").ends_with("send SETTLE shop 3")
+  })
+}
+
 test "a piece can be forgotten unless a restore or a partial backup needs it" {
   with_server(() => {
     send_all(begin_shop)
