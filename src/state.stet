@@ -47,6 +47,10 @@ pub State is saved_state.Stored {
         after.has_readable_routes()
       }
 
+      proved require if before.catalog.is_valid() and before.hides_no_loss() {
+        after.hides_no_loss()
+      }
+
       proved require if before.catalog.is_valid() { after.offers_best_plans(before) }
       proved require if before.catalog.is_valid() { after.settles_only_for_latest(before) }
       proved require if before.has_unique_numbers() { after.has_unique_numbers() }
@@ -61,6 +65,23 @@ spec fn State.has_readable_routes(self) -> Bool {
     if @restores.row(database) is some(restore) and not restore.is_finished() {
       every piece in restore.plan.chain.pieces { @catalog.can_read(database, piece) }
         and if restore.current_piece() is some(piece) { @catalog.can_read(database, piece) }
+    }
+  }
+}
+
+// An unfinished restore never says "as requested" while the catalog, as it is now, lists a piece
+// from within its moment that gets further than it does.
+spec fn State.hides_no_loss(self) -> Bool {
+  every database: Name, name: Name {
+    if @restores.row(database) is some(restore)
+        and not restore.is_finished()
+        and restore.plan.reach is :exact
+        and @catalog.row(database, name) is some(entry) {
+      restore.plan.chain.pieces.last() is some(end)
+        and (entry.piece.last <= end.last or match restore.plan.chain.target {
+          :transaction(number) => entry.piece.last > number
+          :time(moment) => entry.piece.as_of > moment
+        })
     }
   }
 }
@@ -105,6 +126,7 @@ spec fn State.has_unique_numbers(self) -> Bool {
 pub proof fn new_state_is_valid() {
   claim State().catalog.is_valid()
     and State().has_readable_routes()
+    and State().hides_no_loss()
     and State().has_unique_numbers()
 }
 
