@@ -7,8 +7,9 @@
   and the catalog can't tell two such histories apart. We assume one history for each database
   name, so backups taken after a restore go under a new name.
 - **May two pieces have the same date, but different last transactions?** We allow it, since dates
-  may be coarse, and a restore `AT` that date then needs the further one. But if the further one is
-  added after the plan was made, that plan still says "as requested" until `REPLAN`.
+  may be coarse, and a restore `AT` that date then needs the further one. But until that one is
+  in the catalog, a plan that ends with the other says "as requested". The alternative is to call a
+  plan exact only once a piece is dated after its moment, and to ask for `SETTLE` otherwise.
 - **Who may use the console?** The spec names no accounts. There's no sign-in, and the server
   listens only on the loopback address.
 
@@ -45,6 +46,8 @@
   to a new proposal. Confirming the new plan instead says that the step wasn't begun.
 - `ADD` refuses a partial backup whose base isn't an earlier full backup in the catalog, and a piece
   that would give later transactions an earlier time.
+- If an added piece shows that a plan which says "as requested" falls short, that plan is off, and
+  `ADD` replies with a new one. For a finished restore, `ADD` only points it out.
 - `FORGET` refuses the base of a partial backup, and a piece of an unfinished restore.
 - Keywords may be in either case, but names are exact. Blank lines are ignored.
 - A connection is closed if its first line isn't a command, if a line is over 1,024 bytes, or after

@@ -1,6 +1,6 @@
 // The requests that write. Each edits a draft of the State, which is discarded if it's refused.
 import ./chain { Target }
-import ./piece { Name }
+import ./piece { Name, Piece }
 import ./protocol { Command }
 import ./rejection { Rejection }
 import ./reply { Reply }
@@ -46,7 +46,8 @@ pub fn run(edit state: State, database: Name, command: Command) -> Reply {
     }
   }
 
-  // A command that changes a restore shows it as it's saved, after a line about any damage.
+  // A command that changes a restore shows it as it's saved, after a line about why any plan is
+  // off.
   claim if succeeds
       and state.restores.row(database) is some(restore)
       and (old state).restores.row(database) != restore {
@@ -56,10 +57,7 @@ pub fn run(edit state: State, database: Name, command: Command) -> Reply {
   }
 
   match command {
-    :add(piece) => {
-      state.catalog.add(database, piece)
-      Reply("added: {piece.name}")
-    }
+    :add(piece) => add(edit state, database, piece)
     :forget(name) => forget(edit state, database, name)
     :plan(target) => propose(edit state, database, target)
     :confirm(number, consent) => confirm(edit state, database, number, consent)
@@ -91,6 +89,35 @@ pub fn run(edit state: State, database: Name, command: Command) -> Reply {
       Reply("canceled: {done.with_noun("piece", "pieces")} had been loaded into {database}.")
     }
   }
+}
+
+fn add(edit state: State, database: Name, piece: Piece) -> Reply {
+  claim if succeeds and (old state).catalog.is_valid() and (old state).has_readable_routes() {
+    state.has_readable_routes()
+  }
+
+  claim if succeeds and (old state).catalog.is_valid() and (old state).hides_no_loss() {
+    state.hides_no_loss()
+  }
+
+  state.catalog.add(database, piece)
+  var reply = Reply("added: {piece.name}")
+  if state.restores.read(database, restore => restore.plan.is_disproved_by(piece)) != true {
+    return reply
+  }
+
+  restore = state.restore_of(database)
+  if restore.is_finished() {
+    reply.details.push("The last restore missed some of it, though that's within its moment.")
+  } else {
+    reply = replan(edit state, database)
+    reply.details.insert(
+      0,
+      "{piece.name} is added. It shows that plan {restore.plan.number} falls short, so that's off.",
+    )
+  }
+
+  reply
 }
 
 fn forget(edit state: State, database: Name, name: Name) -> Reply {

@@ -198,6 +198,17 @@ test "a restore that turns out to be short has to be settled for" {
   })
 }
 
+test "a piece from within a finished restore's moment is pointed out, and changes nothing" {
+  with_server(() => {
+    send_all([add_shop, plan_at_fri, "CONFIRM shop 1", "DONE shop sun", "DONE shop diff"])
+    finished = send("ann", "DONE shop fri")
+    expect send("bob", add_tail).starts_with("  The last restore missed some of it")
+    expect send("bob", "ADD shop LOG sat 4101 4200 2027-01-08T03:00:00.000001Z 1m")
+      == "OK added: sat"
+    expect send("ann", "STATUS shop") == finished
+  })
+}
+
 test "a piece can be forgotten unless a restore or a partial backup needs it" {
   with_server(() => {
     send_all(begin_shop)

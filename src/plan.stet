@@ -1,7 +1,8 @@
 // What's put to the technician for confirmation.
 import bytes { Bytes }
 import ./catalog { Entry }
-import ./chain { Chain }
+import ./chain { Chain, passes }
+import ./piece { Piece }
 import ./planner { Route }
 import ./reach { Reach, reach_of }
 
@@ -20,4 +21,13 @@ pub fn Plan.new(number: Int, entries: [Entry], loaded: Chain) -> Plan {
 
   Route { chain, kept } = planner.quickest_route(entries, loaded)
   Plan { number, reach: reach_of(entries, chain), chain, kept }
+}
+
+// Whether a new piece shows that a plan which was said to reach its moment doesn't, as one with the
+// same date and a later transaction does.
+pub fn Plan.is_disproved_by(self, piece: Piece) -> Bool {
+  @reach is :exact
+    and @chain.pieces.last() is some(end)
+    and piece.last > end.last
+    and not passes(piece, @chain.target)
 }

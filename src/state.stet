@@ -60,7 +60,7 @@ pub State is saved_state.Stored {
 
 // No unfinished restore leads to a piece that's damaged or has left the catalog, either by its plan
 // or by the step in hand.
-spec fn State.has_readable_routes(self) -> Bool {
+pub spec fn State.has_readable_routes(self) -> Bool {
   every database: Name {
     if @restores.row(database) is some(restore) and not restore.is_finished() {
       every piece in restore.plan.chain.pieces { @catalog.can_read(database, piece) }
@@ -71,17 +71,17 @@ spec fn State.has_readable_routes(self) -> Bool {
 
 // An unfinished restore never says "as requested" while the catalog, as it is now, lists a piece
 // from within its moment that gets further than it does.
-spec fn State.hides_no_loss(self) -> Bool {
+pub spec fn State.hides_no_loss(self) -> Bool {
   every database: Name, name: Name {
     if @restores.row(database) is some(restore)
         and not restore.is_finished()
         and restore.plan.reach is :exact
+        and restore.plan.chain.pieces.last() is some(end)
         and @catalog.row(database, name) is some(entry) {
-      restore.plan.chain.pieces.last() is some(end)
-        and (entry.piece.last <= end.last or match restore.plan.chain.target {
-          :transaction(number) => entry.piece.last > number
-          :time(moment) => entry.piece.as_of > moment
-        })
+      entry.piece.last <= end.last or match restore.plan.chain.target {
+        :transaction(number) => entry.piece.last > number
+        :time(moment) => entry.piece.as_of > moment
+      }
     }
   }
 }
