@@ -145,6 +145,19 @@ test "damage that's off the route changes nothing, and damage ahead keeps the st
   })
 }
 
+test "a technician who loaded a step of a plan that's off isn't just sent on to the next" {
+  with_server(() => {
+    send_all(begin_shop)
+
+    // While Ann loads diff, Bob takes it out of the plan, which now replays mon straight onto sun.
+    send_all(["DAMAGED shop diff"])
+    if each(true, false) { send_all(["CONFIRM shop 2"]) }
+    refusal = send("ann", "DONE shop diff")
+    expect refusal.starts_with("ERR order:") and refusal.contains("RESTART")
+    expect send("ann", "RESTART shop").contains("1. Replace the database with full backup sun")
+  })
+}
+
 test "a restore with nothing to start from waits for a readable full backup" {
   with_server(() => {
     send_all(begin_shop)
