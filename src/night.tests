@@ -27,10 +27,10 @@ fn Job.has_begun(self) -> Bool { @in_hand is not none or not @loaded.is_empty() 
 
 fn Job.needs(self, name: Name) -> Bool {
   not @is_finished()
-    and (@in_hand?.name == name
-      or @steps.any(step => step.name == name)
-      or @loaded.any(piece => piece.name == name))
+    and (@in_hand?.name == name or @steps.any(step => step.name == name) or @has_loaded(name))
 }
+
+fn Job.has_loaded(self, name: Name) -> Bool { @loaded.any(piece => piece.name == name) }
 
 // One database. Its world's entries are the ones that the console has accepted.
 data Site { name: Name, world: World, job: Job? = none }
@@ -287,6 +287,13 @@ fn Night.try_command(edit self, at: Int, command: Command, send: fn(Str) -> Text
   reply = send(type_command(site.name, command, says_before: @rng.below(2) == 0))
   if site.refusal(command) is some(word) {
     expect reply.starts_with("ERR {word}:")
+
+    // If a piece went in that the console doesn't count, no step that it gives is safe. But a line
+    // that's sent twice is no reason to start over.
+    if command is :done(name) and site.job is some(job) {
+      expect reply.contains("RESTART") == not job.has_loaded(name)
+    }
+
     return
   }
 
