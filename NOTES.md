@@ -10,6 +10,10 @@
   may be coarse, and a restore `AT` that date then needs the further one. But until that one is
   in the catalog, a plan that ends with the other says "as requested". The alternative is to call a
   plan exact only once a piece is dated after its moment, and to ask for `SETTLE` otherwise.
+- **May a new plan be confirmed while a colleague is still on a step of the old one?** We allow it.
+  The proposal says to finish that step first, and its late `DONE` gets a warning to start over, but
+  nothing stops the restore. The alternative is a command that declares the step unbegun, without
+  which `CONFIRM` and `SETTLE` would be refused.
 - **Who may use the console?** The spec names no accounts. There's no sign-in, and the server
   listens only on the loopback address.
 
@@ -44,6 +48,8 @@
   starts over. Once a plan that starts over is confirmed, what was loaded counts as gone.
 - A step that was under way when its plan was replaced can still be reported as `DONE`, which leads
   to a new proposal. Confirming the new plan instead says that the step wasn't begun.
+- `DONE` of a piece that's neither the current step nor loaded is refused, with a warning to start
+  over if any of it went in.
 - `ADD` refuses a partial backup whose base isn't an earlier full backup in the catalog, and a piece
   that would give later transactions an earlier time.
 - If an added piece shows that a plan which says "as requested" falls short, that plan is off, and

@@ -24,6 +24,7 @@ pub type Rejection =
   | no_step
   | finished
   | wrong_piece(expected: Name)
+  | out_of_turn(Name)
 
 // A word for scripts, and then a sentence for people.
 pub fn Rejection.explain(self) -> Text {
@@ -52,5 +53,8 @@ pub fn Rejection.explain(self) -> Text {
     :no_step => "order: No step is under way. STATUS shows what to do."
     :finished => "finished: That restore is over. Begin another with PLAN."
     :wrong_piece(name) => "order: The current step is {name}."
+    :out_of_turn(name) =>
+      "order: {name} isn't the current step. If any of it went in, the plan isn't safe, so"
+        + " start over with RESTART, or with PLAN if it's finished. Otherwise see STATUS."
   }
 }

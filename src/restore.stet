@@ -123,14 +123,22 @@ pub fn Restore.finish_step(edit self, name: Name) {
     == (@is_confirmed and (old self).current_piece() is some(piece) and piece.name == name)
   claim @done == old @done + if succeeds { 1 } else { 0 }
 
-  if not @is_confirmed { fail Rejection.no_step }
   @check_is_current(name)
+  if not @is_confirmed { fail Rejection.no_step }
   @done += 1
 }
 
 fn Restore.check_is_current(self, name: Name) {
-  current = @current_piece() else fail Rejection.no_step
-  if current.name != name { fail Rejection.wrong_piece(current.name) }
+  current = @current_piece()
+  if current?.name == name { return }
+
+  // The piece may have gone in under a plan that's since been replaced.
+  if not @approved.pieces[..@done].any(piece => piece.name == name) {
+    fail Rejection.out_of_turn(name)
+  }
+
+  if current is some(piece) { fail Rejection.wrong_piece(piece.name) }
+  fail Rejection.no_step
 }
 
 // ## Replanning

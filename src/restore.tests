@@ -7,14 +7,15 @@ fn proposed(target: Transaction) -> Restore { Restore(1, entries_of(week), :tran
 
 test "steps begin after confirmation, and go in order" {
   var restore = proposed(35)
-  expect restore.finish_step("f") fails :no_step
-  expect restore.finish_interrupted_step("f", 2, entries_of(week)) fails :no_step
+  expect restore.finish_step("f") fails :out_of_turn("f")
+  expect restore.finish_interrupted_step("f", 2, entries_of(week)) fails :out_of_turn("f")
   expect restore.confirm(2, :confirm) fails :stale_plan
   expect restore.confirm(1, :settle) fails :nothing_to_settle(1)
   restore.confirm(1, :confirm)
   restore.finish_step("f")
   expect restore.confirm(1, :confirm) fails :already_confirmed
-  expect restore.finish_step(each("f", "c")) fails :wrong_piece("p")
+  expect restore.finish_step("f") fails :wrong_piece("p")
+  expect restore.finish_step("c") fails :out_of_turn("c")
   restore.finish_step("p")
   expect not restore.is_finished()
   restore.finish_step("c")
