@@ -235,6 +235,15 @@ test "a piece can be forgotten unless a restore or a partial backup needs it" {
   })
 }
 
+test "damage casts doubt on a finished restore only if that used the very piece" {
+  with_server(() => {
+    send_all(begin_shop + ["DONE shop diff", "DONE shop fri"])
+    expect send("bob", "DAMAGED shop fri").starts_with("  The last restore used it.")
+    send_all(["FORGET shop fri", "ADD shop LOG fri 9001 9500 2027-01-15T03:00:00Z 15m"])
+    expect send("bob", "DAMAGED shop fri") == "OK damaged: No plan will use fri."
+  })
+}
+
 // ## Races and failures
 
 test "when two technicians finish the same step at once, it counts once" {
