@@ -298,6 +298,11 @@ fn Night.try_command(edit self, at: Int, command: Command, send: fn(Str) -> Text
   }
 
   expect reply.contains("OK ")
+  if command is :damaged(name) and site.job is some(job) and site.piece(name) is some(piece) {
+    expect reply.contains("The last restore used it")
+      == (job.is_finished() and job.loaded.has(piece))
+  }
+
   if site.apply(command) and edit site.job is some(job) {
     @plans_made += 1
     job.read_plan(site.world, @plans_made, reply)
