@@ -105,7 +105,7 @@ pub spec fn Catalog.can_read(self, database: Name, piece: Piece) -> Bool {
 
 pub fn Catalog.count(self, database: Name) -> Int { @entries.count_under(database) }
 
-fn Catalog.entry(self, database: Name, name: Name) -> Entry {
+pub fn Catalog.entry(self, database: Name, name: Name) -> Entry {
   @entries.get((database, name)) else fail Rejection.no_piece(name)
 }
 

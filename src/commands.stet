@@ -167,14 +167,16 @@ fn report_damage(edit state: State, database: Name, name: Name) -> Reply {
   state.catalog.set_damaged(database, name, true)
   var reply = Reply("damaged: No plan will use {name}.")
   restore = state.restores.get(database) else return reply
-  match (restore.relies_on(name), restore.is_finished()) {
-    (true, false) => {
-      reply = replan(edit state, database)
-      reply.details.insert(0, "{name} is marked as damaged, so plan {restore.plan.number} is off.")
+  if restore.is_finished() {
+    // Its pieces may have been forgotten since, and their names used again.
+    if restore.plan.chain.pieces.has(state.catalog.entry(database, name).piece) {
+      reply.details.push("The last restore used it. If in doubt, PLAN that again.")
     }
-    (true, true) => reply.details.push("The last restore used it. If in doubt, PLAN that again.")
-    (false, false) => reply.details.push("Plan {restore.plan.number} doesn't need it, so carry on.")
-    (false, true) => {}
+  } else if restore.relies_on(name) {
+    reply = replan(edit state, database)
+    reply.details.insert(0, "{name} is marked as damaged, so plan {restore.plan.number} is off.")
+  } else {
+    reply.details.push("Plan {restore.plan.number} doesn't need it, so carry on.")
   }
 
   reply
