@@ -56,6 +56,27 @@ pub fn run(edit state: State, database: Name, command: Command) -> Reply {
       and result.details.last_items(shown.details.size) == shown.details
   }
 
+  // A command that carries a restore on never shows one that it didn't save.
+  claim if succeeds and command is :plan(_) | :confirm(_, _) | :done(_) | :replan | :restart {
+    state.restores.row(database) is some(restore)
+      and result == wording.show_restore(database, restore)
+  }
+
+  // Only DONE counts a piece as loaded, and just the one in hand. Only starting over discards any.
+  claim if succeeds and state.restores.row(database) is some(restore) {
+    if command is :plan(_) | :restart {
+      restore.loaded().is_empty()
+    } else {
+      (old state).restores.row(database) is some(was) and match command {
+        :done(name) => was.current_piece() is some(piece)
+          and piece.name == name
+          and restore.loaded() == was.loaded() + [piece]
+        :confirm(_, _) if was.plan.kept == 0 => restore.loaded().is_empty()
+        else => restore.loaded() == was.loaded()
+      }
+    }
+  }
+
   match command {
     :add(piece) => add(edit state, database, piece)
     :forget(name) => forget(edit state, database, name)

@@ -54,6 +54,9 @@ pub fn Restore.new(number: Int, entries: [Entry], target: Target) -> Restore {
 // The piece that the technician has been told to load.
 pub fn Restore.current_piece(self) -> Piece? { @approved.pieces.get(@done) }
 
+// The pieces that are on record as being in the database.
+pub spec fn Restore.loaded(self) -> List<Piece> { @approved.pieces[..@done] }
+
 pub fn Restore.is_finished(self) -> Bool { @is_confirmed and @done == @approved.pieces.size }
 
 pub fn Restore.is_under_way(self) -> Bool { not @approved.pieces.is_empty() and not @is_finished() }
