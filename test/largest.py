@@ -6,6 +6,7 @@ import socket
 import subprocess
 import time
 from concurrent.futures import ThreadPoolExecutor
+from contextlib import suppress
 
 PIECES = 50_000
 CLIENTS = 100
@@ -51,6 +52,14 @@ def piece(n):
     return f"LOG {name(n)} {10 * n - 9} {10 * n} {as_of} 30d"
 
 
+def data_size():
+    size = 0
+    for entry in os.scandir("data"):
+        with suppress(FileNotFoundError):  # An old log may be removed at any time.
+            size += entry.stat().st_size
+    return size
+
+
 def add_share(client):
     console = Console()
     for n in range(client, PIECES, CLIENTS):
@@ -73,7 +82,14 @@ try:
     ann.timed("DONE", name(0), "OK step:")
     assert "through #499980 (" in ann.timed("DAMAGED", name(PIECES - 1), "OK earlier:")
     ann.timed("SETTLE", 2, "OK step:")
-    step = ann.timed("DONE", name(1), "OK step:")
+    ann.timed("DONE", name(1), "OK step:")
+
+    # Steps mustn't fill the disk. This leaves room for the store to rewrite its log meanwhile.
+    size = data_size()
+    for n in range(2, 52):
+        step = ann.send(f"DONE {DB} {name(n)}", "OK step:")
+    growth = data_size() - size
+    assert growth < 150_000_000, f"50 steps took {growth} bytes of disk"
 
     server.kill()
     server.wait()
