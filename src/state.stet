@@ -54,6 +54,7 @@ pub State is saved_state.Stored {
       proved require if before.catalog.is_valid() { after.offers_best_plans(before) }
       proved require if before.catalog.is_valid() { after.settles_only_for_latest(before) }
       proved require if before.has_unique_numbers() { after.has_unique_numbers() }
+      proved require if before.has_unique_numbers() { after.saves_chains_sparingly(before) }
     }
   }
 }
@@ -119,6 +120,19 @@ spec fn State.has_unique_numbers(self) -> Bool {
       restore.plan.number <= @plans_made and every other: Name {
         other == database or @restores.row(other)?.plan.number != restore.plan.number
       }
+    }
+  }
+}
+
+// A chain may be long, so it's saved again only when its plan is replaced, confirmed or finished.
+// Doing that at each step would take the square of its length in disk.
+spec fn State.saves_chains_sparingly(self, before: State) -> Bool {
+  every database: Name {
+    if @restores.row(database) is some(now) and before.restores.row(database) is some(was) {
+      now == was
+        or now.plan != was.plan
+        or now.is_confirmed != was.is_confirmed
+        or now.is_finished()
     }
   }
 }
