@@ -12,22 +12,22 @@ pub fn run(edit state: State, database: Name, command: Command) -> Reply {
   // A command leaves every other database alone.
   claim every other: Name, name: Name {
     other == database
-      or (state.restores.row(other) == (old state).restores.row(other)
+      or (state.restore_row(other) == (old state).restore_row(other)
         and state.catalog.row(other, name) == (old state).catalog.row(other, name))
   }
 
   // A restore's moment is the one that PLAN was given, and no other command changes it.
-  claim if succeeds and state.restores.row(database) is some(restore) {
+  claim if succeeds and state.restore_row(database) is some(restore) {
     if command is :plan(target) {
       restore.plan.chain.target == target
     } else {
-      (old state).restores.row(database)?.plan.chain.target == restore.plan.chain.target
+      (old state).restore_row(database)?.plan.chain.target == restore.plan.chain.target
     }
   }
 
   // A plan is confirmed only by its own number, and a short one only by SETTLE.
-  claim if state.restores.row(database) is some(restore) and restore.is_confirmed {
-    (old state).restores.row(database) is some(was)
+  claim if state.restore_row(database) is some(restore) and restore.is_confirmed {
+    (old state).restore_row(database) is some(was)
       and was.plan == restore.plan
       and (was.is_confirmed
         or command
@@ -49,8 +49,8 @@ pub fn run(edit state: State, database: Name, command: Command) -> Reply {
   // A command that changes a restore shows it as it's saved, after a line about why any plan is
   // off.
   claim if succeeds
-      and state.restores.row(database) is some(restore)
-      and (old state).restores.row(database) != restore {
+      and state.restore_row(database) is some(restore)
+      and (old state).restore_row(database) != restore {
     shown = wording.show_restore(database, restore)
     result.summary == shown.summary
       and result.details.last_items(shown.details.size) == shown.details
@@ -58,16 +58,16 @@ pub fn run(edit state: State, database: Name, command: Command) -> Reply {
 
   // A command that carries a restore on never shows one that it didn't save.
   claim if succeeds and command is :plan(_) | :confirm(_, _) | :done(_) | :replan | :restart {
-    state.restores.row(database) is some(restore)
+    state.restore_row(database) is some(restore)
       and result == wording.show_restore(database, restore)
   }
 
   // Only DONE counts a piece as loaded, and just the one in hand. Only starting over discards any.
-  claim if succeeds and state.restores.row(database) is some(restore) {
+  claim if succeeds and state.restore_row(database) is some(restore) {
     if command is :plan(_) | :restart {
       restore.loaded().is_empty()
     } else {
-      (old state).restores.row(database) is some(was) and match command {
+      (old state).restore_row(database) is some(was) and match command {
         :done(name) => was.current_piece() is some(piece)
           and piece.name == name
           and restore.loaded() == was.loaded() + [piece]
@@ -106,7 +106,7 @@ pub fn run(edit state: State, database: Name, command: Command) -> Reply {
     }
     :cancel => {
       done = state.restore_of(database).done
-      state.restores.remove(database)
+      state.remove_restore(database)
       Reply("canceled: {done.with_noun("piece", "pieces")} had been loaded into {database}.")
     }
   }
@@ -123,10 +123,7 @@ fn add(edit state: State, database: Name, piece: Piece) -> Reply {
 
   state.catalog.add(database, piece)
   var reply = Reply("added: {piece.name}")
-  if state.restores.read(database, restore => restore.plan.is_disproved_by(piece)) != true {
-    return reply
-  }
-
+  if not state.has_plan_disproved_by(database, piece) { return reply }
   restore = state.restore_of(database)
   if restore.is_finished() {
     reply.details.push("The last restore missed some of it, though that's within its moment.")
@@ -142,19 +139,19 @@ fn add(edit state: State, database: Name, piece: Piece) -> Reply {
 }
 
 fn forget(edit state: State, database: Name, name: Name) -> Reply {
-  if state.restores.get(database) is some(restore)
+  if state.find_restore(database) is some(restore)
       and not restore.is_finished()
       and restore.relies_on(name) {
     fail Rejection.in_use(name)
   }
 
   state.catalog.forget(database, name)
-  if state.catalog.count(database) == 0 { state.restores.remove(database) }
+  if state.catalog.count(database) == 0 { state.remove_restore(database) }
   Reply("forgotten: {name}")
 }
 
 fn propose(edit state: State, database: Name, target: Target) -> Reply {
-  if state.restores.get(database) is some(previous) and previous.is_under_way() {
+  if state.find_restore(database) is some(previous) and previous.is_under_way() {
     fail Rejection.under_way(database)
   }
 
@@ -165,7 +162,7 @@ fn propose(edit state: State, database: Name, target: Target) -> Reply {
 
 fn confirm(edit state: State, database: Name, number: Int, consent: Consent) -> Reply {
   // Settling for the waiting plan is refused just when a later moment is in reach.
-  claim if (old state).restores.row(database) is some(waiting)
+  claim if (old state).restore_row(database) is some(waiting)
       and not waiting.is_confirmed
       and waiting.plan.number == number
       and waiting.plan.reach is :earlier(_, _)
@@ -187,7 +184,7 @@ fn confirm(edit state: State, database: Name, number: Int, consent: Consent) -> 
 fn report_damage(edit state: State, database: Name, name: Name) -> Reply {
   state.catalog.set_damaged(database, name, true)
   var reply = Reply("damaged: No plan will use {name}.")
-  restore = state.restores.get(database) else return reply
+  restore = state.find_restore(database) else return reply
   if restore.is_finished() {
     // Its pieces may have been forgotten since, and their names used again.
     if restore.plan.chain.pieces.has(state.catalog.entry(database, name).piece) {
@@ -211,6 +208,6 @@ fn replan(edit state: State, database: Name) -> Reply {
 
 fn save(edit state: State, database: Name, take restore: Restore) -> Reply {
   reply = wording.show_restore(database, restore)
-  state.restores.put(database, restore)
+  state.save_restore(database, restore)
   reply
 }

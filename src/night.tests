@@ -252,6 +252,13 @@ fn Site.expect_list(self, list: Str) {
     == @world.entries.map(entry => "{entry.piece.name} {entry.is_damaged}").sorted()
 }
 
+fn Site.expect_listed(self, databases: Str) {
+  line = databases.lines().first_where(line => line.starts_with("  {@name}:"))
+  is_restoring = @job is some(job) and job.has_begun() and not job.is_finished()
+  expect line?.ends_with("being restored")
+    == if @world.entries.is_empty() { none } else { is_restoring }
+}
+
 // ## A whole night
 
 pub type Night { rng: random.Rng, sites: List<Site> = [], plans_made: Int = 0 }
@@ -276,7 +283,9 @@ pub fn Night.take_turn(edit self, send: fn(Str) -> Text) {
   at = if @rng.below(4) == 0 { 1 } else { 0 }
   command = @sites[at].random_command(edit @rng)
   @try_command(at, command, send)
+  databases = send("DATABASES")
   for site in @sites {
+    site.expect_listed(databases)
     site.expect_status(send("STATUS {site.name}"))
     site.expect_list(send("LIST {site.name}"))
   }

@@ -8,7 +8,7 @@ import ./wording
 const page_size = 100
 
 pub fn run(state: State, query: Query) -> Reply {
-  claim if query is :status(database) and state.restores.row(database) is some(restore) {
+  claim if query is :status(database) and state.restore_row(database) is some(restore) {
     succeeds and result == wording.show_restore(database, restore)
   }
 
@@ -26,8 +26,7 @@ fn list_databases(state: State, after: Name?) -> Reply {
 
 fn show_database(state: State, name: Name) -> Text {
   line = "{name}: {state.catalog.count(name).with_noun("piece", "pieces")}"
-  is_under_way = state.restores.read(name, restore => restore.is_under_way()) else false
-  if is_under_way { "{line}, being restored" } else { line }
+  if state.is_restoring(name) { "{line}, being restored" } else { line }
 }
 
 fn list_pieces(state: State, database: Name, after: Name?) -> Reply {

@@ -54,6 +54,10 @@ pub fn Restore.new(number: Int, entries: [Entry], target: Target) -> Restore {
 // The piece that the technician has been told to load.
 pub fn Restore.current_piece(self) -> Piece? { @approved.pieces.get(@done) }
 
+pub spec fn Restore.resumed_at(self, done: Size) -> Restore {
+  if @is_confirmed and done < @approved.pieces.size { Restore { ..self, done } } else { self }
+}
+
 // The pieces that are on record as being in the database.
 pub spec fn Restore.loaded(self) -> List<Piece> { @approved.pieces[..@done] }
 
@@ -129,6 +133,13 @@ pub fn Restore.finish_step(edit self, name: Name) {
   @check_is_current(name)
   if not @is_confirmed { fail Rejection.no_step }
   @done += 1
+}
+
+// Picks up a confirmed plan whose progress was saved by itself.
+pub fn Restore.resume_at(edit self, done: Size) {
+  require @is_confirmed and done < @approved.pieces.size
+
+  @done = done
 }
 
 fn Restore.check_is_current(self, name: Name) {

@@ -2,7 +2,7 @@
 import server/saved_state
 import server/store
 import ./catalog { Catalog, Entry }
-import ./piece { Name }
+import ./piece { Name, Piece }
 import ./rejection { Rejection }
 import ./restore { Restore }
 
@@ -10,7 +10,11 @@ pub type State {
   pub catalog: Catalog = Catalog(),
 
   // Each database's latest restore. Only a database in the catalog has one.
-  pub restores: store.Table<Name, Restore> = store.Table(),
+  restores: store.Table<Name, Restore> = store.Table(),
+
+  // How many pieces a confirmed, unfinished restore has loaded, if that's changed since its row was
+  // saved. So a step saves only this number.
+  progress: store.Table<Name, Size> = store.Table(),
   plans_made: Int = 0,
 }
 
@@ -63,7 +67,7 @@ pub State is saved_state.Stored {
 // or by the step in hand.
 pub spec fn State.has_readable_routes(self) -> Bool {
   every database: Name {
-    if @restores.row(database) is some(restore) and not restore.is_finished() {
+    if @restore_row(database) is some(restore) and not restore.is_finished() {
       every piece in restore.plan.chain.pieces { @catalog.can_read(database, piece) }
         and if restore.current_piece() is some(piece) { @catalog.can_read(database, piece) }
     }
@@ -74,7 +78,7 @@ pub spec fn State.has_readable_routes(self) -> Bool {
 // from within its moment that gets further than it does.
 pub spec fn State.hides_no_loss(self) -> Bool {
   every database: Name, name: Name {
-    if @restores.row(database) is some(restore)
+    if @restore_row(database) is some(restore)
         and not restore.is_finished()
         and restore.plan.reach is :exact
         and restore.plan.chain.pieces.last() is some(end)
@@ -90,8 +94,8 @@ pub spec fn State.hides_no_loss(self) -> Bool {
 // A new plan is the best that its own database's catalog allows, as that's saved with it.
 spec fn State.offers_best_plans(self, before: State) -> Bool {
   every database: Name {
-    if @restores.row(database) is some(restore)
-        and before.restores.row(database)?.plan != restore.plan {
+    if @restore_row(database) is some(restore)
+        and before.restore_row(database)?.plan != restore.plan {
       any entries: List<Entry> {
         @catalog.is_listed_in(database, entries) and restore.has_best_plan(entries)
       }
@@ -102,10 +106,10 @@ spec fn State.offers_best_plans(self, before: State) -> Bool {
 // No short plan is accepted while a later moment is in reach.
 spec fn State.settles_only_for_latest(self, before: State) -> Bool {
   every database: Name {
-    if @restores.row(database) is some(restore)
+    if @restore_row(database) is some(restore)
         and restore.is_confirmed
         and restore.plan.reach is not :exact
-        and before.restores.row(database)?.is_confirmed != true {
+        and before.restore_row(database)?.is_confirmed != true {
       any entries: List<Entry> {
         @catalog.is_listed_in(database, entries) and not restore.is_outdated(entries)
       }
@@ -116,9 +120,9 @@ spec fn State.settles_only_for_latest(self, before: State) -> Bool {
 // Each saved plan's number has been counted, and no other database's plan has it.
 spec fn State.has_unique_numbers(self) -> Bool {
   every database: Name {
-    if @restores.row(database) is some(restore) {
+    if @restore_row(database) is some(restore) {
       restore.plan.number <= @plans_made and every other: Name {
-        other == database or @restores.row(other)?.plan.number != restore.plan.number
+        other == database or @restore_row(other)?.plan.number != restore.plan.number
       }
     }
   }
@@ -144,8 +148,50 @@ pub proof fn new_state_is_valid() {
     and State().has_unique_numbers()
 }
 
+// ## Restores
+
+// A database's restore, with its progress.
+pub spec fn State.restore_row(self, database: Name) -> Restore? {
+  restore = try @restores.row(database)
+  if @progress.row(database) is some(done) { restore.resumed_at(done) } else { restore }
+}
+
+pub fn State.find_restore(self, database: Name) -> Restore? {
+  claim result == @restore_row(database)
+
+  var restore = try @restores.get(database)
+  if @progress.get(database) is some(done) { restore.resume_at(done) }
+  restore
+}
+
 pub fn State.restore_of(self, database: Name) -> Restore {
-  @restores.get(database) else fail Rejection.no_restore(database)
+  @find_restore(database) else fail Rejection.no_restore(database)
+}
+
+// These two don't copy the restore.
+pub fn State.is_restoring(self, database: Name) -> Bool {
+  @restores.read(database, restore => restore.is_under_way()) == true
+}
+
+pub fn State.has_plan_disproved_by(self, database: Name, piece: Piece) -> Bool {
+  @restores.read(database, restore => restore.plan.is_disproved_by(piece)) == true
+}
+
+pub fn State.save_restore(edit self, database: Name, take restore: Restore) {
+  claim @restore_row(database) == restore
+
+  is_same_route = @restores.read(database, was => was.is_confirmed and was.plan == restore.plan)
+  if is_same_route == true and restore.is_confirmed and not restore.is_finished() {
+    @progress.put(database, restore.done)
+  } else {
+    @restores.put(database, restore)
+    @progress.remove(database)
+  }
+}
+
+pub fn State.remove_restore(edit self, database: Name) {
+  @restores.remove(database)
+  @progress.remove(database)
 }
 
 pub fn State.new_plan_number(edit self) -> Int {
