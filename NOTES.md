@@ -14,6 +14,17 @@
   The proposal says to finish that step first, and its late `DONE` gets a warning to start over, but
   nothing stops the restore. The alternative is a command that declares the step unbegun, without
   which `CONFIRM` and `SETTLE` would be refused.
+- **May a backup dated after the requested time be used, if the catalog shows that it holds nothing
+  later?** We never use one. So if a log through #2000 is damaged, and a full backup from after the
+  moment also ends at #2000, the plan is short, although `PLAN … AT #2000` would reach it. Using it
+  would lose less, but would rest on another piece's date.
+- **Has a restore begun, once it's set back to nothing loaded?** After `RESTART`, or damage to the
+  full backup in hand, we say no until the new plan is confirmed, though the database may be half
+  overwritten. `PLAN` may replace it, `DATABASES` doesn't mark it, and `CANCEL` counts 0 pieces. The
+  alternative is to keep it under way until it's finished or canceled.
+- **Should a client's replanning be limited?** It isn't. Each plan is saved whole, so a script that
+  repeats `REPLAN` on the longest chain writes about 100 MB a second, and the space only comes back
+  once it pauses. A limit could also hold up a technician who's reporting many damaged pieces.
 - **Who may use the console?** The spec names no accounts. There's no sign-in, and the server
   listens only on the loopback address.
 
