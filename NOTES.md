@@ -16,7 +16,7 @@
   which `CONFIRM` and `SETTLE` would be refused.
 - **May a backup dated after the requested time be used, if the catalog shows that it holds nothing
   later?** We never use one. So if a log through #2000 is damaged, and a full backup from after the
-  moment also ends at #2000, the plan is short, although `PLAN … AT #2000` would reach it. Using it
+  moment also ends at #2000, the plan is short, although `PLAN db AT #2000` would reach it. Using it
   would lose less, but would rest on another piece's date.
 - **Has a restore begun, once it's set back to nothing loaded?** After `RESTART`, or damage to the
   full backup in hand, we say no until the new plan is confirmed, though the database may be half
