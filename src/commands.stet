@@ -182,6 +182,10 @@ fn confirm(edit state: State, database: Name, number: Int, consent: Consent) -> 
 }
 
 fn report_damage(edit state: State, database: Name, name: Name) -> Reply {
+  claim if (old state).catalog.row(database, name) is not none {
+    succeeds and state.catalog.is_damaged(database, name)
+  }
+
   state.catalog.set_damaged(database, name, true)
   var reply = Reply("damaged: No plan will use {name}.")
   restore = state.find_restore(database) else return reply
