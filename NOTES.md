@@ -57,8 +57,9 @@
   hasn't begun or is finished. A finished restore can't be replanned.
 - A piece stays marked as damaged for later restores too. If it was loaded already, the new plan
   starts over. Once a plan that starts over is confirmed, what was loaded counts as gone.
-- A step that was under way when its plan was replaced can still be reported as `DONE`, which leads
-  to a new proposal. Confirming the new plan instead says that the step wasn't begun.
+- A step that was in hand when its plan was replaced can be reported as `DONE` or `UNBEGUN`. Either
+  leads to a new proposal, with a new number. `UNBEGUN` marks nothing as damaged, and is refused for
+  any other piece, or under a confirmed plan.
 - `DONE` of a piece that's neither the current step nor loaded is refused, with a warning to start
   over if any of it went in.
 - `ADD` refuses a partial backup whose base isn't an earlier full backup in the catalog, and a piece

@@ -57,7 +57,8 @@ pub fn run(edit state: State, database: Name, command: Command) -> Reply {
   }
 
   // A command that carries a restore on never shows one that it didn't save.
-  claim if succeeds and command is :plan(_) | :confirm(_, _) | :done(_) | :replan | :restart {
+  claim if succeeds
+      and command is :plan(_) | :confirm(_, _) | :done(_) | :unbegun(_) | :replan | :restart {
     state.restore_row(database) is some(restore)
       and result == wording.show_restore(database, restore)
   }
@@ -91,6 +92,12 @@ pub fn run(edit state: State, database: Name, command: Command) -> Reply {
         restore.finish_interrupted_step(name, number, state.catalog.entries_of(database))
       }
 
+      save(edit state, database, restore)
+    }
+    :unbegun(name) => {
+      var restore = state.restore_of(database)
+      number = state.new_plan_number()
+      restore.withdraw_interrupted_step(name, number, state.catalog.entries_of(database))
       save(edit state, database, restore)
     }
     :damaged(name) => report_damage(edit state, database, name)

@@ -244,6 +244,55 @@ test "damage casts doubt on a finished restore only if that used the very piece"
   })
 }
 
+// ## A database that's partly loaded
+
+const add_readme_pieces = """
+  {add_sunday}
+  ADD shop LOG mon 1001 2000 2027-01-05T00:00:00Z 20m
+  ADD shop PARTIAL thu sun 3000 2027-01-07T00:00:00Z 10m
+  ADD shop LOG fri 3001 4000 2027-01-08T03:00:00Z 15m
+  """
+
+const take_thu_in_hand: List<Text> = [
+  add_readme_pieces,
+  "PLAN shop BEFORE #3712",
+  "CONFIRM shop 1",
+  "DONE shop sun",
+]
+
+// This log makes a quicker route from sun, which leaves out thu.
+const add_all = "ADD shop LOG all 1001 4000 2027-01-08T03:00:00Z 5m"
+
+fn kill_and_start() {
+  kill()
+  close("ann")
+  start([])
+}
+
+test "a replaced plan's step can be reported as unbegun" {
+  with_server(() => {
+    expect send("ann", "HELP").contains("  UNBEGUN db piece ")
+    send_all(take_thu_in_hand + [add_all, "REPLAN shop"])
+    expect send("ann", "UNBEGUN shop sun").starts_with("ERR order:")
+    expect send("ann", "UNBEGUN shop thu") == """
+        Plan 3 restores shop through #3711, as requested.
+        It goes on from sun, which is loaded already.
+        If a later piece went in partly, this plan isn't safe, so send RESTART shop
+        It takes 1 step and about 5m.
+        2. Replay log all from #1001 through #3711 and STOP there (5m)
+      OK proposed: To begin, send CONFIRM shop 3
+      """
+
+    kill_and_start()
+    expect send("bob", "CONFIRM shop 2").starts_with("ERR stale:")
+    expect send("bob", "CONFIRM shop 3").ends_with("OK step: When it's in, send DONE shop all")
+    expect send("bob", "UNBEGUN shop all").starts_with("ERR order:")
+    expect send("bob", "DONE shop thu")
+      .starts_with("ERR order: thu isn't the current step. If any of it went in,")
+    expect not send("bob", "LIST shop").contains("DAMAGED")
+  })
+}
+
 // ## Races and failures
 
 test "when two technicians finish the same step at once, it counts once" {

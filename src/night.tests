@@ -54,7 +54,7 @@ fn Site.random_command(self, edit rng: random.Rng) -> Command {
   on_route = job.loaded.map(piece => piece.name) + job.steps.map(step => step.name)
   likely: Name = if rng.below(2) == 0 { rng.choice(on_route) else name } else { name }
   damaged = @world.entries.filter(entry => entry.is_damaged).map(entry => entry.piece.name)
-  match rng.below(32) {
+  match rng.below(34) {
     0..=3 => :add(@random_piece(name, edit rng))
     4..=5 => :forget(likely)
     6 => :plan(model.random_target(edit rng))
@@ -65,6 +65,8 @@ fn Site.random_command(self, edit rng: random.Rng) -> Command {
     16 => :replan
     17 => :restart
     18 => :cancel
+    19 => :unbegun(likely)
+    20..=22 if job.in_hand is some(step) and not job.is_confirmed => :unbegun(step.name)
     _ if job.in_hand is some(step) and (job.is_confirmed or rng.below(2) == 0) => :done(step.name)
     _ if job.is_confirmed or job.reach is :nowhere => :plan(model.random_target(edit rng))
     else => :confirm(job.number, if job.reach is :exact { :confirm } else { :settle })
@@ -95,9 +97,10 @@ fn Site.refusal(self, command: Command) -> Text? {
     (:plan(_), _) if @world.entries.is_empty() => "missing"
     (:plan(_), some(job)) if job.has_begun() and not job.is_finished() => "busy"
     (:plan(target), _) if World { ..@world, target }.best_score(none) is none => "stuck"
-    (:confirm(_, _) | :done(_) | :replan | :restart | :cancel, none) => "missing"
+    (:confirm(_, _) | :done(_) | :unbegun(_) | :replan | :restart | :cancel, none) => "missing"
     (:confirm(number, consent), some(job)) => @refusal_to_confirm(job, number, consent)
     (:done(name), some(job)) if job.in_hand?.name != name => "order"
+    (:unbegun(name), some(job)) if job.is_confirmed or job.in_hand?.name != name => "order"
     (:replan | :restart, some(job)) if job.is_finished() => "finished"
     else => none
   }
@@ -150,13 +153,14 @@ fn Site.apply(edit self, command: Command) -> Bool {
     }
     :restart => @job = Job {}
     :cancel => @job = none
-    :confirm(_, _) | :done(_) | :replan => {}
+    :confirm(_, _) | :done(_) | :unbegun(_) | :replan => {}
   }
 
   edit job = @job else return false
   match command {
     :confirm(_, _) => job.begin(@world)
     :done(_) => job.finish_step(@world)
+    :unbegun(_) => job.in_hand = none
     :damaged(name) if job.needs(name) => {
       if job.in_hand?.name == name { job.in_hand = none }
       return true

@@ -19,6 +19,7 @@ pub type Command =
   | plan(Target)
   | confirm(plan: Int, consent: Consent)
   | done(piece: Name)
+  | unbegun(piece: Name)
   | damaged(piece: Name)
   | readable(piece: Name)
   | replan
@@ -32,6 +33,7 @@ pub const forms: List<(Text, Text)> = [
   ("CONFIRM db plan", "accept a plan that reaches the moment"),
   ("SETTLE db plan", "accept a plan that ends earlier"),
   ("DONE db piece", "finish a step, and get the next"),
+  ("UNBEGUN db piece", "say that none of a replaced plan's step went in"),
   ("DAMAGED db piece", "report an unreadable piece"),
   ("READABLE db piece", "take that report back"),
   ("REPLAN db", "search again, as after an ADD"),
@@ -110,6 +112,7 @@ fn parse_command(verb: Str, arguments: [Str]) -> Command {
     ("CONFIRM", [plan]) => :confirm(parse_plan_number(plan), :confirm)
     ("SETTLE", [plan]) => :confirm(parse_plan_number(plan), :settle)
     ("DONE", [name]) => :done(parse_name(name))
+    ("UNBEGUN", [name]) => :unbegun(parse_name(name))
     ("DAMAGED", [name]) => :damaged(parse_name(name))
     ("READABLE", [name]) => :readable(parse_name(name))
     ("REPLAN", []) => :replan

@@ -25,6 +25,7 @@ pub type Rejection =
   | finished
   | wrong_piece(expected: Name)
   | out_of_turn(Name)
+  | not_interrupted(Name)
 
 // A word for scripts, and then a sentence for people.
 pub fn Rejection.explain(self) -> Text {
@@ -56,5 +57,7 @@ pub fn Rejection.explain(self) -> Text {
     :out_of_turn(name) =>
       "order: {name} isn't the current step. If any of it went in, the plan isn't safe, so"
         + " start over with RESTART, or with PLAN if it's finished. Otherwise see STATUS."
+    :not_interrupted(name) =>
+      "order: {name} isn't a step that's in hand from a replaced plan. STATUS shows what to do."
   }
 }

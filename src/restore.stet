@@ -184,6 +184,18 @@ pub fn Restore.finish_interrupted_step(edit self, name: Name, number: Int, entri
   @propose(number, entries, done: @done + 1, has_step: false)
 }
 
+// Takes back such a step, because none of it went in. The proposal is replaced here too, so that a
+// confirmation that was sent before this report can't count.
+pub fn Restore.withdraw_interrupted_step(edit self, name: Name, number: Int, entries: [Entry]) {
+  claim succeeds == (not old @is_confirmed and (old self).current_piece()?.name == name)
+  claim if succeeds {
+    @is_fresh_proposal(number, entries) and @current_piece() is none
+  }
+
+  if @is_confirmed or @current_piece()?.name != name { fail Rejection.not_interrupted(name) }
+  @propose(number, entries, done: @done, has_step: false)
+}
+
 // Neither the plan nor the step in hand has a damaged piece.
 pub spec fn Restore.is_fresh_proposal(self, number: Int, entries: [Entry]) -> Bool {
   @plan.number == number

@@ -27,6 +27,7 @@ pub fn type_command(database: Name, command: Command, says_before: Bool) -> Text
     :confirm(number, :confirm) => "CONFIRM {database} {number}"
     :confirm(number, :settle) => "SETTLE {database} {number}"
     :done(name) => "DONE {database} {name}"
+    :unbegun(name) => "UNBEGUN {database} {name}"
     :damaged(name) => "DAMAGED {database} {name}"
     :readable(name) => "READABLE {database} {name}"
     :replan => "REPLAN {database}"
