@@ -2,6 +2,7 @@
 import tasks
 import server/scenarios { close, kill, power_loss, set_disk_fault, start, wait, write_bytes }
 import ./night { Night }
+import ./technician { read_steps }
 
 with scenarios
 
@@ -293,6 +294,85 @@ test "a replaced plan's step can be reported as unbegun" {
   })
 }
 
+fn names_both_ways_on(reply: Str) -> Bool {
+  reply.contains("DONE shop thu") and reply.contains("UNBEGUN shop thu")
+}
+
+test "a new route isn't confirmed over a step in hand" {
+  with_server(() => {
+    send_all(take_thu_in_hand + [add_all])
+    offer = send("bob", "REPLAN shop")
+    expect offer.starts_with("  Plan 2 ") and offer.contains("Replay log all from #1001 ")
+
+    refusal = send("bob", "CONFIRM shop 2")
+    expect refusal.starts_with("ERR step:")
+    expect names_both_ways_on(refusal) and names_both_ways_on(offer)
+    expect send("bob", "STATUS shop") == offer
+
+    step = "3. Replay log all from #3001 through #3711 "
+    next_offer = send("ann", "DONE shop thu")
+    expect next_offer.contains(step) and next_offer.ends_with("send CONFIRM shop 3")
+    accepted = send("bob", "CONFIRM shop 3")
+    expect accepted.contains(step) and accepted.contains("OK step:")
+  })
+}
+
+const add_wed = "ADD shop LOG wed 1001 3500 2027-01-07T12:00:00Z 5m"
+
+test "a short route isn't settled for over a step in hand, however often it's replanned" {
+  with_server(() => {
+    send_all(take_thu_in_hand + [add_wed])
+    offer = send("bob", "DAMAGED shop fri")
+    expect offer.contains("2. Replay log wed from #1001 through #3500 (")
+    expect offer.contains("SHORT") and offer.ends_with("send SETTLE shop 2")
+    expect send("bob", "CONFIRM shop 2").starts_with("ERR earlier:")
+    expect send("bob", "SETTLE shop 2").starts_with("ERR step:")
+    expect send("bob", "REPLAN shop").ends_with("send SETTLE shop 3")
+    expect send("bob", "SETTLE shop 3").starts_with("ERR step:")
+    send_all(["UNBEGUN shop thu"])
+    expect send("bob", "SETTLE shop 4").ends_with("OK step: When it's in, send DONE shop wed")
+  })
+}
+
+test "a plan with nothing left to load doesn't finish a restore over a step in hand" {
+  with_server(() => {
+    send_all([add_readme_pieces, "PLAN shop AT 2027-01-04T00:00:00Z", "CONFIRM shop 1"])
+    expect send("ann", "DONE shop sun").ends_with("send DONE shop mon")
+
+    // This backup shows that nothing was committed between sun and the moment.
+    send_all(["ADD shop FULL quiet 1000 2027-01-04T12:00:00Z 40m"])
+    expect send("bob", "REPLAN shop").contains("It takes 0 steps")
+    expect send("bob", "CONFIRM shop 2").starts_with("ERR step:")
+    send_all(["UNBEGUN shop mon"])
+    expect send("bob", "CONFIRM shop 3").contains("OK finished:")
+  })
+}
+
+test "an outdated plan is refused as that, even with a step in hand" {
+  with_server(() => {
+    send_all(take_thu_in_hand + [add_wed, "DAMAGED shop fri", "READABLE shop fri"])
+    expect send("bob", "SETTLE shop 2").starts_with("ERR outdated:")
+  })
+}
+
+test "a plan is accepted at once if the step in hand is its next, or is damaged" {
+  with_server(() => {
+    send_all(take_thu_in_hand)
+    expect read_steps(send("bob", "DAMAGED shop fri")).map(step => step.name) == ["thu"]
+    expect send("bob", "SETTLE shop 2").ends_with("send DONE shop thu")
+    expect read_steps(send("ann", "DAMAGED shop thu")).map(step => step.name) == ["mon"]
+    expect send("bob", "SETTLE shop 3").ends_with("send DONE shop mon")
+  })
+}
+
+test "a plan that starts over is accepted at once" {
+  with_server(() => {
+    send_all(take_thu_in_hand + ["ADD shop FULL sat 3000 2027-01-07T00:00:00Z 1m"])
+    expect send("bob", "REPLAN shop").contains("It STARTS OVER")
+    expect send("bob", "CONFIRM shop 2").ends_with("send DONE shop sat")
+  })
+}
+
 // ## Races and failures
 
 test "when two technicians finish the same step at once, it counts once" {
@@ -313,6 +393,21 @@ test "a confirmation that races with a report of damage doesn't cover the new pl
     })
 
     expect send("ann", "STATUS shop").ends_with("send SETTLE shop 2")
+  })
+}
+
+test "a confirmation that races with a colleague's step never replays from before that step" {
+  with_server(() => {
+    send_all(take_thu_in_hand + [add_all])
+    expect send("bob", "REPLAN shop").ends_with("send CONFIRM shop 2")
+    (finishing, confirming) = simulate(
+      only: [],
+      () => tasks.all(() => send("ann", "DONE shop thu"), () => send("bob", "CONFIRM shop 2")),
+    )
+
+    expect confirming.starts_with("ERR step:") or confirming.starts_with("ERR stale:")
+    expect finishing.contains("Replay log all from #3001 ")
+    expect send("bob", "STATUS shop") == finishing
   })
 }
 
