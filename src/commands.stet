@@ -78,6 +78,22 @@ pub fn run(edit state: State, database: Name, command: Command) -> Reply {
     }
   }
 
+  // Somebody may be loading the piece in hand. So it stays the one to load until it's reported on,
+  // or until nothing that's in the database counts any more.
+  claim if succeeds
+      and (old state).catalog.is_valid()
+      and (old state).has_readable_routes()
+      and (old state).restore_row(database) is some(was)
+      and was.current_piece() is some(piece)
+      and state.restore_row(database) is some(restore)
+      and restore.current_piece() != piece {
+    match command {
+      :done(name) | :unbegun(name) | :damaged(name) => name == piece.name
+      :confirm(_, _) | :restart => restore.loaded().is_empty()
+      else => false
+    }
+  }
+
   match command {
     :add(piece) => add(edit state, database, piece)
     :forget(name) => forget(edit state, database, name)
