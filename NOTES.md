@@ -10,10 +10,6 @@
   may be coarse, and a restore `AT` that date then needs the further one. But until that one is
   in the catalog, a plan that ends with the other says "as requested". The alternative is to call a
   plan exact only once a piece is dated after its moment, and to ask for `SETTLE` otherwise.
-- **May a new plan be confirmed while a colleague is still on a step of the old one?** We allow it.
-  The proposal says to finish that step first, and its late `DONE` gets a warning to start over, but
-  nothing stops the restore. The alternative is a command that declares the step unbegun, without
-  which `CONFIRM` and `SETTLE` would be refused.
 - **May a backup dated after the requested time be used, if the catalog shows that it holds nothing
   later?** We never use one. So if a log through #2000 is damaged, and a full backup from after the
   moment also ends at #2000, the plan is short, although `PLAN db AT #2000` would reach it. Using it
@@ -42,6 +38,8 @@
    unaltered, for as long as a partial backup names it.
 9. A plan's number is never used twice.
 10. A short plan tells me the transaction that I'll really end at, and its time.
+11. No plan that builds on what's loaded is accepted while somebody may be loading a different
+    piece, until that piece is reported as done, unbegun or damaged.
 
 ## Other rules
 - The quickest chain has the least total load time, and then the fewest steps. A log counts in full
@@ -60,6 +58,9 @@
 - A step that was in hand when its plan was replaced can be reported as `DONE` or `UNBEGUN`. Either
   leads to a new proposal, with a new number. `UNBEGUN` marks nothing as damaged, and is refused for
   any other piece, or under a confirmed plan.
+- While such a step is in hand, and the waiting plan goes on from what's loaded without it as its
+  next, `CONFIRM` and `SETTLE` get `ERR step`, after their other refusals. That refusal and the
+  proposal name the piece, with both `DONE` and `UNBEGUN`.
 - `DONE` of a piece that's neither the current step nor loaded is refused, with a warning to start
   over if any of it went in.
 - `ADD` refuses a partial backup whose base isn't an earlier full backup in the catalog, and a piece

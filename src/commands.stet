@@ -184,23 +184,28 @@ fn propose(edit state: State, database: Name, target: Target) -> Reply {
 }
 
 fn confirm(edit state: State, database: Name, number: Int, consent: Consent) -> Reply {
-  // Settling for the waiting plan is refused just when a later moment is in reach.
+  // Accepting the waiting plan by the right word is refused just when it's short and a later moment
+  // is in reach, or when it goes on from what's loaded without the step in hand as its next.
   claim if (old state).restore_row(database) is some(waiting)
       and not waiting.is_confirmed
       and waiting.plan.number == number
-      and waiting.plan.reach is :earlier(_, _)
-      and consent is :settle
+      and (waiting.plan.reach, consent) is (:exact, :confirm) | (:earlier(_, _), :settle)
       and (old state).catalog.is_valid()
       and (old state).catalog.entries_of(database) returns entries {
-    fails == waiting.is_outdated(entries)
+    skips_step = waiting.current_piece() is some(piece)
+      and waiting.plan.kept > 0
+      and waiting.plan.chain.pieces.get(waiting.done) != piece
+    fails == (waiting.is_outdated(entries) or skips_step)
   }
 
   var restore = state.restore_of(database)
+  in_the_way = restore.piece_in_the_way()
   restore.confirm(number, consent)
   if consent is :settle and restore.can_get_further(state.catalog.entries_of(database)) {
     fail Rejection.outdated(database)
   }
 
+  if in_the_way is some(piece) { fail Rejection.step_in_hand(database, piece.name) }
   save(edit state, database, restore)
 }
 
@@ -228,6 +233,14 @@ fn report_damage(edit state: State, database: Name, name: Name) -> Reply {
 }
 
 fn replan(edit state: State, database: Name) -> Reply {
+  // The step in hand outlasts its plan, unless its piece is damaged.
+  claim if succeeds
+      and (old state).catalog.is_valid()
+      and (old state).restore_row(database)?.current_piece() is some(piece)
+      and (old state).catalog.can_read(database, piece) {
+    state.restore_row(database)?.current_piece() == piece
+  }
+
   var restore = state.restore_of(database)
   restore.replan(state.new_plan_number(), state.catalog.entries_of(database))
   save(edit state, database, restore)

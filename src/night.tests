@@ -45,6 +45,14 @@ fn Site.contradicts(self, piece: Piece) -> Bool {
   )
 }
 
+// The step in hand, if the latest plan begins with something else, and not with a full backup.
+fn Site.step_in_the_way(self) -> Step? {
+  job = try @job
+  next = job.steps.first()
+  starts_over = next is some(step) and @piece(step.name)?.kind == :full
+  if job.reach is :nowhere or starts_over or next == job.in_hand { none } else { job.in_hand }
+}
+
 // ## Choosing a command
 
 // Nearly half are the one that the console asked for, so that restores get somewhere.
@@ -98,7 +106,9 @@ fn Site.refusal(self, command: Command) -> Text? {
     (:plan(_), some(job)) if job.has_begun() and not job.is_finished() => "busy"
     (:plan(target), _) if World { ..@world, target }.best_score(none) is none => "stuck"
     (:confirm(_, _) | :done(_) | :unbegun(_) | :replan | :restart | :cancel, none) => "missing"
-    (:confirm(number, consent), some(job)) => @refusal_to_confirm(job, number, consent)
+    (:confirm(number, consent), some(job))
+      if @refusal_to_confirm(job, number, consent) is some(word) => word
+    (:confirm(_, _), _) if @step_in_the_way() is not none => "step"
     (:done(name), some(job)) if job.in_hand?.name != name => "order"
     (:unbegun(name), some(job)) if job.is_confirmed or job.in_hand?.name != name => "order"
     (:replan | :restart, some(job)) if job.is_finished() => "finished"
@@ -237,6 +247,7 @@ fn Site.expect_status(self, status: Str) {
   }
 
   expect word_after(status, "send DONE {@name} ") == job.in_hand?.name
+  expect word_after(status, "send UNBEGUN {@name} ") == @step_in_the_way()?.name
   if job.is_finished() {
     expect status.contains("OK finished:") and read_reach(status, @world.target) == job.reach
     expect job.database?.last == if job.reach is :earlier(last, _) { last } else { @world.wanted() }

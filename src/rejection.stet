@@ -20,6 +20,7 @@ pub type Rejection =
   | must_settle(plan: Int)
   | nothing_to_settle(plan: Int)
   | outdated(database: Name)
+  | step_in_hand(database: Name, piece: Name)
   | no_route
   | no_step
   | finished
@@ -50,6 +51,9 @@ pub fn Rejection.explain(self) -> Text {
       "earlier: Plan {plan} ends before your moment. To accept that, use SETTLE."
     :nothing_to_settle(plan) => "exact: Plan {plan} reaches your moment, so use CONFIRM."
     :outdated(name) => "outdated: A later moment has come within reach. Send REPLAN {name}"
+    :step_in_hand(database, piece) =>
+      "step: Somebody may be loading {piece}. When it's in, send DONE {database} {piece} or, if"
+        + " none of it went in, send UNBEGUN {database} {piece}"
     :no_route => "stuck: No readable full backup is old enough to start from."
     :no_step => "order: No step is under way. STATUS shows what to do."
     :finished => "finished: That restore is over. Begin another with PLAN."

@@ -54,6 +54,14 @@ pub fn Restore.new(number: Int, entries: [Entry], target: Target) -> Restore {
 // The piece that the technician has been told to load.
 pub fn Restore.current_piece(self) -> Piece? { @approved.pieces.get(@done) }
 
+// The piece in hand, if the plan goes on from what's loaded with any other, or with none. The plan
+// would be wrong for a database that has some of that piece.
+pub fn Restore.piece_in_the_way(self) -> Piece? {
+  piece = try @current_piece()
+  if @is_confirmed or @plan.kept == 0 or @plan.chain.pieces.get(@plan.kept) == piece { return none }
+  piece
+}
+
 pub spec fn Restore.resumed_at(self, done: Size) -> Restore {
   if @is_confirmed and done < @approved.pieces.size { Restore { ..self, done } } else { self }
 }

@@ -123,6 +123,11 @@ fn show_proposal(database: Name, restore: Restore) -> Reply {
     )
   }
 
+  if restore.piece_in_the_way() is some(piece) {
+    details.push("If none of it went in, send UNBEGUN {database} {piece.name}")
+    details.push("Until one of those is sent, this route can't be accepted.")
+  }
+
   details.push("It takes {show_work(plan.chain.pieces[plan.kept..])}.")
   Reply {
     details: details + show_steps(plan.chain, from: plan.kept),
