@@ -373,6 +373,59 @@ test "a plan that starts over is accepted at once" {
   })
 }
 
+fn listing() -> Text { send("bob", "DATABASES").cut('\n').0.trim() }
+
+const overwritten = "shop may be partly overwritten"
+
+fn expect_warning_on_cancel() {
+  reply = send("bob", "CANCEL shop")
+  expect reply.starts_with("OK canceled:") and reply.contains(overwritten)
+  expect not reply.contains("0 pieces")
+}
+
+test "a restore that's set back to nothing loaded is under way until it's canceled" {
+  with_server(() => {
+    send_all(take_thu_in_hand + ["RESTART shop"])
+    kill_and_start()
+    expect listing() == "shop: 4 pieces, being restored"
+    expect send("bob", "PLAN shop AT #1500").starts_with("ERR busy:")
+    expect_warning_on_cancel()
+    expect listing() == "shop: 4 pieces"
+    expect send("bob", "PLAN shop AT #1500").ends_with("send CONFIRM shop 3")
+  })
+}
+
+test "a restore that's stuck isn't dropped with its database's last piece" {
+  with_server(() => {
+    send_all([add_sunday, "PLAN shop AT #1000", "CONFIRM shop 1"])
+    expect send("ann", "DAMAGED shop sun").contains("OK stuck:")
+    expect listing() == "shop: 1 piece, being restored"
+    expect send("bob", "FORGET shop sun").starts_with("ERR needed:")
+    expect_warning_on_cancel()
+    expect send("bob", "FORGET shop sun") == "OK forgotten: sun"
+  })
+}
+
+test "a restore is under way until it's finished, though its first step was unbegun" {
+  with_server(() => {
+    send_all([add_sunday, "PLAN shop AT #1000", "CONFIRM shop 1", "REPLAN shop"])
+    send_all(["UNBEGUN shop sun", "REPLAN shop"])
+    expect listing() == "shop: 1 piece, being restored"
+    send_all(["CONFIRM shop 4", "DONE shop sun"])
+    expect listing() == "shop: 1 piece"
+    expect send("bob", "CANCEL shop") == "OK canceled: 1 piece had been loaded into shop."
+  })
+}
+
+test "a restore that was never confirmed isn't under way" {
+  with_server(() => {
+    send_all([add_readme_pieces, "PLAN shop BEFORE #3712", "RESTART shop"])
+    expect listing() == "shop: 4 pieces"
+    expect send("bob", "PLAN shop AT #1500").ends_with("send CONFIRM shop 3")
+    expect send("bob", "CANCEL shop") == "OK canceled: 0 pieces had been loaded into shop."
+  })
+}
+
 // ## Races and failures
 
 test "when two technicians finish the same step at once, it counts once" {
