@@ -94,6 +94,19 @@ pub fn run(edit state: State, database: Name, command: Command) -> Reply {
     }
   }
 
+  // A restore is under way from its first confirmation until it's finished or canceled.
+  claim if succeeds {
+    has_begun = (old state).has_restore_under_way(database) or command is :confirm(_, _)
+    is_over = command is :cancel or state.restore_row(database)?.is_finished() == true
+    state.has_restore_under_way(database) == (has_begun and not is_over)
+  }
+
+  // Meanwhile no other restore takes its place, and its database stays in the catalog.
+  claim if succeeds and (old state).has_restore_under_way(database) {
+    command is not :plan(_)
+      and ((old state).catalog.count(database) == 0 or state.catalog.count(database) > 0)
+  }
+
   match command {
     :add(piece) => add(edit state, database, piece)
     :forget(name) => forget(edit state, database, name)

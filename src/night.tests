@@ -15,7 +15,8 @@ data Job {
   number: Int = 0,
   reach: Reach = :nowhere,
   is_confirmed: Bool = false,
-  steps: List<Step> = [],  // What's left of the latest plan.
+  has_begun: Bool = false,  // Whether any of its plans has been confirmed.
+  steps: List<Step> = [],   // What's left of the latest plan.
   in_hand: Step? = none,
   loaded: List<Piece> = [],
   database: model.Database? = none,
@@ -23,7 +24,7 @@ data Job {
 
 fn Job.is_finished(self) -> Bool { @is_confirmed and @steps.is_empty() }
 
-fn Job.has_begun(self) -> Bool { @in_hand is not none or not @loaded.is_empty() }
+fn Job.is_under_way(self) -> Bool { @has_begun and not @is_finished() }
 
 fn Job.needs(self, name: Name) -> Bool {
   not @is_finished()
@@ -100,10 +101,11 @@ fn Site.refusal(self, command: Command) -> Text? {
     (:add(piece), _) => @refusal_to_add(piece)
     (:forget(name) | :damaged(name) | :readable(name), _) if @piece(name) is none => "missing"
     (:forget(name), some(job)) if job.needs(name) => "needed"
+    (:forget(_), some(job)) if job.is_under_way() and @world.entries.size == 1 => "needed"
     (:forget(name), _) if @world.entries.any(entry => entry.piece.kind == :partial(name)) =>
       "needed"
     (:plan(_), _) if @world.entries.is_empty() => "missing"
-    (:plan(_), some(job)) if job.has_begun() and not job.is_finished() => "busy"
+    (:plan(_), some(job)) if job.is_under_way() => "busy"
     (:plan(target), _) if World { ..@world, target }.best_score(none) is none => "stuck"
     (:confirm(_, _) | :done(_) | :unbegun(_) | :replan | :restart | :cancel, none) => "missing"
     (:confirm(number, consent), some(job))
@@ -161,7 +163,7 @@ fn Site.apply(edit self, command: Command) -> Bool {
     :damaged(name) | :readable(name) => for edit entry in @world.entries {
       if entry.piece.name == name { entry.is_damaged = command is :damaged(_) }
     }
-    :restart => @job = Job {}
+    :restart => @job = Job { has_begun: @job?.has_begun == true }
     :cancel => @job = none
     :confirm(_, _) | :done(_) | :unbegun(_) | :replan => {}
   }
@@ -191,6 +193,7 @@ fn fetch(world: World, step: Step) -> Piece {
 
 fn Job.begin(edit self, world: World) {
   @is_confirmed = true
+  @has_begun = true
   @in_hand = @steps.first()
   if @in_hand is some(step) and fetch(world, step).kind is :full {
     @loaded.clear()
@@ -269,7 +272,7 @@ fn Site.expect_list(self, list: Str) {
 
 fn Site.expect_listed(self, databases: Str) {
   line = databases.lines().first_where(line => line.starts_with("  {@name}:"))
-  is_restoring = @job is some(job) and job.has_begun() and not job.is_finished()
+  is_restoring = @job is some(job) and job.is_under_way()
   expect line?.ends_with("being restored")
     == if @world.entries.is_empty() { none } else { is_restoring }
 }
@@ -325,6 +328,11 @@ fn Night.try_command(edit self, at: Int, command: Command, send: fn(Str) -> Text
   if command is :damaged(name) and site.job is some(job) and site.piece(name) is some(piece) {
     expect reply.contains("The last restore used it")
       == (job.is_finished() and job.loaded.has(piece))
+  }
+
+  if command is :cancel and site.job is some(job) {
+    expect reply.contains("may be partly overwritten") == job.is_under_way()
+    expect not (job.is_under_way() and reply.contains(" 0 pieces"))
   }
 
   if site.apply(command) and edit site.job is some(job) {

@@ -156,6 +156,10 @@ pub spec fn State.restore_row(self, database: Name) -> Restore? {
   if @progress.row(database) is some(done) { restore.resumed_at(done) } else { restore }
 }
 
+pub spec fn State.has_restore_under_way(self, database: Name) -> Bool {
+  @restore_row(database) is some(restore) and restore.is_under_way()
+}
+
 pub fn State.find_restore(self, database: Name) -> Restore? {
   claim result == @restore_row(database)
 
