@@ -14,10 +14,6 @@
   later?** We never use one. So if a log through #2000 is damaged, and a full backup from after the
   moment also ends at #2000, the plan is short, although `PLAN db AT #2000` would reach it. Using it
   would lose less, but would rest on another piece's date.
-- **Has a restore begun, once it's set back to nothing loaded?** After `RESTART`, or damage to the
-  full backup in hand, we say no until the new plan is confirmed, though the database may be half
-  overwritten. `PLAN` may replace it, `DATABASES` doesn't mark it, and `CANCEL` counts 0 pieces. The
-  alternative is to keep it under way until it's finished or canceled.
 - **Should a client's replanning be limited?** It isn't. Each plan is saved whole, so a script that
   repeats `REPLAN` on the longest chain writes about 100 MB a second, and the space only comes back
   once it pauses. A limit could also hold up a technician who's reporting many damaged pieces.
@@ -40,6 +36,8 @@
 10. A short plan tells me the transaction that I'll really end at, and its time.
 11. No plan that builds on what's loaded is accepted while somebody may be loading a different
     piece, until that piece is reported as done, unbegun or damaged.
+12. Once I've confirmed a plan, my restore shows as under way, and nothing replaces or drops it,
+    until it's finished or canceled.
 
 ## Other rules
 - The quickest chain has the least total load time, and then the fewest steps. A log counts in full
@@ -53,6 +51,11 @@
 - `SETTLE` is refused if a later moment has come within reach since the plan was made.
 - A database has one restore at a time, which any connection may carry on. `PLAN` replaces one that
   hasn't begun or is finished. A finished restore can't be replanned.
+- A restore is under way from its first confirmation, even while it's stuck or set back to nothing
+  loaded. `DATABASES` marks it, and `PLAN` gets `ERR busy`. One that an older build saved as set
+  back counts as not begun until it's confirmed again.
+- `CANCEL` of a restore that's under way warns that the database may be partly overwritten, and
+  never says that 0 pieces were loaded.
 - A piece stays marked as damaged for later restores too. If it was loaded already, the new plan
   starts over. Once a plan that starts over is confirmed, what was loaded counts as gone.
 - A step that was in hand when its plan was replaced can be reported as `DONE` or `UNBEGUN`. Either
@@ -67,7 +70,8 @@
   that would give later transactions an earlier time.
 - If an added piece shows that a plan which says "as requested" falls short, that plan is off, and
   `ADD` replies with a new one. For a finished restore, `ADD` only points it out.
-- `FORGET` refuses the base of a partial backup, and a piece of an unfinished restore.
+- `FORGET` refuses the base of a partial backup, a piece of an unfinished restore, and the last
+  piece of a database whose restore is under way.
 - Keywords may be in either case, but names are exact. Blank lines are ignored.
 - A connection is closed if its first line isn't a command, if a line is over 1,024 bytes, or after
   12 idle hours, and sooner if it's idle while the server is full.

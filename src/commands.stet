@@ -141,9 +141,9 @@ pub fn run(edit state: State, database: Name, command: Command) -> Reply {
       save(edit state, database, restore)
     }
     :cancel => {
-      done = state.restore_of(database).done
+      reply = wording.show_cancellation(database, state.restore_of(database))
       state.remove_restore(database)
-      Reply("canceled: {done.with_noun("piece", "pieces")} had been loaded into {database}.")
+      reply
     }
   }
 }
@@ -175,14 +175,17 @@ fn add(edit state: State, database: Name, piece: Piece) -> Reply {
 }
 
 fn forget(edit state: State, database: Name, name: Name) -> Reply {
-  if state.find_restore(database) is some(restore)
-      and not restore.is_finished()
-      and restore.relies_on(name) {
+  latest = state.find_restore(database)
+  if latest is some(restore) and not restore.is_finished() and restore.relies_on(name) {
     fail Rejection.in_use(name)
   }
 
   state.catalog.forget(database, name)
-  if state.catalog.count(database) == 0 { state.remove_restore(database) }
+  if state.catalog.count(database) == 0 {
+    if latest?.is_under_way() == true { fail Rejection.last_piece(database) }
+    state.remove_restore(database)
+  }
+
   Reply("forgotten: {name}")
 }
 
@@ -246,6 +249,13 @@ fn report_damage(edit state: State, database: Name, name: Name) -> Reply {
 }
 
 fn replan(edit state: State, database: Name) -> Reply {
+  claim if succeeds {
+    (old state).restore_row(database) is some(was)
+      and state.restore_row(database) is some(restore)
+      and restore.loaded() == was.loaded()
+      and restore.is_under_way() == was.is_under_way()
+  }
+
   // The step in hand outlasts its plan, unless its piece is damaged.
   claim if succeeds
       and (old state).catalog.is_valid()

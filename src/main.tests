@@ -417,6 +417,14 @@ test "a restore is under way until it's finished, though its first step was unbe
   })
 }
 
+test "canceling partway says what was loaded, and warns" {
+  with_server(() => {
+    send_all(take_thu_in_hand)
+    expect send("bob", "CANCEL shop")
+      .starts_with("OK canceled: 1 piece had been loaded into shop. {overwritten}")
+  })
+}
+
 test "a restore that was never confirmed isn't under way" {
   with_server(() => {
     send_all([add_readme_pieces, "PLAN shop BEFORE #3712", "RESTART shop"])

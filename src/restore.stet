@@ -19,9 +19,12 @@ pub type Restore {
   // after the step that they had already been given.
   approved: Chain,
   pub readonly done: Size = 0,  // How many of its pieces are in the database.
+
+  // Whether a plan has been confirmed, though nothing is left of it in `approved`.
+  is_set_back: Bool = false,
 }
   claim @done <= @approved.pieces.size and @approved.target == @plan.chain.target
-  claim if @is_confirmed { @approved == @plan.chain }
+  claim if @is_confirmed { @approved == @plan.chain and not @is_set_back }
 
   // A proposal either starts over, or goes on from just what's in the database.
   claim @plan.kept <= @plan.chain.pieces.size
@@ -71,7 +74,10 @@ pub spec fn Restore.loaded(self) -> List<Piece> { @approved.pieces[..@done] }
 
 pub fn Restore.is_finished(self) -> Bool { @is_confirmed and @done == @approved.pieces.size }
 
-pub fn Restore.is_under_way(self) -> Bool { not @approved.pieces.is_empty() and not @is_finished() }
+// From its first confirmation until it's finished, the database may be partly overwritten.
+pub fn Restore.is_under_way(self) -> Bool {
+  (@is_set_back or not @approved.pieces.is_empty()) and not @is_finished()
+}
 
 pub fn Restore.relies_on(self, name: Name) -> Bool {
   @plan.chain.pieces.any(piece => piece.name == name)
@@ -128,6 +134,7 @@ pub fn Restore.confirm(edit self, number: Int, consent: Consent) {
   }
 
   @is_confirmed = true
+  @is_set_back = false
   @approved = @plan.chain
   @done = @plan.kept
 }
@@ -226,6 +233,7 @@ fn Restore.can_read_current_piece(self, entries: [Entry]) -> Bool {
 fn Restore.propose(edit self, number: Int, entries: [Entry], done: Size, has_step: Bool) {
   claim if is_one_history(entries) { @has_best_plan(entries) }
 
+  @is_set_back = @is_under_way() and done == 0 and not has_step
   @plan = Plan(number, entries, @approved.prefix(done))
   @is_confirmed = false
   @approved = @approved.prefix(if has_step { done + 1 } else { done })

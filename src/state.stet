@@ -183,6 +183,9 @@ pub fn State.has_plan_disproved_by(self, database: Name, piece: Piece) -> Bool {
 
 pub fn State.save_restore(edit self, database: Name, take restore: Restore) {
   claim @restore_row(database) == restore
+  claim every other: Name {
+    other == database or @restore_row(other) == (old self).restore_row(other)
+  }
 
   is_same_route = @restores.read(database, was => was.is_confirmed and was.plan == restore.plan)
   if is_same_route == true and restore.is_confirmed and not restore.is_finished() {

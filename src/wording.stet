@@ -96,6 +96,15 @@ pub fn show_restore(database: Name, restore: Restore) -> Reply {
   }
 }
 
+pub fn show_cancellation(database: Name, restore: Restore) -> Reply {
+  loaded = "{restore.done.with_noun("piece", "pieces")} had been loaded into {database}."
+  if not restore.is_under_way() { return Reply("canceled: {loaded}") }
+
+  // A count of 0 would read as if the database were untouched.
+  warning = "{database} may be partly overwritten, so don't use it until it's restored."
+  Reply(if restore.done == 0 { "canceled: {warning}" } else { "canceled: {loaded} {warning}" })
+}
+
 fn show_dead_end(database: Name) -> Reply {
   Reply {
     details: ["No readable full backup is old enough to start from, so no moment is in reach."],
