@@ -98,10 +98,22 @@ try:
     assert bob.timed("STATUS", "", "OK step:") == step
     bob.timed("READABLE", name(PIECES - 1), "OK readable:")
     bob.timed("REPLAN", "", "OK proposed:")
-    bob.timed("RESTART", "", "OK proposed:")
+
+    # A quicker log takes the place of the step in hand.
     bob.timed("FORGET", name(PIECES - 1), "ERR needed:")
-    bob.timed("CANCEL", "", "OK canceled:")
+    bob.timed("DAMAGED", name(PIECES - 1), "OK earlier:")
     bob.timed("FORGET", name(PIECES - 1), "OK forgotten:")
+    bob.timed("ADD", piece(53).replace(f"{name(53)} 521", "quick 511"), "OK added:")
+    assert f"UNBEGUN {DB} {name(52)}" in bob.timed("REPLAN", "", "OK earlier:")
+    bob.timed("SETTLE", 5, "ERR step:")
+    assert "Replay log quick from #511 " in bob.timed("UNBEGUN", name(52), "OK earlier:")
+
+    bob.timed("RESTART", "", "OK earlier:")
+    assert "being restored" in bob.send("DATABASES", "OK listed:")
+    bob.timed("PLAN", "AT #10", "ERR busy:")
+    bob.timed("FORGET", name(PIECES - 2), "ERR needed:")
+    assert "partly overwritten" in bob.timed("CANCEL", "", "OK canceled:")
+    bob.timed("FORGET", name(PIECES - 2), "OK forgotten:")
 
     server.terminate()
     assert bob.stream.readline().startswith("ERR closing:")
