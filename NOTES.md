@@ -1,24 +1,9 @@
 # Notes
 
 ## Open questions
-- **Does an unreadable piece leave the database as it was?** We assume so, and a new route may keep
-  the steps that are done. The technician is told to start over if a piece went in partly.
-- **What happens to transaction numbers after a restore?** A restored database may use them again,
-  and the catalog can't tell two such histories apart. We assume one history for each database
-  name, so backups taken after a restore go under a new name.
-- **May two pieces have the same date, but different last transactions?** We allow it, since dates
-  may be coarse, and a restore `AT` that date then needs the further one. But until that one is
-  in the catalog, a plan that ends with the other says "as requested". The alternative is to call a
-  plan exact only once a piece is dated after its moment, and to ask for `SETTLE` otherwise.
-- **May a backup dated after the requested time be used, if the catalog shows that it holds nothing
-  later?** We never use one. So if a log through #2000 is damaged, and a full backup from after the
-  moment also ends at #2000, the plan is short, although `PLAN db AT #2000` would reach it. Using it
-  would lose less, but would rest on another piece's date.
-- **Should a client's replanning be limited?** It isn't. Each plan is saved whole, so a script that
-  repeats `REPLAN` on the longest chain writes about 100 MB a second, and the space only comes back
-  once it pauses. A limit could also hold up a technician who's reporting many damaged pieces.
-- **Who may use the console?** The spec names no accounts. There's no sign-in, and the server
-  listens only on the loopback address.
+- **Should starting over wait for the step in hand too?** It doesn't. `RESTART`, or confirming a
+  plan that starts over, ends that step, so rule 11 no longer covers it. A colleague who's still
+  loading the piece hears of it only when their `DONE` is refused, with a warning.
 
 ## Rules that must always hold
 1. My chain starts with a full backup, and never skips or repeats a transaction.
@@ -43,7 +28,14 @@
 - The quickest chain has the least total load time, and then the fewest steps. A log counts in full
   even if only part of it is replayed.
 - Logs may overlap each other and the backups. Only a log can be stopped partway, so a full or
-  partial backup dated after a requested time is never used.
+  partial backup dated after a requested time is never used, even if it holds nothing later.
+- A piece dated at the moment is enough to call a plan exact. Two pieces may have one date and
+  different last transactions, and a restore `AT` that date then needs the further one.
+- A piece that went in partly means starting over. An unreadable piece is otherwise taken to have
+  left the database as it was, so a new route may keep the steps that are done.
+- A database name has one history, so backups taken after a restore go under a new name.
+- Replanning has no limit.
+- There's no sign-in, and the server listens only on its own machine.
 - A time later than every piece can only be settled for, since nobody knows what happened by then.
 - A time needs its zone, may be as fine as a microsecond, and can't be in a leap second. `BEFORE`
   means one microsecond, or one transaction, earlier.
@@ -73,7 +65,3 @@
 - `FORGET` refuses the base of a partial backup, a piece of an unfinished restore, and the last
   piece of a database whose restore is under way.
 - Keywords may be in either case, but names are exact. Blank lines are ignored.
-- A connection is closed if its first line isn't a command, if a line is over 1,024 bytes, or after
-  12 idle hours, and sooner if it's idle while the server is full.
-- The limits are 50,000 pieces for a database and a million in all, 128 printable ASCII characters
-  for a name, and 30 days for a load time.

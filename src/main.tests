@@ -185,6 +185,16 @@ test "nobody settles for an earlier moment once the missing log has turned up" {
   })
 }
 
+test "a backup dated after the moment is left out, though a transaction number reaches it" {
+  with_server(() => {
+    send_all([add_shop, "DAMAGED shop mon", "ADD shop FULL late 2000 2027-01-06T00:00:00Z 40m"])
+    expect send("ann", "PLAN shop AT 2027-01-05T00:00:00Z")
+      .starts_with("  Plan 1 restores shop through #1000 (2027-01-03T00:00:00Z), SHORT")
+    expect send("ann", "PLAN shop AT #2000")
+      .starts_with("  Plan 2 restores shop through #2000, as requested.")
+  })
+}
+
 // The log fri has the same date as this moment, and so does tail, which goes further.
 const plan_at_fri = "PLAN shop AT 2027-01-08T03:00:00Z"
 const add_tail = "ADD shop LOG tail 4001 4100 2027-01-08T03:00:00Z 1m"
