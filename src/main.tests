@@ -446,9 +446,13 @@ test "a restore that was never confirmed isn't under way" {
 
 // ## Races and failures
 
+// A technician who has yet to connect loses every race.
+fn connect_bob() { expect send("bob", "DATABASES").contains("OK listed:") }
+
 test "when two technicians finish the same step at once, it counts once" {
   with_server(() => {
     send_all(begin_shop)
+    connect_bob()
     replies =
       simulate(only: [], () => tasks.map(["ann", "bob"], who => send(who, "DONE shop diff")))
     expect replies.count(reply => reply == "ERR order: The current step is fri.") == 1
@@ -459,6 +463,7 @@ test "when two technicians finish the same step at once, it counts once" {
 test "a confirmation that races with a report of damage doesn't cover the new plan" {
   with_server(() => {
     send_all([add_shop, plan_shop])
+    connect_bob()
     simulate(only: [], () => {
       _ = tasks.all(() => send("ann", "CONFIRM shop 1"), () => send("bob", "DAMAGED shop fri"))
     })
@@ -469,8 +474,8 @@ test "a confirmation that races with a report of damage doesn't cover the new pl
 
 test "a confirmation that races with a colleague's step never replays from before that step" {
   with_server(() => {
-    send_all(take_thu_in_hand + [add_all])
-    expect send("bob", "REPLAN shop").ends_with("send CONFIRM shop 2")
+    send_all(take_thu_in_hand + [add_all, "REPLAN shop"])
+    connect_bob()
     (finishing, confirming) = simulate(
       only: [],
       () => tasks.all(() => send("ann", "DONE shop thu"), () => send("bob", "CONFIRM shop 2")),
@@ -485,6 +490,7 @@ test "a confirmation that races with a colleague's step never replays from befor
 test "a piece that's forgotten as a plan is made is either kept or left out of it" {
   with_server(() => {
     send_all([add_shop])
+    connect_bob()
     (offer, forgetting) = simulate(
       only: [],
       () => tasks.all(() => send("ann", plan_shop), () => send("bob", "FORGET shop diff")),
