@@ -249,6 +249,7 @@ fn report_damage(edit state: State, database: Name, name: Name) -> Reply {
 }
 
 fn replan(edit state: State, database: Name) -> Reply {
+  // A new plan changes neither what's loaded nor whether the restore is under way.
   claim if succeeds {
     (old state).restore_row(database) is some(was)
       and state.restore_row(database) is some(restore)
