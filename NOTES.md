@@ -1,14 +1,15 @@
 # Notes
 
 ## Open questions
-- **Should starting over wait for the step in hand too?** It doesn't. `RESTART`, or confirming a
-  plan that starts over, ends that step, so rule 11 no longer covers it. A colleague who's still
-  loading the piece hears of it only when their `DONE` is refused, with a warning.
+- **Has a piece left the catalog if it's forgotten, and then added again with the very same
+  description?** It counts as the same piece, so `MOVE` may go on from it, as after `READABLE`. A
+  good copy of a piece that went in damaged needs a new name, or a `RESTART`.
 
 ## Rules that must always hold
 1. My chain starts with a full backup, and never skips or repeats a transaction.
 2. I'm only told to put a partial backup straight on top of its own full backup.
-3. The database that I restore never goes past the moment that I asked for.
+3. The database that I restore never goes past the moment that I asked for. What went in for
+   an earlier request is kept only if all of it is within the new moment.
 4. I'm led only through a plan that I confirmed, and I never end up at an earlier moment unless I
    agreed to that very plan.
 5. Once I report a piece as damaged, I'm not sent to it again. Nor am I sent to one that has left
@@ -20,9 +21,14 @@
 9. A plan's number is never used twice.
 10. A short plan tells me the transaction that I'll really end at, and its time.
 11. No plan that builds on what's loaded is accepted while somebody may be loading a different
-    piece, until that piece is reported as done, unbegun or damaged.
+    piece, or the same log to a different stop, until that piece is reported as done, unbegun or
+    damaged.
 12. Once I've confirmed a plan, my restore shows as under way, and nothing replaces or drops it,
     until it's finished or canceled.
+13. However often I change the moment, my finished database has every transaction through the end
+    that I'm told, each loaded once, and nothing past the moment that I last asked for.
+14. After `MOVE` I'm given no new step until I accept the new plan, and no new step goes past the
+    new moment.
 
 ## Other rules
 - The quickest chain has the least total load time, and then the fewest steps. A log counts in full
@@ -42,7 +48,24 @@
 - Every new route needs confirming, even one that still reaches the moment.
 - `SETTLE` is refused if a later moment has come within reach since the plan was made.
 - A database has one restore at a time, which any connection may carry on. `PLAN` replaces one that
-  hasn't begun or is finished. A finished restore can't be replanned.
+  hasn't begun or is finished. Only `MOVE` reopens a finished restore.
+- `MOVE` changes the moment of any restore, even to the same one, and brings a new proposal. With no
+  restore it's refused as `STATUS` is, and with no chain at all it gets `ERR stuck`.
+- If a loaded piece is, or may be, past the new moment, the plan starts over and names the first
+  such piece. It also starts over if a loaded piece has left the catalog. Until it's confirmed,
+  another `MOVE` may still use what's loaded, but not what `RESTART` has discarded.
+- A log that was stopped partway is loaded up to its stop. After a stop at a transaction, any log
+  that holds the next one may go on, and after a stop at a time only the same log may. Replaying it
+  further is a new step, with the next number and its whole load time, but `CANCEL` counts the
+  piece once.
+- If one of a log's stop and the moment is a time, and the other a transaction, the log is within
+  the moment only if all of it is. That holds even once another log has gone on from the stop.
+- A step in hand keeps the stop that it was given, and `DONE` records that. A proposal says so if
+  the new moment would give that piece another stop.
+- A finished restore that's moved is under way again only from its next confirmation. Until then,
+  each proposal that goes on from it warns that it isn't safe if the database has been written to.
+  Otherwise it's like any waiting plan, so `REPLAN` and `RESTART` work, and `FORGET` refuses its
+  pieces.
 - A restore is under way from its first confirmation, even while it's stuck or set back to nothing
   loaded. `DATABASES` marks it, and `PLAN` gets `ERR busy`. One that an older build saved as set
   back counts as not begun until it's confirmed again.
@@ -56,6 +79,8 @@
 - While such a step is in hand, and the waiting plan goes on from what's loaded without it as its
   next, `CONFIRM` and `SETTLE` get `ERR step`, after their other refusals. That refusal and the
   proposal name the piece, with both `DONE` and `UNBEGUN`.
+- Starting over doesn't wait for the step in hand, since that load is discarded anyway. `RESTART`,
+  or confirming a plan that starts over, ends that step.
 - `DONE` of a piece that's neither the current step nor loaded is refused, with a warning to start
   over if any of it went in.
 - `ADD` refuses a partial backup whose base isn't an earlier full backup in the catalog, and a piece
