@@ -30,49 +30,65 @@ pub fn can_follow(previous: Piece, piece: Piece, target: Target) -> Bool {
   }
 }
 
+// A piece, and for a log that's replayed only partway, the moment at which it stops.
+pub data Step { piece: Piece, stop: Target? = none }
+
+pub fn Step.toward(target: Target, take piece: Piece) -> Step {
+  stop: Target? = if passes(piece, target) { target } else { none }
+  Step { piece, stop }
+}
+
 // These claims don't call the functions above, so a slip in one of those can't hide behind them.
-pub type Chain { pub readonly target: Target, pub readonly pieces: List<Piece> = [] }
+pub type Chain { pub readonly target: Target, pub readonly steps: List<Step> = [] }
   // A chain starts with a full backup, and has no other.
-  claim every at, piece in @pieces { (piece.kind is :full) == (at == 0) }
+  claim every at, step in @steps { (step.piece.kind is :full) == (at == 0) }
 
   // Each log holds the very next transaction.
-  claim every at in 1..@pieces.size {
-    if @pieces[at].kind is :log(first) { first - 1 <= @pieces[at - 1].last < @pieces[at].last }
-  }
-
-  // A partial backup comes straight after its own base.
-  claim every at, piece in @pieces {
-    if piece.kind is :partial(base) { at == 1 and @pieces[0].name == base }
-  }
-
-  // Nothing but a final log holds anything from after the target.
-  claim every at, piece in @pieces {
-    (at == @pieces.size - 1 and piece.kind is :log(_)) or match @target {
-      :transaction(number) => piece.last <= number
-      :time(moment) => piece.as_of <= moment
+  claim every at in 1..@steps.size {
+    if @steps[at].piece.kind is :log(first) {
+      first - 1 <= @steps[at - 1].piece.last < @steps[at].piece.last
     }
   }
 
-pub Chain is Bytes
+  // A partial backup comes straight after its own base.
+  claim every at, step in @steps {
+    if step.piece.kind is :partial(base) { at == 1 and @steps[0].piece.name == base }
+  }
+
+  // Nothing but a final log holds anything from after the target, and that stops right there.
+  claim every at, step in @steps {
+    if ends_by(step.piece, @target) {
+      step.stop is none
+    } else {
+      at == @steps.size - 1 and step.piece.kind is :log(_) and step.stop == @target
+    }
+  }
+
+spec fn ends_by(piece: Piece, target: Target) -> Bool {
+  match target {
+    :transaction(number) => piece.last <= number
+    :time(moment) => piece.as_of <= moment
+  }
+}
 
 pub fn Chain.new(target: Target) -> Chain { Chain { target } }
 
 pub fn Chain.accepts(self, piece: Piece) -> Bool {
-  previous = @pieces.last() else return can_start(piece, @target)
-  can_follow(previous, piece, @target)
+  previous = @steps.last() else return can_start(piece, @target)
+  can_follow(previous.piece, piece, @target)
 }
 
 pub fn Chain.push(edit self, take piece: Piece) {
   proved require @accepts(piece)
-  claim @pieces == old @pieces + [piece]
+  claim @steps == old @steps + [Step.toward(@target, piece)]
 
-  @pieces.push(piece)
+  @steps.push(Step.toward(@target, piece))
 }
 
 pub fn Chain.prefix(self, size: Int) -> Chain {
-  require 0 <= size <= @pieces.size
+  require 0 <= size <= @steps.size
 
-  Chain { target: @target, pieces: @pieces[..size] }
+  Chain { target: @target, steps: @steps[..size] }
 }
 
 // A replay begins at transaction `from`, and includes nothing after `through`.
@@ -80,31 +96,54 @@ pub type Action = load_whole | replay(from: Transaction, through: Target)
 
 // What the technician is told to do with one piece.
 pub fn Chain.action(self, at: Int) -> Action {
-  require 0 <= at < @pieces.size
+  require 0 <= at < @steps.size
 
   // A log is replayed from the very next transaction, so none is skipped or repeated.
-  claim (result is :load_whole) == (@pieces[at].kind is not :log(_))
+  claim (result is :load_whole) == (@steps[at].piece.kind is not :log(_))
   claim if result is :replay(from, _) {
-    from == @pieces[at - 1].last + 1
-      and @pieces[at].kind is :log(first)
-      and first <= from <= @pieces[at].last
+    from == @steps[at - 1].piece.last + 1
+      and @steps[at].piece.kind is :log(first)
+      and first <= from <= @steps[at].piece.last
   }
 
   // A replay runs to the end of its log, unless it's the last step and stops right at the target.
   claim if result is :replay(_, through) {
-    through == :transaction(@pieces[at].last) or (at == @pieces.size - 1 and through == @target)
+    through == :transaction(@steps[at].piece.last) or (at == @steps.size - 1 and through == @target)
   }
 
   // No step takes the database past the target.
-  claim (result is :replay(_, through) and through == @target) or match @target {
-    :transaction(number) => @pieces[at].last <= number
-    :time(moment) => @pieces[at].as_of <= moment
+  claim (result is :replay(_, through) and through == @target) or ends_by(@steps[at].piece, @target)
+
+  step = @steps[at]
+  if step.piece.kind is not :log(_) { return :load_whole }
+  :replay(@steps[at - 1].piece.last + 1, step.stop else :transaction(step.piece.last))
+}
+
+// ## Saving
+
+pub Chain is Bytes {
+  version = 2
+  fn upgrade(take old: ChainV1) -> Chain {
+    Chain { target: old.target, steps: old.pieces.map(piece => Step.toward(old.target, piece)) }
+  }
+}
+
+// A chain as older builds saved it, when only its target said where the last log stopped.
+type ChainV1 { target: Target, pieces: List<Piece> = [] }
+  claim every at, piece in @pieces { (piece.kind is :full) == (at == 0) }
+  claim every at in 1..@pieces.size {
+    if @pieces[at].kind is :log(first) { first - 1 <= @pieces[at - 1].last < @pieces[at].last }
   }
 
-  piece = @pieces[at]
-  if piece.kind is not :log(_) { return :load_whole }
-  :replay(
-    @pieces[at - 1].last + 1,
-    if passes(piece, @target) { @target } else { :transaction(piece.last) },
-  )
-}
+  claim every at, piece in @pieces {
+    if piece.kind is :partial(base) { at == 1 and @pieces[0].name == base }
+  }
+
+  claim every at, piece in @pieces {
+    (at == @pieces.size - 1 and piece.kind is :log(_)) or match @target {
+      :transaction(number) => piece.last <= number
+      :time(moment) => piece.as_of <= moment
+    }
+  }
+
+pub ChainV1 is Bytes

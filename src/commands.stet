@@ -69,9 +69,9 @@ pub fn run(edit state: State, database: Name, command: Command) -> Reply {
       restore.loaded().is_empty()
     } else {
       (old state).restore_row(database) is some(was) and match command {
-        :done(name) => was.current_piece() is some(piece)
-          and piece.name == name
-          and restore.loaded() == was.loaded() + [piece]
+        :done(name) => was.current_step() is some(step)
+          and step.piece.name == name
+          and restore.loaded() == was.loaded() + [step]
         :confirm(_, _) if was.plan.kept == 0 => restore.loaded().is_empty()
         else => restore.loaded() == was.loaded()
       }
@@ -84,11 +84,11 @@ pub fn run(edit state: State, database: Name, command: Command) -> Reply {
       and (old state).catalog.is_valid()
       and (old state).has_readable_routes()
       and (old state).restore_row(database) is some(was)
-      and was.current_piece() is some(piece)
+      and was.current_step() is some(step)
       and state.restore_row(database) is some(restore)
-      and restore.current_piece() != piece {
+      and restore.current_step() != step {
     match command {
-      :done(name) | :unbegun(name) | :damaged(name) => name == piece.name
+      :done(name) | :unbegun(name) | :damaged(name) => name == step.piece.name
       :confirm(_, _) | :restart => restore.loaded().is_empty()
       else => false
     }
@@ -208,9 +208,9 @@ fn confirm(edit state: State, database: Name, number: Int, consent: Consent) -> 
       and (waiting.plan.reach, consent) is (:exact, :confirm) | (:earlier(_, _), :settle)
       and (old state).catalog.is_valid()
       and (old state).catalog.entries_of(database) returns entries {
-    skips_step = waiting.current_piece() is some(piece)
+    skips_step = waiting.current_step() is some(step)
       and waiting.plan.kept > 0
-      and waiting.plan.chain.pieces.get(waiting.done) != piece
+      and waiting.plan.chain.steps.get(waiting.done) != step
     fails == (waiting.is_outdated(entries) or skips_step)
   }
 
@@ -235,7 +235,8 @@ fn report_damage(edit state: State, database: Name, name: Name) -> Reply {
   restore = state.find_restore(database) else return reply
   if restore.is_finished() {
     // Its pieces may have been forgotten since, and their names used again.
-    if restore.plan.chain.pieces.has(state.catalog.entry(database, name).piece) {
+    piece = state.catalog.entry(database, name).piece
+    if restore.plan.chain.steps.any(step => step.piece == piece) {
       reply.details.push("The last restore used it. If in doubt, PLAN that again.")
     }
   } else if restore.relies_on(name) {
@@ -260,9 +261,9 @@ fn replan(edit state: State, database: Name) -> Reply {
   // The step in hand outlasts its plan, unless its piece is damaged.
   claim if succeeds
       and (old state).catalog.is_valid()
-      and (old state).restore_row(database)?.current_piece() is some(piece)
-      and (old state).catalog.can_read(database, piece) {
-    state.restore_row(database)?.current_piece() == piece
+      and (old state).restore_row(database)?.current_step() is some(step)
+      and (old state).catalog.can_read(database, step.piece) {
+    state.restore_row(database)?.current_step() == step
   }
 
   var restore = state.restore_of(database)

@@ -10,7 +10,7 @@ pub type Plan {
   // No two plans have the same number, so a confirmation of one can't be used for another.
   pub readonly number: Int,
   pub readonly chain: Chain,
-  pub readonly kept: Size,  // How many of its pieces were loaded under earlier plans.
+  pub readonly kept: Size,  // How many of its steps were loaded under earlier plans.
   pub readonly reach: Reach,
 }
 
@@ -27,7 +27,7 @@ pub fn Plan.new(number: Int, entries: [Entry], loaded: Chain) -> Plan {
 // same date and a later transaction does.
 pub fn Plan.is_disproved_by(self, piece: Piece) -> Bool {
   @reach is :exact
-    and @chain.pieces.last() is some(end)
+    and @chain.steps.last()?.piece is some(end)
     and piece.last > end.last
     and not passes(piece, @chain.target)
 }

@@ -5,7 +5,7 @@
 part proofs/planner
 
 import ./catalog { Entry, is_one_history }
-import ./chain { can_follow, can_start, Chain, passes, Target }
+import ./chain { can_follow, can_start, Chain, passes, Step, Target }
 import ./piece { Name, Piece, Transaction }
 import ./reach { is_enough }
 
@@ -33,7 +33,7 @@ type Search {
 spec fn is_linked(node: Node, earlier: [Node], loaded: Chain) -> Bool {
   match node.origin {
     :start => can_start(node.piece, loaded.target)
-    :loaded => loaded.pieces.last() == node.piece
+    :loaded => loaded.steps.last()?.piece == node.piece
     :after(at) => at < earlier.size and can_follow(earlier[at].piece, node.piece, loaded.target)
   }
 }
@@ -42,7 +42,7 @@ pub spec fn is_readable(entries: [Entry], piece: Piece) -> Bool {
   any entry in entries { entry.piece == piece and not entry.is_damaged }
 }
 
-// The first `kept` pieces of the chain are in the database already.
+// The first `kept` steps of the chain are in the database already.
 pub data Route { chain: Chain, kept: Size }
 
 // Returns the quickest of the routes that get closest to the target. It may go on from what's
@@ -51,7 +51,7 @@ pub fn quickest_route(entries: [Entry], loaded: Chain) -> Route {
   claim is_route_from(loaded, result)
 
   // Only readable pieces from the catalog are used.
-  claim every piece in result.chain.pieces { is_readable(entries, piece) }
+  claim every step in result.chain.steps { is_readable(entries, step.piece) }
 
   // No other route gets later, and none that gets as late is quicker.
   claim if is_one_history(entries) { is_best(entries, loaded, result) }
@@ -70,8 +70,8 @@ pub fn quickest_route(entries: [Entry], loaded: Chain) -> Route {
 // The total load time in microseconds, and then the number of steps.
 spec data Work { time: Int, steps: Int }
 
-spec fn work_of(pieces: [Piece]) -> Work {
-  Work { time: pieces.sum(piece => piece.load_time.micros()), steps: pieces.size }
+spec fn work_of(steps: [Step]) -> Work {
+  Work { time: steps.sum(step => step.piece.load_time.micros()), steps: steps.size }
 }
 
 spec fn Work.is_within(self, other: Work) -> Bool {
@@ -83,14 +83,14 @@ const longest_time = 1 << 60
 
 pub spec fn is_best(entries: [Entry], loaded: Chain, route: Route) -> Bool {
   every rival: Route {
-    if is_open(entries, loaded, rival) and rival.chain.pieces.last() is some(rival_end) {
-      rival_work = work_of(rival.chain.pieces[rival.kept..])
-      route.chain.pieces.last() is some(end)
-        and route.kept <= route.chain.pieces.size
+    if is_open(entries, loaded, rival) and rival.chain.steps.last()?.piece is some(rival_end) {
+      rival_work = work_of(rival.chain.steps[rival.kept..])
+      route.chain.steps.last()?.piece is some(end)
+        and route.kept <= route.chain.steps.size
         and gets_as_late(entries, loaded.target, end, rival_end)
         and if gets_as_late(entries, loaded.target, rival_end, end)
             and rival_work.time < longest_time {
-              work_of(route.chain.pieces[route.kept..]).is_within(rival_work)
+              work_of(route.chain.steps[route.kept..]).is_within(rival_work)
             }
     }
   }
@@ -101,9 +101,9 @@ pub proof fn best_is_latest(entries: [Entry], loaded: Chain, route: Route) {
   claim every rival: Chain {
     if is_best(entries, loaded, route)
         and rival.target == loaded.target
-        and every piece in rival.pieces { is_readable(entries, piece) }
-        and rival.pieces.last() is some(rival_end) {
-      route.chain.pieces.last() is some(end)
+        and every step in rival.steps { is_readable(entries, step.piece) }
+        and rival.steps.last()?.piece is some(rival_end) {
+      route.chain.steps.last()?.piece is some(end)
         and gets_as_late(entries, loaded.target, end, rival_end)
     }
   } by {
@@ -113,7 +113,8 @@ pub proof fn best_is_latest(entries: [Entry], loaded: Chain, route: Route) {
 
 // Any chain of readable pieces will do, whether it starts over or goes on from what's loaded.
 spec fn is_open(entries: [Entry], loaded: Chain, route: Route) -> Bool {
-  is_route_from(loaded, route) and every piece in route.chain.pieces { is_readable(entries, piece) }
+  is_route_from(loaded, route)
+    and every step in route.chain.steps { is_readable(entries, step.piece) }
 }
 
 spec fn gets_as_late(entries: [Entry], target: Target, end: Piece, other: Piece) -> Bool {
@@ -123,13 +124,13 @@ spec fn gets_as_late(entries: [Entry], target: Target, end: Piece, other: Piece)
 // A route has the same target, and keeps either all that's loaded or none of it.
 pub spec fn is_route_from(loaded: Chain, route: Route) -> Bool {
   route.chain.target == loaded.target
-    and route.kept <= route.chain.pieces.size
-    and (route.kept == 0 or route.chain.pieces[..route.kept] == loaded.pieces)
+    and route.kept <= route.chain.steps.size
+    and (route.kept == 0 or route.chain.steps[..route.kept] == loaded.steps)
 }
 
 // Nothing is built on a piece that was reported as damaged after it went in.
 fn is_trusted(entries: [Entry], loaded: Chain) -> Bool {
-  claim result == every piece in loaded.pieces { is_readable(entries, piece) }
+  claim result == every step in loaded.steps { is_readable(entries, step.piece) }
 
   var readable = Set<Piece>()
   for at, entry in entries {
@@ -139,7 +140,7 @@ fn is_trusted(entries: [Entry], loaded: Chain) -> Bool {
     if not entry.is_damaged { readable.add(entry.piece) }
   }
 
-  loaded.pieces.all(piece => readable.has(piece))
+  loaded.steps.all(step => readable.has(step.piece))
 }
 
 // A partial backup may have the same last transaction as its base, and has to come after it.
@@ -181,7 +182,7 @@ fn Search.consider(edit self, piece: Piece) {
   claim @is_after(old self, piece)
   claim if (old self).has_unique_names() { @has_tried(piece) }
 
-  if @loaded.pieces.last() == piece {
+  if @loaded.steps.last()?.piece == piece {
     @add(Node { piece, origin: :loaded, cost: (0s, 0) })
   } else if can_start(piece, @loaded.target) {
     @add(Node { piece, origin: :start, cost: (piece.load_time, 1) })
@@ -218,7 +219,7 @@ fn Search.quickest_before(self, piece: Piece) -> Size? {
 
 fn Search.add(edit self, take node: Node) {
   proved require is_linked(node, @nodes, @loaded) and is_costed(node, @nodes)
-  proved require (node.origin is :loaded) == (@loaded.pieces.last() == node.piece)
+  proved require (node.origin is :loaded) == (@loaded.steps.last()?.piece == node.piece)
   proved require every earlier in @nodes { earlier.piece.last <= node.piece.last }
   proved require @has_frontier() and @has_bases()
   claim @nodes == old @nodes + [node]
@@ -251,9 +252,9 @@ fn Search.best_end(self, needed: Transaction?) -> Size? {
 
 fn Search.route_to(self, end: Size) -> Route {
   claim is_route_from(@loaded, result)
-  claim every piece in result.chain.pieces { @has_piece(piece) }
-  claim result.chain.pieces.last() == @nodes[end].piece
-  claim is_cost_of(@nodes[end].cost, work_of(result.chain.pieces[result.kept..]))
+  claim every step in result.chain.steps { @has_piece(step.piece) }
+  claim result.chain.steps.last()?.piece == @nodes[end].piece
+  claim is_cost_of(@nodes[end].cost, work_of(result.chain.steps[result.kept..]))
 
   var path: List<Size> = [end]
   while @nodes[path[path.size - 1]].origin is :after(previous) {
@@ -265,7 +266,7 @@ fn Search.route_to(self, end: Size) -> Route {
   }
 
   root = @nodes[path[path.size - 1]]
-  var route = Route { chain: @loaded, kept: @loaded.pieces.size }
+  var route = Route { chain: @loaded, kept: @loaded.steps.size }
   if root.origin is :start {
     route = Route { chain: Chain(@loaded.target), kept: 0 }
     route.chain.push(root.piece)
@@ -273,9 +274,9 @@ fn Search.route_to(self, end: Size) -> Route {
 
   for i in reverse 0..path.size - 1 {
     // The chain ends with the piece that the next node was linked to, so it accepts that node's.
-    invariant route.chain.pieces.last() == @nodes[path[i]].piece
-    invariant route.kept <= route.chain.pieces.size
-      and is_cost_of(@nodes[path[i]].cost, work_of(route.chain.pieces[route.kept..]))
+    invariant route.chain.steps.last()?.piece == @nodes[path[i]].piece
+    invariant route.kept <= route.chain.steps.size
+      and is_cost_of(@nodes[path[i]].cost, work_of(route.chain.steps[route.kept..]))
 
     route.chain.push(@nodes[path[i]].piece)
   }
@@ -284,5 +285,5 @@ fn Search.route_to(self, end: Size) -> Route {
 }
 
 spec fn Search.has_piece(self, piece: Piece) -> Bool {
-  @loaded.pieces.has(piece) or any node in @nodes { node.piece == piece }
+  @loaded.steps.any(step => step.piece == piece) or any node in @nodes { node.piece == piece }
 }

@@ -4,7 +4,7 @@ import ./model
 import ./samples { chain_of, entries_of, full, log, minute, partial, week }
 
 fn names(entries: [Entry], target: Target) -> Text {
-  quickest_route(entries, Chain(target)).chain.pieces.map(piece => piece.name).join(" ")
+  quickest_route(entries, Chain(target)).chain.steps.map(step => step.piece.name).join(" ")
 }
 
 test "each damaged piece leads to the next best chain" {
@@ -30,7 +30,7 @@ test "the highest transaction number can be reached" {
 // The pieces that are left to load on the way to transaction 35.
 fn remaining(entries: [Entry], loaded: [Piece]) -> Text {
   route = quickest_route(entries, chain_of(:transaction(35), loaded))
-  route.chain.pieces[route.kept..].map(piece => piece.name).join(" ")
+  route.chain.steps[route.kept..].map(step => step.piece.name).join(" ")
 }
 
 test "what's loaded is kept only if that's quicker" {
@@ -54,14 +54,14 @@ test "the chain is as good as the best of every possible order, and a database a
     world = model.random_world(edit rng)
     found = quickest_route(world.entries, Chain(world.target)).chain
     var database: model.Database? = none, time = 0s
-    for at, piece in found.pieces {
+    pieces = found.steps.map(step => step.piece)
+    for at, piece in pieces {
       database = world.obey(database, piece, found.action(at))
       expect database is some(state) and state.last <= world.wanted()
       time += piece.load_time
     }
 
-    expect found.pieces.last().map(end => world.score(end, time, found.pieces.size))
-      == world.best_score(none)
+    expect pieces.last().map(end => world.score(end, time, pieces.size)) == world.best_score(none)
     match reach.reach_of(world.entries, found) {
       :exact => expect database?.last == world.wanted()
       :earlier(last, _) => expect database?.last == last

@@ -29,7 +29,7 @@ spec fn is_date_of(entries: [Entry], last: Transaction, as_of: Moment) -> Bool {
 // within the target, so it's loaded to its end. The time is that transaction's, and is within it
 // too.
 pub spec fn is_reach_of(entries: [Entry], chain: Chain, reach: Reach) -> Bool {
-  end = chain.pieces.last() else return reach is :nowhere
+  end = chain.steps.last()?.piece else return reach is :nowhere
   if is_enough(entries, chain.target, end.last) { return reach is :exact }
   reach is :earlier(last, as_of)
     and last == end.last
@@ -65,20 +65,20 @@ pub fn last_needed(entries: [Entry], target: Target) -> Transaction? {
 }
 
 pub fn reach_of(entries: [Entry], chain: Chain) -> Reach {
-  claim (result is :nowhere) == chain.pieces.is_empty()
+  claim (result is :nowhere) == chain.steps.is_empty()
 
   // A chain is called exact just when the catalog shows that it misses nothing.
-  claim if chain.pieces.last() is some(end) {
+  claim if chain.steps.last()?.piece is some(end) {
     (result is :exact) == is_enough(entries, chain.target, end.last)
   }
 
-  claim if is_one_history(entries) and every piece in chain.pieces {
-    any entry in entries { entry.piece == piece }
+  claim if is_one_history(entries) and every step in chain.steps {
+    any entry in entries { entry.piece == step.piece }
   } {
     is_reach_of(entries, chain, result)
   }
 
-  end = chain.pieces.last() else return :nowhere
+  end = chain.steps.last()?.piece else return :nowhere
   if last_needed(entries, chain.target) is some(needed) and end.last >= needed { return :exact }
 
   var as_of = end.as_of

@@ -1,7 +1,7 @@
 // One database's restore, from the first proposal to the last step.
 import bytes { Bytes }
 import ./catalog { Entry, is_one_history }
-import ./chain { Chain, Target }
+import ./chain { Chain, Step, Target }
 import ./piece { Name, Piece }
 import ./plan { Plan }
 import ./planner { is_readable, Route }
@@ -18,19 +18,19 @@ pub type Restore {
   // The chain that the technician agreed to. While a new plan waits to be confirmed, it's cut off
   // after the step that they had already been given.
   approved: Chain,
-  pub readonly done: Size = 0,  // How many of its pieces are in the database.
+  pub readonly done: Size = 0,  // How many of its steps are in the database.
 
   // Whether a plan has been confirmed, though nothing is left of it in `approved`.
   is_set_back: Bool = false,
 }
-  claim @done <= @approved.pieces.size and @approved.target == @plan.chain.target
+  claim @done <= @approved.steps.size and @approved.target == @plan.chain.target
   claim if @is_confirmed { @approved == @plan.chain and not @is_set_back }
 
   // A proposal either starts over, or goes on from just what's in the database.
-  claim @plan.kept <= @plan.chain.pieces.size
+  claim @plan.kept <= @plan.chain.steps.size
   claim @is_confirmed
     or @plan.kept == 0
-    or @plan.chain.pieces[..@plan.kept] == @approved.pieces[..@done]
+    or @plan.chain.steps[..@plan.kept] == @approved.steps[..@done]
 
   // The requested moment never changes, and a new plan always waits for confirmation.
   claim every method { @plan.chain.target == old @plan.chain.target }
@@ -39,7 +39,7 @@ pub type Restore {
   // Nothing but a confirmation gives the technician more to load.
   claim every method except [confirm] {
     (old @is_confirmed or not @is_confirmed)
-      and @approved.pieces == (old @approved.pieces).first_items(@approved.pieces.size)
+      and @approved.steps == (old @approved.steps).first_items(@approved.steps.size)
   }
 
 pub Restore is Bytes
@@ -54,34 +54,36 @@ pub fn Restore.new(number: Int, entries: [Entry], target: Target) -> Restore {
 
 // ## Reading
 
-// The piece that the technician has been told to load.
-pub fn Restore.current_piece(self) -> Piece? { @approved.pieces.get(@done) }
+// The step that the technician has been given.
+pub fn Restore.current_step(self) -> Step? { @approved.steps.get(@done) }
 
-// The piece in hand, if the plan goes on from what's loaded with any other, or with none. The plan
-// would be wrong for a database that has some of that piece.
+pub fn Restore.current_piece(self) -> Piece? { @current_step()?.piece }
+
+// The piece in hand, if the plan goes on from what's loaded with any other step, or with none. The
+// plan would be wrong for a database that has some of that step.
 pub fn Restore.piece_in_the_way(self) -> Piece? {
-  piece = try @current_piece()
-  if @is_confirmed or @plan.kept == 0 or @plan.chain.pieces.get(@plan.kept) == piece { return none }
-  piece
+  step = try @current_step()
+  if @is_confirmed or @plan.kept == 0 or @plan.chain.steps.get(@plan.kept) == step { return none }
+  step.piece
 }
 
 pub spec fn Restore.resumed_at(self, done: Size) -> Restore {
-  if @is_confirmed and done < @approved.pieces.size { Restore { ..self, done } } else { self }
+  if @is_confirmed and done < @approved.steps.size { Restore { ..self, done } } else { self }
 }
 
-// The pieces that are on record as being in the database.
-pub spec fn Restore.loaded(self) -> List<Piece> { @approved.pieces[..@done] }
+// The steps that are on record as being in the database.
+pub spec fn Restore.loaded(self) -> List<Step> { @approved.steps[..@done] }
 
-pub fn Restore.is_finished(self) -> Bool { @is_confirmed and @done == @approved.pieces.size }
+pub fn Restore.is_finished(self) -> Bool { @is_confirmed and @done == @approved.steps.size }
 
 // From its first confirmation until it's finished, the database may be partly overwritten.
 pub fn Restore.is_under_way(self) -> Bool {
-  (@is_set_back or not @approved.pieces.is_empty()) and not @is_finished()
+  (@is_set_back or not @approved.steps.is_empty()) and not @is_finished()
 }
 
 pub fn Restore.relies_on(self, name: Name) -> Bool {
-  @plan.chain.pieces.any(piece => piece.name == name)
-    or @approved.pieces.any(piece => piece.name == name)
+  @plan.chain.steps.any(step => step.piece.name == name)
+    or @approved.steps.any(step => step.piece.name == name)
 }
 
 // Whether pieces that were added or repaired since the plan was made would lose less.
@@ -103,8 +105,8 @@ pub fn Restore.can_get_further(self, entries: [Entry]) -> Bool {
 pub spec fn Restore.is_outdated(self, entries: [Entry]) -> Bool {
   @plan.reach is :earlier(planned, _) and any rival: Chain {
     rival.target == @plan.chain.target
-      and every piece in rival.pieces { is_readable(entries, piece) }
-      and rival.pieces.last() is some(end)
+      and every step in rival.steps { is_readable(entries, step.piece) }
+      and rival.steps.last()?.piece is some(end)
       and (end.last > planned or is_enough(entries, rival.target, end.last))
   }
 }
@@ -152,7 +154,7 @@ pub fn Restore.finish_step(edit self, name: Name) {
 
 // Picks up a confirmed plan whose progress was saved by itself.
 pub fn Restore.resume_at(edit self, done: Size) {
-  require @is_confirmed and done < @approved.pieces.size
+  require @is_confirmed and done < @approved.steps.size
 
   @done = done
 }
@@ -162,7 +164,7 @@ fn Restore.check_is_current(self, name: Name) {
   if current?.name == name { return }
 
   // The piece may have gone in under a plan that's since been replaced.
-  if not @approved.pieces[..@done].any(piece => piece.name == name) {
+  if not @approved.steps[..@done].any(step => step.piece.name == name) {
     fail Rejection.out_of_turn(name)
   }
 
@@ -215,7 +217,7 @@ pub fn Restore.withdraw_interrupted_step(edit self, name: Name, number: Int, ent
 pub spec fn Restore.is_fresh_proposal(self, number: Int, entries: [Entry]) -> Bool {
   @plan.number == number
     and not @is_confirmed
-    and every piece in @plan.chain.pieces { is_readable(entries, piece) }
+    and every step in @plan.chain.steps { is_readable(entries, step.piece) }
     and if @current_piece() is some(piece) { is_readable(entries, piece) }
 }
 

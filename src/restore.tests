@@ -65,7 +65,7 @@ fn work_a_night(edit rng: random.Rng) {
   while not restore.is_finished() {
     number = restore.plan.number
     if not restore.is_confirmed {
-      expect world.score_of(restore.plan.chain.pieces, restore.plan.kept)
+      expect world.score_of(restore.plan.chain.steps.map(step => step.piece), restore.plan.kept)
         == world.best_score_from(loaded)
       if restore.plan.reach is :nowhere { return }
       restore.confirm(number, if restore.plan.reach is :exact { :confirm } else { :settle })

@@ -68,7 +68,7 @@ pub State is saved_state.Stored {
 pub spec fn State.has_readable_routes(self) -> Bool {
   every database: Name {
     if @restore_row(database) is some(restore) and not restore.is_finished() {
-      every piece in restore.plan.chain.pieces { @catalog.can_read(database, piece) }
+      every step in restore.plan.chain.steps { @catalog.can_read(database, step.piece) }
         and if restore.current_piece() is some(piece) { @catalog.can_read(database, piece) }
     }
   }
@@ -81,7 +81,7 @@ pub spec fn State.hides_no_loss(self) -> Bool {
     if @restore_row(database) is some(restore)
         and not restore.is_finished()
         and restore.plan.reach is :exact
-        and restore.plan.chain.pieces.last() is some(end)
+        and restore.plan.chain.steps.last()?.piece is some(end)
         and @catalog.row(database, name) is some(entry) {
       entry.piece.last <= end.last or match restore.plan.chain.target {
         :transaction(number) => entry.piece.last > number

@@ -1,7 +1,7 @@
 // How things are put to the technician.
 import time
 import ./catalog { Entry }
-import ./chain { Chain, Target }
+import ./chain { Chain, Step, Target }
 import ./piece { Name, Piece }
 import ./plan { Plan }
 import ./protocol { spells }
@@ -61,7 +61,7 @@ pub fn show_entry(entry: Entry) -> Text {
 pub fn show_restore(database: Name, restore: Restore) -> Reply {
   // A confirmed plan shows the very next step, or else where it ended.
   claim if restore.is_confirmed and restore.plan.reach is not :nowhere {
-    if restore.done < restore.plan.chain.pieces.size {
+    if restore.done < restore.plan.chain.steps.size {
       result.details is [_, line] and gives_step(line, restore.plan.chain, restore.done)
     } else {
       result.summary == "finished: {database} is restored through {show_end(restore.plan)}."
@@ -89,7 +89,7 @@ pub fn show_restore(database: Name, restore: Restore) -> Reply {
 
   Reply {
     details: [
-      "Plan {plan.number} has {show_work(plan.chain.pieces[restore.done..])} to go.",
+      "Plan {plan.number} has {show_work(plan.chain.steps[restore.done..])} to go.",
       show_step(plan.chain, restore.done),
     ],
     summary: "step: When it's in, send DONE {database} {piece.name}",
@@ -117,7 +117,7 @@ fn show_proposal(database: Name, restore: Restore) -> Reply {
   var details: List<Text> = ["Plan {plan.number} restores {database} through {show_end(plan)}."]
   if plan.kept > 0 {
     details.push(
-      "It goes on from {plan.chain.pieces[plan.kept - 1].name}, which is loaded already."
+      "It goes on from {plan.chain.steps[plan.kept - 1].piece.name}, which is loaded already."
     )
     details.push(
       "If a later piece went in partly, this plan isn't safe, so send RESTART {database}"
@@ -137,7 +137,7 @@ fn show_proposal(database: Name, restore: Restore) -> Reply {
     details.push("Until one of those is sent, this route can't be accepted.")
   }
 
-  details.push("It takes {show_work(plan.chain.pieces[plan.kept..])}.")
+  details.push("It takes {show_work(plan.chain.steps[plan.kept..])}.")
   Reply {
     details: details + show_steps(plan.chain, from: plan.kept),
     summary: if plan.reach is :exact {
@@ -162,20 +162,20 @@ fn show_end(plan: Plan) -> Text {
   }
 }
 
-fn show_work(pieces: [Piece]) -> Text {
+fn show_work(steps: [Step]) -> Text {
   var total = 0s
-  for piece in pieces { total += piece.load_time }
-  "{pieces.size.with_noun("step", "steps")} and about {show_duration(total)}"
+  for step in steps { total += step.piece.load_time }
+  "{steps.size.with_noun("step", "steps")} and about {show_duration(total)}"
 }
 
 fn show_steps(chain: Chain, from: Size) -> List<Text> {
   claim every line in result {
-    line == "..." or any at in from..chain.pieces.size { gives_step(line, chain, at) }
+    line == "..." or any at in from..chain.steps.size { gives_step(line, chain, at) }
   }
 
   var lines = List<Text>()
-  for at in from..chain.pieces.size {
-    if at < from + steps_per_end or at >= chain.pieces.size - steps_per_end {
+  for at in from..chain.steps.size {
+    if at < from + steps_per_end or at >= chain.steps.size - steps_per_end {
       lines.push(show_step(chain, at))
     } else if at == from + steps_per_end {
       lines.push("...")
@@ -188,8 +188,8 @@ fn show_steps(chain: Chain, from: Size) -> List<Text> {
 // The line names the piece and its base, or where its replay starts and stops. This goes by the
 // pieces and the target, and not by `Chain.action`.
 spec fn gives_step(line: [u8], chain: Chain, at: Int) -> Bool {
-  piece = chain.pieces.get(at) else return false
-  previous = chain.pieces.get(at - 1)
+  piece = chain.steps.get(at)?.piece else return false
+  previous = chain.steps.get(at - 1)?.piece
     else return line.starts_with("1. Replace the database with full backup {piece.name} (")
   if piece.kind is :partial(_) {
     return line.starts_with("2. Apply partial backup {piece.name} on top of {previous.name} (")
@@ -213,7 +213,7 @@ spec fn gives_step(line: [u8], chain: Chain, at: Int) -> Bool {
 fn show_step(chain: Chain, at: Int) -> Text {
   claim gives_step(result, chain, at)
 
-  piece = chain.pieces[at]
+  piece = chain.steps[at].piece
   instruction = match (chain.action(at), piece.kind) {
     (:load_whole, :partial(base)) => "Apply partial backup {piece.name} on top of {base}"
     (:load_whole, _) => "Replace the database with full backup {piece.name}"

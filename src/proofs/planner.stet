@@ -49,7 +49,7 @@ spec fn Search.has_frontier(self) -> Bool {
 // Each full backup's node can be found by its name.
 spec fn Search.has_bases(self) -> Bool {
   every node in @nodes {
-    (node.origin is :loaded) == (@loaded.pieces.last() == node.piece)
+    (node.origin is :loaded) == (@loaded.steps.last()?.piece == node.piece)
       and if node.piece.kind is :full {
         @bases.get(node.piece.name) is some(at)
           and at < @nodes.size
@@ -79,7 +79,7 @@ spec fn Search.has_node(self, piece: Piece, work: Work) -> Bool {
 
 spec fn Search.has_tried(self, piece: Piece) -> Bool {
   nothing = Work { time: 0, steps: 0 }
-  (@loaded.pieces.last() != piece or @has_node(piece, nothing))
+  (@loaded.steps.last()?.piece != piece or @has_node(piece, nothing))
     and (not can_start(piece, @loaded.target) or @has_node(piece, nothing.plus(piece)))
     and every node in @nodes {
       if can_follow(node.piece, piece, @loaded.target) { @covers(piece, node.work().plus(piece)) }
@@ -104,28 +104,32 @@ proof fn stays_tried(before: Search, after: Search, added: Piece, piece: Piece) 
 
 proof fn covers_every_route(search: Search, entries: [Entry], loaded: Chain) {
   require search.loaded.target == loaded.target
-  require search.loaded == loaded or any piece in loaded.pieces { not is_readable(entries, piece) }
+  require search.loaded == loaded
+    or any step in loaded.steps { not is_readable(entries, step.piece) }
   claim every rival: Route {
     if every entry in entries { entry.is_damaged or search.has_tried(entry.piece) }
         and is_open(entries, loaded, rival)
-        and rival.chain.pieces.last() is some(end) {
-      search.covers(end, work_of(rival.chain.pieces[rival.kept..]))
+        and rival.chain.steps.last()?.piece is some(end) {
+      search.covers(end, work_of(rival.chain.steps[rival.kept..]))
     }
   } by {
-    covers_route(search, rival, rival.chain.pieces.size)
+    covers_route(search, rival, rival.chain.steps.size)
   }
 }
 
-// A route is covered as far as its first `size` pieces.
+// A route is covered as far as its first `size` steps.
 proof fn covers_route(search: Search, route: Route, size: Int) {
-  require is_route_from(search.loaded, route), max(route.kept, 1) <= size <= route.chain.pieces.size
-  require every piece in route.chain.pieces { search.has_tried(piece) }
+  require is_route_from(search.loaded, route), max(route.kept, 1) <= size <= route.chain.steps.size
+  require every step in route.chain.steps { search.has_tried(step.piece) }
   decreases size
-  claim search.covers(route.chain.pieces[size - 1], work_of(route.chain.pieces[route.kept..size]))
+  claim search.covers(
+    route.chain.steps[size - 1].piece,
+    work_of(route.chain.steps[route.kept..size]),
+  )
 
   // A partial backup needs its own base, and not just a node that gets as far.
   claim if size == 1 {
-    search.has_node(route.chain.pieces[0], work_of(route.chain.pieces[route.kept..size]))
+    search.has_node(route.chain.steps[0].piece, work_of(route.chain.steps[route.kept..size]))
   }
 
   if size > max(route.kept, 1) { covers_route(search, route, size - 1) }
