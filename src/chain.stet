@@ -18,6 +18,7 @@ pub fn can_start(piece: Piece, target: Target) -> Bool {
 }
 
 // Only a log can be stopped partway, so only a log may pass the target, and it ends the chain.
+// Otherwise all of `previous` is loaded.
 pub fn can_follow(previous: Piece, piece: Piece, target: Target) -> Bool {
   if passes(previous, target) { return false }
   match piece.kind {
@@ -38,6 +39,23 @@ pub fn Step.toward(target: Target, take piece: Piece) -> Step {
   Step { piece, stop }
 }
 
+// A stop at a time can't be compared with a transaction, nor the other way around. Then only the
+// end of the log is known to be as late as the stop.
+pub fn Step.is_within(self, target: Target) -> Bool {
+  claim result == stays_within(self, target)
+
+  not passes(@piece, target) or match (@stop, target) {
+    (some(:transaction(stop)), :transaction(number)) => stop <= number
+    (some(:time(stop)), :time(moment)) => stop <= moment
+    else => false
+  }
+}
+
+// The step loads nothing after this.
+fn Step.end(self) -> Target { @stop else :transaction(@piece.last) }
+
+// The steps that lead to a target. The first of them may have been taken for other moments.
+//
 // These claims don't call the functions above, so a slip in one of those can't hide behind them.
 pub type Chain { pub readonly target: Target, pub readonly steps: List<Step> = [] }
   // A chain starts with a full backup, and has no other.
@@ -45,9 +63,7 @@ pub type Chain { pub readonly target: Target, pub readonly steps: List<Step> = [
 
   // Each log holds the very next transaction.
   claim every at in 1..@steps.size {
-    if @steps[at].piece.kind is :log(first) {
-      first - 1 <= @steps[at - 1].piece.last < @steps[at].piece.last
-    }
+    if @steps[at].piece.kind is :log(_) { holds_next(@steps[at].piece, after: @steps[at - 1]) }
   }
 
   // A partial backup comes straight after its own base.
@@ -55,14 +71,36 @@ pub type Chain { pub readonly target: Target, pub readonly steps: List<Step> = [
     if step.piece.kind is :partial(base) { at == 1 and @steps[0].piece.name == base }
   }
 
-  // Nothing but a final log holds anything from after the target, and that stops right there.
+  // Only a log is stopped, somewhere between the step before it and its own end.
   claim every at, step in @steps {
-    if ends_by(step.piece, @target) {
-      step.stop is none
-    } else {
-      at == @steps.size - 1 and step.piece.kind is :log(_) and step.stop == @target
+    if step.stop is some(stop) {
+      at > 0
+        and step.piece.kind is :log(_)
+        and not ends_by(step.piece, stop)
+        and stays_within(@steps[at - 1], stop)
+        and @steps[at - 1].stop != stop
     }
   }
+
+  // No step loads anything from after the target.
+  claim every step in @steps { stays_within(step, @target) }
+
+// After a stop at a time, the next transaction is only known to be in the same log.
+spec fn holds_next(log: Piece, after: Step) -> Bool {
+  log.kind is :log(first) and match after.stop {
+    none => first - 1 <= after.piece.last < log.last
+    some(:transaction(stop)) => first - 1 <= stop < log.last
+    some(:time(_)) => log == after.piece
+  }
+}
+
+pub spec fn stays_within(step: Step, target: Target) -> Bool {
+  ends_by(step.piece, target) or match (step.stop, target) {
+    (some(:transaction(stop)), :transaction(number)) => stop <= number
+    (some(:time(stop)), :time(moment)) => stop <= moment
+    else => false
+  }
+}
 
 spec fn ends_by(piece: Piece, target: Target) -> Bool {
   match target {
@@ -73,9 +111,24 @@ spec fn ends_by(piece: Piece, target: Target) -> Bool {
 
 pub fn Chain.new(target: Target) -> Chain { Chain { target } }
 
+// Whether the last log was stopped for an earlier moment, and so has more to give.
+pub fn Chain.is_paused(self) -> Bool { @steps.last()?.stop is some(stop) and stop != @target }
+
+pub spec fn Chain.stops_only_at_target(self, from: Int) -> Bool {
+  every at, step in @steps { at < from or step.stop is none or step.stop == @target }
+}
+
+pub fn Chain.can_resume_with(self, piece: Piece) -> Bool {
+  previous = @steps.last() else return false
+  @is_paused() and match previous.end() {
+    :transaction(stop) => piece.kind is :log(first) and first - 1 <= stop < piece.last
+    :time(_) => piece == previous.piece
+  }
+}
+
 pub fn Chain.accepts(self, piece: Piece) -> Bool {
   previous = @steps.last() else return can_start(piece, @target)
-  can_follow(previous.piece, piece, @target)
+  if @is_paused() { @can_resume_with(piece) } else { can_follow(previous.piece, piece, @target) }
 }
 
 pub fn Chain.push(edit self, take piece: Piece) {
@@ -91,32 +144,45 @@ pub fn Chain.prefix(self, size: Int) -> Chain {
   Chain { target: @target, steps: @steps[..size] }
 }
 
-// A replay begins at transaction `from`, and includes nothing after `through`.
-pub type Action = load_whole | replay(from: Transaction, through: Target)
+// What another target can go on from, which is every step or none.
+pub fn Chain.moved_to(take self, target: Target) -> Chain {
+  claim result.target == target
+  claim result.steps
+    == if every step in @steps { stays_within(step, target) } { @steps } else { [] }
+
+  if not @steps.all(step => step.is_within(target)) { return Chain(target) }
+  Chain { target, steps: take @steps }
+}
+
+// A replay has what's later than `after`, and nothing that's later than `through`.
+pub type Action = load_whole | replay(after: Target, through: Target)
 
 // What the technician is told to do with one piece.
 pub fn Chain.action(self, at: Int) -> Action {
   require 0 <= at < @steps.size
 
-  // A log is replayed from the very next transaction, so none is skipped or repeated.
+  // A log is replayed from just where the step before it ended, so no transaction is skipped or
+  // repeated.
   claim (result is :load_whole) == (@steps[at].piece.kind is not :log(_))
-  claim if result is :replay(from, _) {
-    from == @steps[at - 1].piece.last + 1
-      and @steps[at].piece.kind is :log(first)
-      and first <= from <= @steps[at].piece.last
+  claim if result is :replay(after, _) {
+    after == (@steps[at - 1].stop else :transaction(@steps[at - 1].piece.last))
+      and holds_next(@steps[at].piece, after: @steps[at - 1])
   }
 
-  // A replay runs to the end of its log, unless it's the last step and stops right at the target.
+  // A replay runs to the end of its log, unless it has a stop.
   claim if result is :replay(_, through) {
-    through == :transaction(@steps[at].piece.last) or (at == @steps.size - 1 and through == @target)
+    through == (@steps[at].stop else :transaction(@steps[at].piece.last))
   }
 
   // No step takes the database past the target.
-  claim (result is :replay(_, through) and through == @target) or ends_by(@steps[at].piece, @target)
+  claim ends_by(@steps[at].piece, @target) or match (result, @target) {
+    (:replay(_, :transaction(through)), :transaction(number)) => through <= number
+    (:replay(_, :time(through)), :time(moment)) => through <= moment
+    else => false
+  }
 
-  step = @steps[at]
-  if step.piece.kind is not :log(_) { return :load_whole }
-  :replay(@steps[at - 1].piece.last + 1, step.stop else :transaction(step.piece.last))
+  if @steps[at].piece.kind is not :log(_) { return :load_whole }
+  :replay(@steps[at - 1].end(), @steps[at].end())
 }
 
 // ## Saving

@@ -28,7 +28,38 @@ test "a replay skips what's loaded and stops at the target" {
   target = each(targets_at(25))
   chain = chain_of(target, [full("f", 10), log("a", 5, 20), log("b", 21, 30)])
   expect chain.action(0) == :load_whole
-  expect chain.action(1) == :replay(11, :transaction(20))
-  expect chain.action(2) == :replay(21, target)
+  expect chain.action(1) == :replay(:transaction(10), :transaction(20))
+  expect chain.action(2) == :replay(:transaction(20), target)
   expect not chain.accepts(log("c", 31, 40))
+}
+
+// The log a was stopped at 15.
+fn stopped(at: Target) -> Chain { chain_of(at, [full("f", 10), log("a", 11, 20)]) }
+
+test "a stopped log is within any later moment of the same kind, and otherwise only as a whole" {
+  (stop_kind, kind, n) = (each(0, 1), each(0, 1), each(9, 14, 15, 16, 19, 20))
+  moved = stopped(targets_at(15)[stop_kind]).moved_to(targets_at(n)[kind])
+  expect moved.steps.size == if n >= (if kind == stop_kind { 15 } else { 20 }) { 2 } else { 0 }
+}
+
+test "after a stop at a transaction, any log that holds the next one may go on" {
+  var chain = stopped(:transaction(15)).moved_to(each(targets_at(30)))
+  expect not chain.accepts(each(log("l", 17, 25), log("l", 11, 15), partial("p", "f", 25)))
+  next = each(log("a", 11, 20), log("l", 16, 16), log("l", 1, 25))
+  if not chain.accepts(next) { panic("the log holds the next transaction") }
+  chain.push(next)
+  expect chain.action(2) == :replay(:transaction(15), :transaction(next.last))
+}
+
+test "after a stop at a time, only the same log may go on" {
+  var chain = stopped(:time(minute(15))).moved_to(:time(minute(18)))
+  expect not chain.accepts(each(log("twin", 11, 20), log("next", 21, 30)))
+  if not chain.accepts(log("a", 11, 20)) { panic("the same log may go on") }
+  chain.push(log("a", 11, 20))
+  expect chain.action(2) == :replay(:time(minute(15)), :time(minute(18)))
+}
+
+test "nothing follows a stop at the very target" {
+  target = each(targets_at(15))
+  expect not stopped(target).moved_to(target).accepts(each(log("a", 11, 20), log("l", 16, 16)))
 }

@@ -2,7 +2,7 @@
 // transaction was really committed, and tries every order in which pieces could be loaded.
 import random
 import ./catalog { Entry }
-import ./chain { Action, Target }
+import ./chain { Action, Step, Target }
 import ./piece { Kind, Name, Piece }
 import ./samples { minute }
 
@@ -63,11 +63,13 @@ pub fn World.obey(self, database: Database?, piece: Piece, action: Action) -> Da
       last: piece.last,
       base: none,
     }
-    (:log(first), :replay(from, through))
-      if database?.last == from - 1 and first <= from => Database {
-        last: max(from - 1, min(piece.last, @last_within(through))),
-        base: none,
-      }
+    (:log(first), :replay(after, through))
+      if database is some(was)
+        and was.last == @last_within(after)
+        and first <= was.last + 1 => Database {
+          last: max(was.last, min(piece.last, @last_within(through))),
+          base: none,
+        }
     else => panic("{piece.name} doesn't fit the database")
   }
 }
@@ -82,16 +84,28 @@ pub fn World.score(self, end: Piece, time: Duration, steps: Int) -> Score {
   Score { missing: max(@wanted() - end.last, 0), is_unsure, time, steps }
 }
 
+fn World.is_early(self, piece: Piece) -> Bool {
+  match @target {
+    :transaction(number) => piece.last <= number
+    :time(moment) => piece.as_of <= moment
+  }
+}
+
+// Whether what a step loaded is, or may be, past the moment.
+pub fn World.may_be_past(self, step: Step) -> Bool {
+  match (step.stop, @target) {
+    (some(:transaction(stop)), :transaction(number)) => stop > number
+    (some(:time(stop)), :time(moment)) => stop > moment
+    else => not @is_early(step.piece)
+  }
+}
+
 // `end` is the piece that was loaded last.
 pub fn World.best_score(self, end: Piece?, time: Duration = 0s, steps: Int = 0) -> Score? {
   var scores = List<Score>()
   if end is some(loaded) { scores.push(@score(loaded, time, steps)) }
   for Entry { piece, is_damaged } in @entries {
-    is_early = match @target {
-      :transaction(number) => piece.last <= number
-      :time(moment) => piece.as_of <= moment
-    }
-
+    is_early = @is_early(piece)
     fits = match piece.kind {
       :full => steps == 0 and is_early
       :partial(base) => end?.name == base and is_early
@@ -108,12 +122,28 @@ pub fn World.best_score(self, end: Piece?, time: Duration = 0s, steps: Int = 0) 
   scores.min()
 }
 
-// The best that can be done, by starting over or by going on from pieces that are all readable.
-pub fn World.best_score_from(self, loaded: [Piece]) -> Score? {
-  var scores = [@best_score(none)].filter_map(score => score)
-  is_intact = loaded.all(piece => @entries.has(Entry { piece }))
-  if is_intact and @best_score(loaded.last()) is some(score) { scores.push(score) }
-  scores.min()
+// The best that can be done, by starting over or by going on from steps that are all readable and
+// within the moment.
+pub fn World.best_score_from(self, loaded: [Step]) -> Score? {
+  var scores: List<Score?> = [@best_score(none)]
+  is_usable =
+    loaded.all(step => @entries.has(Entry { piece: step.piece }) and not @may_be_past(step))
+  if is_usable and loaded.last() is some(end) {
+    if end.stop is some(stop) and stop != @target {
+      for Entry { piece, is_damaged } in @entries {
+        goes_on = match stop {
+          :transaction(last) => piece.kind is :log(first) and first <= last + 1 <= piece.last
+          :time(_) => piece == end.piece
+        }
+
+        if goes_on and not is_damaged { scores.push(@best_score(piece, piece.load_time, 1)) }
+      }
+    } else {
+      scores.push(@best_score(end.piece))
+    }
+  }
+
+  scores.filter_map(score => score).min()
 }
 
 // The score of a chain whose first `kept` pieces are loaded already.

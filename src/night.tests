@@ -2,6 +2,7 @@
 // NOTES.md. It knows what each reply has to be, and carries out each step on a model database.
 import random
 import ./catalog { Entry }
+import ./chain
 import ./model { World }
 import ./piece { Name, Piece }
 import ./protocol { Command }
@@ -18,7 +19,7 @@ data Job {
   has_begun: Bool = false,  // Whether any of its plans has been confirmed.
   steps: List<Step> = [],   // What's left of the latest plan.
   in_hand: Step? = none,
-  loaded: List<Piece> = [],
+  loaded: List<chain.Step> = [],
   database: model.Database? = none,
 }
 
@@ -31,7 +32,7 @@ fn Job.needs(self, name: Name) -> Bool {
     and (@in_hand?.name == name or @steps.any(step => step.name == name) or @has_loaded(name))
 }
 
-fn Job.has_loaded(self, name: Name) -> Bool { @loaded.any(piece => piece.name == name) }
+fn Job.has_loaded(self, name: Name) -> Bool { @loaded.any(step => step.piece.name == name) }
 
 // One database. Its world's entries are the ones that the console has accepted.
 data Site { name: Name, world: World, job: Job? = none }
@@ -60,7 +61,7 @@ fn Site.step_in_the_way(self) -> Step? {
 fn Site.random_command(self, edit rng: random.Rng) -> Command {
   name: Name = "p{rng.below(16)}"
   job = @job else Job {}
-  on_route = job.loaded.map(piece => piece.name) + job.steps.map(step => step.name)
+  on_route = job.loaded.map(step => step.piece.name) + job.steps.map(step => step.name)
   likely: Name = if rng.below(2) == 0 { rng.choice(on_route) else name } else { name }
   damaged = @world.entries.filter(entry => entry.is_damaged).map(entry => entry.piece.name)
   match rng.below(34) {
@@ -208,7 +209,8 @@ fn Job.finish_step(edit self, world: World) {
   expect database.last <= world.wanted()
   expect step.warns_to_stop or database.last == piece.last
   @database = database
-  @loaded.push(piece)
+  stop: chain.Target? = if step.warns_to_stop and step.action is :replay(_, at) { at } else { none }
+  @loaded.push(chain.Step { piece, stop })
   if @is_confirmed {
     @steps.remove(0)
     @in_hand = @steps.first()
@@ -222,10 +224,10 @@ fn Job.read_plan(edit self, world: World, number: Int, reply: Str) {
   @reach = read_reach(reply, world.target)
   @steps = read_steps(reply)
   goes_on_from = word_after(reply, "It goes on from ")
-  expect goes_on_from is none or goes_on_from == @loaded.last()?.name
+  expect goes_on_from is none or goes_on_from == @loaded.last()?.piece.name
 
   kept = if goes_on_from is none { 0 } else { @loaded.size }
-  pieces = @loaded[..kept] + @steps.map(step => fetch(world, step))
+  pieces = @loaded[..kept].map(step => step.piece) + @steps.map(step => fetch(world, step))
   score = world.score_of(pieces, kept)
   expect score == world.best_score_from(@loaded)
   expect (@reach is :exact) == (score?.missing == 0 and score?.is_unsure == false)
@@ -327,7 +329,7 @@ fn Night.try_command(edit self, at: Int, command: Command, send: fn(Str) -> Text
   expect reply.contains("OK ")
   if command is :damaged(name) and site.job is some(job) and site.piece(name) is some(piece) {
     expect reply.contains("The last restore used it")
-      == (job.is_finished() and job.loaded.has(piece))
+      == (job.is_finished() and job.loaded.any(step => step.piece == piece))
   }
 
   if command is :cancel and site.job is some(job) {

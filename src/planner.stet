@@ -12,8 +12,9 @@ import ./reach { is_enough }
 // The time to load some pieces, and then, to break a tie, how many there are.
 type Cost = (Duration, Int)
 
-// A `loaded` node is the end of what's in the database already, and costs nothing.
-type Origin = start | loaded | after(node: Size)
+// A `loaded` node is the end of what's in the database already, and costs nothing. If that's a log
+// that was stopped for an earlier moment, each log that can go on from there is `resumed` instead.
+type Origin = start | loaded | resumed | after(node: Size)
 
 data Node { piece: Piece, origin: Origin, cost: Cost }
 
@@ -33,9 +34,14 @@ type Search {
 spec fn is_linked(node: Node, earlier: [Node], loaded: Chain) -> Bool {
   match node.origin {
     :start => can_start(node.piece, loaded.target)
-    :loaded => loaded.steps.last()?.piece == node.piece
+    :loaded => ends_with(loaded, node.piece)
+    :resumed => loaded.can_resume_with(node.piece)
     :after(at) => at < earlier.size and can_follow(earlier[at].piece, node.piece, loaded.target)
   }
+}
+
+fn ends_with(loaded: Chain, piece: Piece) -> Bool {
+  loaded.steps.last()?.piece == piece and not loaded.is_paused()
 }
 
 pub spec fn is_readable(entries: [Entry], piece: Piece) -> Bool {
@@ -101,6 +107,7 @@ pub proof fn best_is_latest(entries: [Entry], loaded: Chain, route: Route) {
   claim every rival: Chain {
     if is_best(entries, loaded, route)
         and rival.target == loaded.target
+        and rival.stops_only_at_target(from: 0)
         and every step in rival.steps { is_readable(entries, step.piece) }
         and rival.steps.last()?.piece is some(rival_end) {
       route.chain.steps.last()?.piece is some(end)
@@ -121,11 +128,14 @@ spec fn gets_as_late(entries: [Entry], target: Target, end: Piece, other: Piece)
   end.last >= other.last or is_enough(entries, target, end.last)
 }
 
-// A route has the same target, and keeps either all that's loaded or none of it.
+// A route has the same target, and keeps either all that's loaded or none of it. Neither its end
+// nor any new step stops anywhere but at that target.
 pub spec fn is_route_from(loaded: Chain, route: Route) -> Bool {
   route.chain.target == loaded.target
     and route.kept <= route.chain.steps.size
     and (route.kept == 0 or route.chain.steps[..route.kept] == loaded.steps)
+    and not route.chain.is_paused()
+    and route.chain.stops_only_at_target(from: route.kept)
 }
 
 // Nothing is built on a piece that was reported as damaged after it went in.
@@ -182,8 +192,10 @@ fn Search.consider(edit self, piece: Piece) {
   claim @is_after(old self, piece)
   claim if (old self).has_unique_names() { @has_tried(piece) }
 
-  if @loaded.steps.last()?.piece == piece {
+  if ends_with(@loaded, piece) {
     @add(Node { piece, origin: :loaded, cost: (0s, 0) })
+  } else if @loaded.can_resume_with(piece) {
+    @add(Node { piece, origin: :resumed, cost: (piece.load_time, 1) })
   } else if can_start(piece, @loaded.target) {
     @add(Node { piece, origin: :start, cost: (piece.load_time, 1) })
   } else if @quickest_before(piece) is some(at)
@@ -219,7 +231,7 @@ fn Search.quickest_before(self, piece: Piece) -> Size? {
 
 fn Search.add(edit self, take node: Node) {
   proved require is_linked(node, @nodes, @loaded) and is_costed(node, @nodes)
-  proved require (node.origin is :loaded) == (@loaded.steps.last()?.piece == node.piece)
+  proved require (node.origin is :loaded) == ends_with(@loaded, node.piece)
   proved require every earlier in @nodes { earlier.piece.last <= node.piece.last }
   proved require @has_frontier() and @has_bases()
   claim @nodes == old @nodes + [node]
@@ -267,14 +279,12 @@ fn Search.route_to(self, end: Size) -> Route {
 
   root = @nodes[path[path.size - 1]]
   var route = Route { chain: @loaded, kept: @loaded.steps.size }
-  if root.origin is :start {
-    route = Route { chain: Chain(@loaded.target), kept: 0 }
-    route.chain.push(root.piece)
-  }
+  if root.origin is :start { route = Route { chain: Chain(@loaded.target), kept: 0 } }
+  if root.origin is not :loaded { route.chain.push(root.piece) }
 
   for i in reverse 0..path.size - 1 {
     // The chain ends with the piece that the next node was linked to, so it accepts that node's.
-    invariant route.chain.steps.last()?.piece == @nodes[path[i]].piece
+    invariant ends_with(route.chain, @nodes[path[i]].piece)
     invariant route.kept <= route.chain.steps.size
       and is_cost_of(@nodes[path[i]].cost, work_of(route.chain.steps[route.kept..]))
 

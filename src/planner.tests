@@ -48,6 +48,17 @@ test "nothing is built on a loaded piece that's damaged" {
   expect remaining(entries_of(week, damaged: ["a"]), week[..3]) == "f p c"
 }
 
+test "a stopped log counts in full again, and may go on after another" {
+  pieces = [full("f", 10), log("a", 11, 40, 9m), log("b", 16, 20, 1m), log("c", 21, 40, 7m)]
+  loaded = chain_of(:transaction(15), pieces[..2]).moved_to(:transaction(35))
+  route = quickest_route(entries_of(pieces), loaded)
+  expect route.kept == 2 and route.chain.steps.map(step => step.piece.name) == ["f", "a", "b", "c"]
+
+  after_b = quickest_route(entries_of(pieces, damaged: ["c"]), route.chain.prefix(3))
+  expect after_b.kept == 3
+    and after_b.chain.action(3) == :replay(:transaction(20), :transaction(35))
+}
+
 test "the chain is as good as the best of every possible order, and a database accepts it" {
   var rng = random.new(1)
   for _ in 0..5_000 {
@@ -66,6 +77,33 @@ test "the chain is as good as the best of every possible order, and a database a
       :exact => expect database?.last == world.wanted()
       :earlier(last, _) => expect database?.last == last
       :nowhere => expect database is none
+    }
+  }
+}
+
+test "however the moment moves, the route is the best there is, and ends where it says" {
+  var rng = random.new(3)
+  for _ in 0..2_000 {
+    var world = model.random_world(edit rng), loaded = Chain(world.target)
+    var database: model.Database? = none
+    for _ in 0..6 {
+      world.target = model.random_target(edit rng)
+      best = world.best_score_from(loaded.steps)
+      Route { chain, kept } = quickest_route(world.entries, loaded.moved_to(world.target))
+      expect world.score_of(chain.steps.map(step => step.piece), kept) == best
+      if chain.steps.is_empty() { continue }
+      for at in kept..chain.steps.size {
+        database = world.obey(database, chain.steps[at].piece, chain.action(at))
+      }
+
+      expect database?.last
+        == if reach.reach_of(world.entries, chain) is :earlier(last, _) {
+          last
+        } else {
+          world.wanted()
+        }
+
+      loaded = chain
     }
   }
 }

@@ -91,9 +91,11 @@ pub fn Restore.can_get_further(self, entries: [Entry]) -> Bool {
   claim if is_one_history(entries) { result == @is_outdated(entries) }
 
   :earlier(planned, _) = @plan.reach else return false
-  loaded = @approved.prefix(@done)
-  best = Plan(@plan.number, entries, loaded)
-  proof planner.best_is_latest(entries, loaded, Route { chain: best.chain, kept: best.kept })
+
+  // What's loaded may save time, but never gets further than starting over would.
+  nothing = Chain(@plan.chain.target)
+  best = Plan(@plan.number, entries, nothing)
+  proof planner.best_is_latest(entries, nothing, Route { chain: best.chain, kept: best.kept })
   match best.reach {
     :exact => true
     :earlier(possible, _) => possible > planned
@@ -105,6 +107,7 @@ pub fn Restore.can_get_further(self, entries: [Entry]) -> Bool {
 pub spec fn Restore.is_outdated(self, entries: [Entry]) -> Bool {
   @plan.reach is :earlier(planned, _) and any rival: Chain {
     rival.target == @plan.chain.target
+      and rival.stops_only_at_target(from: 0)
       and every step in rival.steps { is_readable(entries, step.piece) }
       and rival.steps.last()?.piece is some(end)
       and (end.last > planned or is_enough(entries, rival.target, end.last))

@@ -61,7 +61,7 @@ test "a finished restore can't be replanned, since its database may be in use" {
 fn work_a_night(edit rng: random.Rng) {
   var world = model.random_world(edit rng)
   var restore = Restore(1, world.entries, world.target)
-  var database: model.Database? = none, loaded = List<Piece>()
+  var database: model.Database? = none, loaded = List<Step>()
   while not restore.is_finished() {
     number = restore.plan.number
     if not restore.is_confirmed {
@@ -72,7 +72,8 @@ fn work_a_night(edit rng: random.Rng) {
       continue
     }
 
-    piece = restore.current_piece() else panic("an unfinished restore has a step")
+    step = restore.current_step() else panic("an unfinished restore has a step")
+    piece = step.piece
     action = restore.plan.chain.action(restore.done)
     expect world.entries.has(Entry { piece })
 
@@ -92,7 +93,7 @@ fn work_a_night(edit rng: random.Rng) {
 
     database = world.obey(database, piece, action)
     expect database is some(state) and state.last <= world.wanted()
-    loaded.push(piece)
+    loaded.push(step)
     if restore.is_confirmed {
       restore.finish_step(piece.name)
     } else {

@@ -50,8 +50,14 @@ fn read_step(line: Str) -> Step? {
   }
 
   name = word_after(line, "Replay log ") else panic("a step names no piece")
-  :transaction(from) = moment_after(line, " from ") else panic("a replay begins at a time")
-  Step { name, action: :replay(from, moment_after(line, " through ")), warns_to_stop }
+  Step { name, action: :replay(read_start(line), moment_after(line, " through ")), warns_to_stop }
+}
+
+// The last moment that a replay leaves out.
+fn read_start(line: Str) -> Target {
+  if line.contains(" from just after ") { return moment_after(line, " from just after ") }
+  :transaction(first) = moment_after(line, " from ") else panic("a replay begins at a time")
+  :transaction(first - 1)
 }
 
 // Where a proposal, or the report of a finished restore, says that the database ends.

@@ -41,6 +41,19 @@ fn show_target(target: Target) -> Text {
   }
 }
 
+// Where a replay begins, in a database that has everything through `loaded`.
+fn show_start(loaded: Target) -> Text {
+  claim match loaded {
+    :transaction(number) => spells(result, :transaction(number), offset: 1)
+    :time(_) => result == "just after {show_target(loaded)}"
+  }
+
+  match loaded {
+    :transaction(number) => "#{number + 1}"
+    :time(_) => "just after {show_target(loaded)}"
+  }
+}
+
 fn show_contents(piece: Piece) -> Text {
   match piece.kind {
     :full => "full backup through #{piece.last}"
@@ -186,27 +199,24 @@ fn show_steps(chain: Chain, from: Size) -> List<Text> {
 }
 
 // The line names the piece and its base, or where its replay starts and stops. This goes by the
-// pieces and the target, and not by `Chain.action`.
+// steps, and not by `Chain.action`.
 spec fn gives_step(line: [u8], chain: Chain, at: Int) -> Bool {
-  piece = chain.steps.get(at)?.piece else return false
-  previous = chain.steps.get(at - 1)?.piece
+  Step { piece, stop } = chain.steps.get(at) else return false
+  previous = chain.steps.get(at - 1)
     else return line.starts_with("1. Replace the database with full backup {piece.name} (")
   if piece.kind is :partial(_) {
-    return line.starts_with("2. Apply partial backup {piece.name} on top of {previous.name} (")
+    return line.starts_with(
+      "2. Apply partial backup {piece.name} on top of {previous.piece.name} ("
+    )
   }
 
-  from = previous.last + 1
-  holds_too_much = match chain.target {
-    :transaction(number) => piece.last > number
-    :time(moment) => piece.as_of > moment
-  }
-
-  if holds_too_much {
+  from = show_start(previous.stop else :transaction(previous.piece.last))
+  if stop is some(moment) {
     line.starts_with(
-      "{at + 1}. Replay log {piece.name} from #{from} through {show_target(chain.target)} and STOP there ("
+      "{at + 1}. Replay log {piece.name} from {from} through {show_target(moment)} and STOP there ("
     )
   } else {
-    line.starts_with("{at + 1}. Replay log {piece.name} from #{from} through #{piece.last} (")
+    line.starts_with("{at + 1}. Replay log {piece.name} from {from} through #{piece.last} (")
   }
 }
 
@@ -217,9 +227,9 @@ fn show_step(chain: Chain, at: Int) -> Text {
   instruction = match (chain.action(at), piece.kind) {
     (:load_whole, :partial(base)) => "Apply partial backup {piece.name} on top of {base}"
     (:load_whole, _) => "Replace the database with full backup {piece.name}"
-    (:replay(from, through), _) => {
+    (:replay(after, through), _) => {
       warning = if through == :transaction(piece.last) { "" } else { " and STOP there" }
-      "Replay log {piece.name} from #{from} through {show_target(through)}{warning}"
+      "Replay log {piece.name} from {show_start(after)} through {show_target(through)}{warning}"
     }
   }
 

@@ -8,7 +8,7 @@ part of planner
 
 spec fn is_costed(node: Node, earlier: [Node]) -> Bool {
   node.cost.0 >= 0s and node.cost.1 >= 0 and match node.origin {
-    :start => node.cost.0 == node.piece.load_time and node.cost.1 == 1
+    :start | :resumed => node.cost.0 == node.piece.load_time and node.cost.1 == 1
     :loaded => node.cost.0 == 0s and node.cost.1 == 0
     :after(at) => at < earlier.size
       and node.cost.0 == earlier[at].cost.0 + node.piece.load_time
@@ -49,7 +49,7 @@ spec fn Search.has_frontier(self) -> Bool {
 // Each full backup's node can be found by its name.
 spec fn Search.has_bases(self) -> Bool {
   every node in @nodes {
-    (node.origin is :loaded) == (@loaded.steps.last()?.piece == node.piece)
+    (node.origin is :loaded) == ends_with(@loaded, node.piece)
       and if node.piece.kind is :full {
         @bases.get(node.piece.name) is some(at)
           and at < @nodes.size
@@ -79,7 +79,8 @@ spec fn Search.has_node(self, piece: Piece, work: Work) -> Bool {
 
 spec fn Search.has_tried(self, piece: Piece) -> Bool {
   nothing = Work { time: 0, steps: 0 }
-  (@loaded.steps.last()?.piece != piece or @has_node(piece, nothing))
+  (not ends_with(@loaded, piece) or @has_node(piece, nothing))
+    and (not @loaded.can_resume_with(piece) or @has_node(piece, nothing.plus(piece)))
     and (not can_start(piece, @loaded.target) or @has_node(piece, nothing.plus(piece)))
     and every node in @nodes {
       if can_follow(node.piece, piece, @loaded.target) { @covers(piece, node.work().plus(piece)) }
