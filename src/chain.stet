@@ -52,7 +52,7 @@ pub fn Step.is_within(self, target: Target) -> Bool {
 }
 
 // The step loads nothing after this.
-fn Step.end(self) -> Target { @stop else :transaction(@piece.last) }
+pub fn Step.end(self) -> Target { @stop else :transaction(@piece.last) }
 
 // The steps that lead to a target. The first of them may have been taken for other moments.
 //

@@ -16,13 +16,22 @@ pub fn run(edit state: State, database: Name, command: Command) -> Reply {
         and state.catalog.row(other, name) == (old state).catalog.row(other, name))
   }
 
-  // A restore's moment is the one that PLAN was given, and no other command changes it.
+  // A restore's moment is the one that PLAN or MOVE was last given, and no other command changes
+  // it.
   claim if succeeds and state.restore_row(database) is some(restore) {
-    if command is :plan(target) {
+    if command is :plan(target) | :move(target) {
       restore.plan.chain.target == target
     } else {
       (old state).restore_row(database)?.plan.chain.target == restore.plan.chain.target
     }
+  }
+
+  // MOVE gives no new step, but only a plan that waits to be accepted.
+  claim if succeeds and command is :move(_) {
+    state.restore_row(database) is some(restore)
+      and not restore.is_confirmed
+      and (restore.current_step() is none
+        or restore.current_step() == (old state).restore_row(database)?.current_step())
   }
 
   // A plan is confirmed only by its own number, and a short one only by SETTLE.
@@ -58,7 +67,13 @@ pub fn run(edit state: State, database: Name, command: Command) -> Reply {
 
   // A command that carries a restore on never shows one that it didn't save.
   claim if succeeds
-      and command is :plan(_) | :confirm(_, _) | :done(_) | :unbegun(_) | :replan | :restart {
+      and command is :plan(_)
+        | :move(_)
+        | :confirm(_, _)
+        | :done(_)
+        | :unbegun(_)
+        | :replan
+        | :restart {
     state.restore_row(database) is some(restore)
       and result == wording.show_restore(database, restore)
   }
@@ -111,6 +126,7 @@ pub fn run(edit state: State, database: Name, command: Command) -> Reply {
     :add(piece) => add(edit state, database, piece)
     :forget(name) => forget(edit state, database, name)
     :plan(target) => propose(edit state, database, target)
+    :move(target) => move(edit state, database, target)
     :confirm(number, consent) => confirm(edit state, database, number, consent)
     :done(name) => {
       var restore = state.restore_of(database)
@@ -195,6 +211,13 @@ fn propose(edit state: State, database: Name, target: Target) -> Reply {
   }
 
   restore = Restore(state.new_plan_number(), state.catalog.entries_of(database), target)
+  if restore.plan.reach is :nowhere { fail Rejection.no_route }
+  save(edit state, database, restore)
+}
+
+fn move(edit state: State, database: Name, target: Target) -> Reply {
+  var restore = state.restore_of(database)
+  restore.move_to(target, state.new_plan_number(), state.catalog.entries_of(database))
   if restore.plan.reach is :nowhere { fail Rejection.no_route }
   save(edit state, database, restore)
 }

@@ -444,6 +444,104 @@ test "a restore that was never confirmed isn't under way" {
   })
 }
 
+// ## Changing the moment
+
+const begin: List<Text> = [add_readme_pieces, "PLAN shop BEFORE #3712", "CONFIRM shop 1"]
+
+const load_sun = "1. Replace the database with full backup sun (40m)"
+const apply_thu = "2. Apply partial backup thu on top of sun (10m)"
+
+// Sends a request, expects a proposal with just these steps, and returns it.
+fn expect_plan(request: Str, accepted_by: Str, steps: [Str]) -> Text {
+  offer = send("ann", request)
+  expect offer.ends_with("send {accepted_by}")
+  expect offer.lines().filter(line => not read_steps(line).is_empty()).map(line => line.trim())
+    == steps
+  offer
+}
+
+test "the moment can be changed while the full backup loads" {
+  with_server(() => {
+    help = send("ann", "HELP")
+    expect help.contains("  MOVE db BEFORE moment ") and help.contains("  MOVE db AT moment ")
+    send_all(begin)
+    replay = "2. Replay log mon from #1001 through #1500 and STOP there (20m)"
+    expect expect_plan("MOVE shop AT #1500", "CONFIRM shop 2", [load_sun, replay])
+      .contains("about 1h.")
+    expect send("ann", "CONFIRM shop 1").starts_with("ERR stale:")
+    expect expect_plan("DONE shop sun", "CONFIRM shop 3", [replay]).contains("about 20m.")
+    send_all(["CONFIRM shop 3"])
+    expect send("ann", "DONE shop mon").ends_with("shop is restored through #1500, as requested.")
+  })
+}
+
+test "a moved plan is accepted at once if the step in hand is still its next" {
+  with_server(() => {
+    send_all(take_thu_in_hand)
+    replay = "3. Replay log fri from #3001 through #3900 and STOP there (15m)"
+    expect expect_plan("MOVE shop AT #3900", "CONFIRM shop 2", [apply_thu, replay])
+      .contains("about 25m.")
+    expect send("ann", "PLAN shop AT #1500").starts_with("ERR busy:")
+    expect send("ann", "CONFIRM shop 2").ends_with("send DONE shop thu")
+
+    whole = "3. Replay log fri from #3001 through #4000 (15m)"
+    expect expect_plan("MOVE shop AT #5000", "SETTLE shop 3", [apply_thu, whole])
+      .contains("through #4000 (2027-01-08T03:00:00Z), SHORT of the requested #5000.")
+    expect send("ann", "CONFIRM shop 3").starts_with("ERR earlier:")
+    expect send("ann", "SETTLE shop 3").ends_with("send DONE shop thu")
+  })
+}
+
+const fri_to_3500 = "3. Replay log fri from #3001 through #3500 and STOP there (15m)"
+
+fn move_back_with_fri_in_hand() {
+  send_all(take_thu_in_hand + ["DONE shop thu"])
+  expect send("ann", "MOVE shop AT #3500") == """
+      Plan 2 restores shop through #3500, as requested.
+      It goes on from thu, which is loaded already.
+      If a later piece went in partly, this plan isn't safe, so send RESTART shop
+      If you've begun on fri, first finish it and send DONE shop fri
+      That step still ends at #3711, as it was given.
+      If none of it went in, send UNBEGUN shop fri
+      Until one of those is sent, this route can't be accepted.
+      It takes 1 step and about 15m.
+      {fri_to_3500}
+    OK proposed: To begin, send CONFIRM shop 2
+    """
+  expect send("ann", "CONFIRM shop 2").starts_with("ERR step:")
+}
+
+test "a step in hand keeps its stop, and the plan starts over if that's past the new moment" {
+  with_server(() => {
+    move_back_with_fri_in_hand()
+    offer = expect_plan("DONE shop fri", "CONFIRM shop 3", [load_sun, apply_thu, fri_to_3500])
+    expect offer.contains("from fri is, or may be, past that moment.")
+    expect offer.contains("It STARTS OVER") and offer.contains("about 1h5m.")
+  })
+}
+
+test "a step in hand that's unbegun is given again with the new stop" {
+  with_server(() => {
+    move_back_with_fri_in_hand()
+    _ = expect_plan("UNBEGUN shop fri", "CONFIRM shop 3", [fri_to_3500])
+    expect send("ann", "CONFIRM shop 3").contains("{fri_to_3500}\nOK step:")
+  })
+}
+
+test "a stuck restore can be moved to where there's a chain, and a refusal changes nothing" {
+  with_server(() => {
+    expect send("ann", "MOVE shop AT #1") == send("ann", "STATUS shop")
+    send_all(begin + ["ADD shop FULL sat 4000 2027-01-09T00:00:00Z 1h"])
+    stuck = send("ann", "DAMAGED shop sun")
+    expect send("ann", "MOVE shop AT #3999").starts_with("ERR stuck:")
+    expect stuck.contains("OK stuck:") and stuck.ends_with(send("ann", "STATUS shop"))
+    _ = expect_plan("MOVE shop AT #4000", "CONFIRM shop 3", [
+      "1. Replace the database with full backup sat (1h)",
+    ])
+    expect listing() == "shop: 5 pieces, being restored"
+  })
+}
+
 // ## Races and failures
 
 // A technician who has yet to connect loses every race.
@@ -484,6 +582,22 @@ test "a confirmation that races with a colleague's step never replays from befor
     expect confirming.starts_with("ERR step:") or confirming.starts_with("ERR stale:")
     expect finishing.contains("Replay log all from #3001 ")
     expect send("bob", "STATUS shop") == finishing
+  })
+}
+
+test "a step that races with a change of moment is recorded with the stop that it was given" {
+  with_server(() => {
+    send_all(take_thu_in_hand)
+    connect_bob()
+    (finishing, _) = simulate(
+      only: [],
+      () => tasks.all(() => send("ann", "DONE shop thu"), () => send("bob", "MOVE shop AT #3500")),
+    )
+
+    // If Ann won, she was given fri for the old moment.
+    status = send("bob", "STATUS shop")
+    expect status.contains(fri_to_3500) and status.contains("OK proposed:")
+    expect status.contains("still ends at #3711") == finishing.contains("OK step:")
   })
 }
 

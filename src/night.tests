@@ -161,6 +161,7 @@ fn Site.apply(edit self, command: Command) -> Bool {
       @world.target = target
       @job = Job {}
     }
+    :move(target) => @world.target = target
     :damaged(name) | :readable(name) => for edit entry in @world.entries {
       if entry.piece.name == name { entry.is_damaged = command is :damaged(_) }
     }

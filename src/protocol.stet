@@ -17,6 +17,7 @@ pub type Command =
   | add(Piece)
   | forget(piece: Name)
   | plan(Target)
+  | move(Target)
   | confirm(plan: Int, consent: Consent)
   | done(piece: Name)
   | unbegun(piece: Name)
@@ -30,6 +31,8 @@ pub type Command =
 pub const forms: List<(Text, Text)> = [
   ("PLAN db BEFORE moment", "propose a restore to just before a moment"),
   ("PLAN db AT moment", "the same, but including that moment"),
+  ("MOVE db BEFORE moment", "change the moment, and keep what's loaded if it can"),
+  ("MOVE db AT moment", "the same, but including that moment"),
   ("CONFIRM db plan", "accept a plan that reaches the moment"),
   ("SETTLE db plan", "accept a plan that ends earlier"),
   ("DONE db piece", "finish a step, and get the next"),
@@ -65,7 +68,7 @@ spec fn is_keyword(word: [u8], keyword: [u8]) -> Bool {
 
 pub fn parse(line: [u8]) -> Request {
   // AT includes the very moment that was typed, and BEFORE leaves out just that.
-  claim if succeeds and result is :command(database, :plan(target)) {
+  claim if succeeds and result is :command(database, :plan(target) | :move(target)) {
     line.utf8_lossy().word_list() is [_, name, bound, moment]
       and name == database
       and if is_keyword(bound, "AT") {
@@ -109,6 +112,9 @@ fn parse_command(verb: Str, arguments: [Str]) -> Command {
     ("PLAN", [bound, moment]) if bound.equals_no_case_ascii("AT") => :plan(parse_target(moment))
     ("PLAN", [bound, moment]) if bound.equals_no_case_ascii("BEFORE") =>
       :plan(just_before(parse_target(moment)))
+    ("MOVE", [bound, moment]) if bound.equals_no_case_ascii("AT") => :move(parse_target(moment))
+    ("MOVE", [bound, moment]) if bound.equals_no_case_ascii("BEFORE") =>
+      :move(just_before(parse_target(moment)))
     ("CONFIRM", [plan]) => :confirm(parse_plan_number(plan), :confirm)
     ("SETTLE", [plan]) => :confirm(parse_plan_number(plan), :settle)
     ("DONE", [name]) => :done(parse_name(name))

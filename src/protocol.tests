@@ -60,6 +60,14 @@ test "a time that would be read as another one is refused" {
   expect parse(line) fails :bad_value(_)
 }
 
+test "MOVE reads a moment as PLAN does" {
+  moment = "{each("at", "Before")} {each("#1", "#3712", "2027-01-08T03:47:00.5+01:00")}"
+  :command(_, :plan(target)) = parse("PLAN shop {moment}") else panic("that's a PLAN")
+  expect parse("move shop {moment}") == :command("shop", :move(target))
+  expect parse("MOVE shop {each("BEFORE #0", "AT 3712")}") fails :bad_value(_)
+  expect parse("MOVE shop TO #1") fails :usage("MOVE db BEFORE moment, or MOVE db AT moment")
+}
+
 test "zeros may follow the microseconds" {
   expect parse("PLAN shop AT 1970-01-01T01:00:00.000001{each("", "000", "000000")}+01:00")
     == :command("shop", :plan(:time(Moment.epoch() + 1us)))

@@ -16,14 +16,14 @@ pub type Restore {
   pub readonly is_confirmed: Bool = false,
 
   // The chain that the technician agreed to. While a new plan waits to be confirmed, it's cut off
-  // after the step that they had already been given.
+  // after the step that they had already been given, and keeps the moment that it was made for.
   approved: Chain,
   pub readonly done: Size = 0,  // How many of its steps are in the database.
 
   // Whether a plan has been confirmed, though nothing is left of it in `approved`.
   is_set_back: Bool = false,
 }
-  claim @done <= @approved.steps.size and @approved.target == @plan.chain.target
+  claim @done <= @approved.steps.size
   claim if @is_confirmed { @approved == @plan.chain and not @is_set_back }
 
   // A proposal either starts over, or goes on from just what's in the database.
@@ -32,8 +32,8 @@ pub type Restore {
     or @plan.kept == 0
     or @plan.chain.steps[..@plan.kept] == @approved.steps[..@done]
 
-  // The requested moment never changes, and a new plan always waits for confirmation.
-  claim every method { @plan.chain.target == old @plan.chain.target }
+  // Only `move_to` changes the requested moment, and a new plan always waits for confirmation.
+  claim every method except [move_to, propose] { @plan.chain.target == old @plan.chain.target }
   claim every method { @plan == old @plan or not @is_confirmed }
 
   // Nothing but a confirmation gives the technician more to load.
@@ -73,6 +73,11 @@ pub spec fn Restore.resumed_at(self, done: Size) -> Restore {
 
 // The steps that are on record as being in the database.
 pub spec fn Restore.loaded(self) -> List<Step> { @approved.steps[..@done] }
+
+// The first piece whose loaded part is, or may be, past the requested moment.
+pub fn Restore.piece_past_moment(self) -> Piece? {
+  @approved.steps[..@done].first_where(step => not step.is_within(@plan.chain.target))?.piece
+}
 
 pub fn Restore.is_finished(self) -> Bool { @is_confirmed and @done == @approved.steps.size }
 
@@ -182,7 +187,23 @@ pub fn Restore.replan(edit self, number: Int, entries: [Entry]) {
   claim if succeeds { @is_fresh_proposal(number, entries) }
 
   if @is_finished() { fail Rejection.finished }
-  @propose(number, entries, done: @done, has_step: @can_read_current_piece(entries))
+  @propose(
+    number,
+    entries,
+    @plan.chain.target,
+    done: @done,
+    has_step: @can_read_current_piece(entries),
+  )
+}
+
+// Replans for another moment. The step in hand stays as it was given.
+pub fn Restore.move_to(edit self, target: Target, number: Int, entries: [Entry]) {
+  claim if succeeds {
+    @plan.chain.target == target and @is_fresh_proposal(number, entries)
+  }
+
+  if @is_finished() { fail Rejection.finished }
+  @propose(number, entries, target, done: @done, has_step: @can_read_current_piece(entries))
 }
 
 // Replans as if nothing were loaded.
@@ -190,7 +211,7 @@ pub fn Restore.restart(edit self, number: Int, entries: [Entry]) {
   claim if succeeds { @is_fresh_proposal(number, entries) and @plan.kept == 0 }
 
   if @is_finished() { fail Rejection.finished }
-  @propose(number, entries, done: 0, has_step: false)
+  @propose(number, entries, @plan.chain.target, done: 0, has_step: false)
 }
 
 // Records a step that was under way when its plan was replaced. The waiting proposal no longer
@@ -201,7 +222,7 @@ pub fn Restore.finish_interrupted_step(edit self, name: Name, number: Int, entri
   }
 
   @check_is_current(name)
-  @propose(number, entries, done: @done + 1, has_step: false)
+  @propose(number, entries, @plan.chain.target, done: @done + 1, has_step: false)
 }
 
 // Takes back such a step, because none of it went in. The proposal is replaced here too, so that a
@@ -213,7 +234,7 @@ pub fn Restore.withdraw_interrupted_step(edit self, name: Name, number: Int, ent
   }
 
   if @is_confirmed or @current_piece()?.name != name { fail Rejection.not_interrupted(name) }
-  @propose(number, entries, done: @done, has_step: false)
+  @propose(number, entries, @plan.chain.target, done: @done, has_step: false)
 }
 
 // Neither the plan nor the step in hand has a damaged piece.
@@ -224,9 +245,11 @@ pub spec fn Restore.is_fresh_proposal(self, number: Int, entries: [Entry]) -> Bo
     and if @current_piece() is some(piece) { is_readable(entries, piece) }
 }
 
-// The plan is the best route from what's loaded, and says where that route ends.
+// The plan is the best route from what's loaded, if that's all within its moment, and says where
+// that route ends.
 pub spec fn Restore.has_best_plan(self, entries: [Entry]) -> Bool {
-  planner.is_best(entries, @approved.prefix(@done), Route { chain: @plan.chain, kept: @plan.kept })
+  usable = @approved.prefix(@done).moved_to(@plan.chain.target)
+  planner.is_best(entries, usable, Route { chain: @plan.chain, kept: @plan.kept })
     and reach.is_reach_of(entries, @plan.chain, @plan.reach)
 }
 
@@ -235,11 +258,18 @@ fn Restore.can_read_current_piece(self, entries: [Entry]) -> Bool {
   entries.any(entry => entry.piece == piece and not entry.is_damaged)
 }
 
-fn Restore.propose(edit self, number: Int, entries: [Entry], done: Size, has_step: Bool) {
+fn Restore.propose(
+  edit self,
+  number: Int,
+  entries: [Entry],
+  target: Target,
+  done: Size,
+  has_step: Bool,
+) {
   claim if is_one_history(entries) { @has_best_plan(entries) }
 
   @is_set_back = @is_under_way() and done == 0 and not has_step
-  @plan = Plan(number, entries, @approved.prefix(done))
+  @plan = Plan(number, entries, @approved.prefix(done).moved_to(target))
   @is_confirmed = false
   @approved = @approved.prefix(if has_step { done + 1 } else { done })
   @done = done

@@ -20,10 +20,8 @@ pub fn type_command(database: Name, command: Command, says_before: Bool) -> Text
       "ADD {database} {head} {piece.last} {piece.as_of} {piece.load_time.seconds()}s"
     }
     :forget(name) => "FORGET {database} {name}"
-    :plan(:transaction(number)) if says_before => "PLAN {database} BEFORE #{number + 1}"
-    :plan(:transaction(number)) => "PLAN {database} AT #{number}"
-    :plan(:time(moment)) if says_before => "PLAN {database} BEFORE {moment + 1us}"
-    :plan(:time(moment)) => "PLAN {database} AT {moment}"
+    :plan(target) => "PLAN {database} {type_moment(target, says_before)}"
+    :move(target) => "MOVE {database} {type_moment(target, says_before)}"
     :confirm(number, :confirm) => "CONFIRM {database} {number}"
     :confirm(number, :settle) => "SETTLE {database} {number}"
     :done(name) => "DONE {database} {name}"
@@ -33,6 +31,13 @@ pub fn type_command(database: Name, command: Command, says_before: Bool) -> Text
     :replan => "REPLAN {database}"
     :restart => "RESTART {database}"
     :cancel => "CANCEL {database}"
+  }
+}
+
+fn type_moment(target: Target, says_before: Bool) -> Text {
+  match target {
+    :transaction(number) => if says_before { "BEFORE #{number + 1}" } else { "AT #{number}" }
+    :time(moment) => if says_before { "BEFORE {moment + 1us}" } else { "AT {moment}" }
   }
 }
 

@@ -136,13 +136,19 @@ fn show_proposal(database: Name, restore: Restore) -> Reply {
       "If a later piece went in partly, this plan isn't safe, so send RESTART {database}"
     )
   } else if restore.done > 0 {
+    if restore.piece_past_moment() is some(piece) {
+      details.push("What went in from {piece.name} is, or may be, past that moment.")
+    }
+
     details.push("It STARTS OVER, and discards what's loaded.")
   }
 
-  if restore.current_piece() is some(piece) {
-    details.push(
-      "If you've begun on {piece.name}, first finish it and send DONE {database} {piece.name}"
-    )
+  if restore.current_step() is some(step) {
+    name = step.piece.name
+    details.push("If you've begun on {name}, first finish it and send DONE {database} {name}")
+    if step != Step.toward(plan.chain.target, step.piece) {
+      details.push("That step still ends at {show_target(step.end())}, as it was given.")
+    }
   }
 
   if restore.piece_in_the_way() is some(piece) {
