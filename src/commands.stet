@@ -122,6 +122,15 @@ pub fn run(edit state: State, database: Name, command: Command) -> Reply {
       and ((old state).catalog.count(database) == 0 or state.catalog.count(database) > 0)
   }
 
+  // A finished restore that's moved counts as reopened until a plan is accepted.
+  claim if succeeds and state.restore_row(database) is some(restore) {
+    restore.is_reopened
+      == (command is not :plan(_)
+        and not restore.is_confirmed
+        and (old state).restore_row(database) is some(was)
+        and (was.is_finished() or was.is_reopened))
+  }
+
   match command {
     :add(piece) => add(edit state, database, piece)
     :forget(name) => forget(edit state, database, name)
@@ -191,8 +200,9 @@ fn add(edit state: State, database: Name, piece: Piece) -> Reply {
 }
 
 fn forget(edit state: State, database: Name, name: Name) -> Reply {
+  piece = state.catalog.entry(database, name).piece
   latest = state.find_restore(database)
-  if latest is some(restore) and not restore.is_finished() and restore.relies_on(name) {
+  if latest is some(restore) and not restore.is_finished() and restore.relies_on(piece) {
     fail Rejection.in_use(name)
   }
 
@@ -256,13 +266,12 @@ fn report_damage(edit state: State, database: Name, name: Name) -> Reply {
   state.catalog.set_damaged(database, name, true)
   var reply = Reply("damaged: No plan will use {name}.")
   restore = state.find_restore(database) else return reply
+  is_used = restore.relies_on(state.catalog.entry(database, name).piece)
   if restore.is_finished() {
-    // Its pieces may have been forgotten since, and their names used again.
-    piece = state.catalog.entry(database, name).piece
-    if restore.plan.chain.steps.any(step => step.piece == piece) {
+    if is_used {
       reply.details.push("The last restore used it. If in doubt, PLAN that again.")
     }
-  } else if restore.relies_on(name) {
+  } else if is_used {
     reply = replan(edit state, database)
     reply.details.insert(0, "{name} is marked as damaged, so plan {restore.plan.number} is off.")
   } else {

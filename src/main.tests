@@ -542,6 +542,113 @@ test "a stuck restore can be moved to where there's a chain, and a refusal chang
   })
 }
 
+const finish: List<Text> = begin + ["DONE shop sun", "DONE shop thu", "DONE shop fri"]
+const add_copy = "ADD shop LOG copy 3001 4000 2027-01-08T03:00:00Z 2m"
+
+const written_since = "If anything has been written to shop since it was restored, this plan isn't safe, so send RESTART shop"
+
+test "a finished restore rolls forward from its stop, with a warning until that's accepted" {
+  with_server(() => {
+    send_all(finish)
+    replay = "4. Replay log fri from #3712 through #3800 and STOP there (15m)"
+    offer = expect_plan("MOVE shop AT #3800", "CONFIRM shop 2", [replay])
+    expect offer.contains(written_since)
+    expect listing() == "shop: 4 pieces"
+
+    kill_and_start()
+    expect send("ann", "STATUS shop") == offer
+    send_all(["CONFIRM shop 2"])
+    expect send("ann", "DATABASES").starts_with("  shop: 4 pieces, being restored")
+    expect send("ann", "DONE shop fri").ends_with("shop is restored through #3800, as requested.")
+
+    send_all(["ADD shop LOG tail 3750 4000 2027-01-08T03:00:00Z 2m"])
+    tail = "5. Replay log tail from #3801 through #3900 and STOP there (2m)"
+    expect expect_plan("MOVE shop AT #3900", "CONFIRM shop 3", [tail]).contains(written_since)
+    expect send("ann", "REPLAN shop").contains(written_since)
+    send_all(["CONFIRM shop 4"])
+    expect not send("ann", "REPLAN shop").contains(written_since)
+    expect send("ann", "CANCEL shop").starts_with("OK canceled: 3 pieces had been loaded")
+  })
+}
+
+test "after a stop at a time, only the same log goes on" {
+  with_server(() => {
+    send_all([add_readme_pieces, "PLAN shop AT 2027-01-08T02:00:00Z", "CONFIRM shop 1"])
+    send_all(["DONE shop sun", "DONE shop thu", "DONE shop fri", add_copy])
+    resume = "4. Replay log fri from just after 2027-01-08T02:00:00Z through"
+    _ = expect_plan("MOVE shop AT 2027-01-08T02:30:00Z", "CONFIRM shop 2", [
+      "{resume} 2027-01-08T02:30:00Z and STOP there (15m)",
+    ])
+
+    replay = "3. Replay log copy from #3001 through #3900 and STOP there (2m)"
+    offer = expect_plan("MOVE shop AT #3900", "CONFIRM shop 3", [load_sun, apply_thu, replay])
+    expect offer.contains("from fri is, or may be, past") and offer.contains("about 52m.")
+    expect not offer.contains(written_since)
+    _ = expect_plan("MOVE shop AT #4000", "CONFIRM shop 4", ["{resume} #4000 (15m)"])
+  })
+}
+
+test "what's loaded can still be used until a plan that starts over is confirmed" {
+  with_server(() => {
+    send_all(finish)
+    replay = "2. Replay log mon from #1001 through #2000 (20m)"
+    offer = expect_plan("MOVE shop AT #2500", "SETTLE shop 2", [load_sun, replay])
+    expect offer.contains("from thu is, or may be, past") and offer.contains("It STARTS OVER")
+    expect offer.contains("through #2000 (2027-01-05T00:00:00Z), SHORT of the requested #2500.")
+    expect send("ann", "MOVE shop AT #500").starts_with("ERR stuck:")
+    expect send("ann", "STATUS shop") == offer
+    _ = expect_plan("MOVE shop AT #3711", "CONFIRM shop 3", [])
+    expect send("ann", "CONFIRM shop 3")
+      .ends_with("OK finished: shop is restored through #3711, as requested.")
+  })
+}
+
+test "a log that turns up after settling takes the restore the rest of the way" {
+  with_server(() => {
+    send_all(take_thu_in_hand + ["DONE shop thu", "DAMAGED shop fri"])
+    expect send("ann", "SETTLE shop 2").contains("OK finished: shop is restored through #3000 (")
+    send_all([add_copy])
+    replay = "3. Replay log copy from #3001 through #3711 and STOP there (2m)"
+    _ = expect_plan("MOVE shop BEFORE #3712", "CONFIRM shop 3", [replay])
+    send_all(["CONFIRM shop 3"])
+    expect send("ann", "DONE shop copy").ends_with("shop is restored through #3711, as requested.")
+  })
+}
+
+test "a moved restore starts over if a loaded piece is damaged or forgotten" {
+  with_server(() => {
+    send_all(finish + [add_copy, "{each("FORGET", "DAMAGED")} shop fri"])
+    replay = "3. Replay log copy from #3001 through #3800 and STOP there (2m)"
+    offer = expect_plan("MOVE shop AT #3800", "CONFIRM shop 2", [load_sun, apply_thu, replay])
+    expect offer.contains("It STARTS OVER") and offer.contains("about 52m.")
+    expect send("ann", "CANCEL shop") == "OK canceled: 3 pieces had been loaded into shop."
+    refusal = send("ann", "MOVE shop AT #3800")
+    expect refusal.starts_with("ERR missing:") and refusal == send("ann", "STATUS shop")
+  })
+}
+
+test "a moved restore doesn't take a new piece for a forgotten one of the same name" {
+  with_server(() => {
+    send_all(finish + [add_copy, "FORGET shop fri", "MOVE shop AT #3800"])
+    expect send("ann", "FORGET shop fri").starts_with("ERR missing:")
+    expect send("ann", "FORGET shop copy").starts_with("ERR needed:")
+    send_all(["ADD shop LOG fri 3001 4500 2027-01-09T00:00:00Z 15m"])
+    expect send("ann", "REPLAN shop").contains("It STARTS OVER")
+    expect send("ann", "DAMAGED shop fri").starts_with("  Plan 3 doesn't need it")
+    send_all(["FORGET shop fri"])
+  })
+}
+
+test "RESTART discards a finished restore for good, but doesn't put it under way" {
+  with_server(() => {
+    send_all(finish + ["MOVE shop AT #3800", "RESTART shop"])
+    offer = send("ann", "MOVE shop AT #3711")
+    expect offer.contains(load_sun) and not offer.contains(written_since)
+    expect listing() == "shop: 4 pieces"
+    expect send("ann", "PLAN shop AT #1500").ends_with("send CONFIRM shop 5")
+  })
+}
+
 // ## Races and failures
 
 // A technician who has yet to connect loses every race.

@@ -22,9 +22,14 @@ pub type Restore {
 
   // Whether a plan has been confirmed, though nothing is left of it in `approved`.
   is_set_back: Bool = false,
+
+  // Whether it was finished and then moved, and no plan has been confirmed since.
+  pub readonly is_reopened: Bool = false,
 }
   claim @done <= @approved.steps.size
-  claim if @is_confirmed { @approved == @plan.chain and not @is_set_back }
+  claim if @is_confirmed {
+    @approved == @plan.chain and not @is_set_back and not @is_reopened
+  }
 
   // A proposal either starts over, or goes on from just what's in the database.
   claim @plan.kept <= @plan.chain.steps.size
@@ -83,12 +88,19 @@ pub fn Restore.is_finished(self) -> Bool { @is_confirmed and @done == @approved.
 
 // From its first confirmation until it's finished, the database may be partly overwritten.
 pub fn Restore.is_under_way(self) -> Bool {
-  (@is_set_back or not @approved.steps.is_empty()) and not @is_finished()
+  (@is_set_back or not @approved.steps.is_empty()) and not @is_finished() and not @is_reopened
 }
 
-pub fn Restore.relies_on(self, name: Name) -> Bool {
-  @plan.chain.steps.any(step => step.piece.name == name)
-    or @approved.steps.any(step => step.piece.name == name)
+// This goes by the whole piece, since one that was loaded may have been forgotten while the restore
+// was finished, and its name used again.
+pub fn Restore.relies_on(self, piece: Piece) -> Bool {
+  @plan.chain.steps.any(step => step.piece == piece)
+    or @approved.steps.any(step => step.piece == piece)
+}
+
+// A log counts once, however often it was replayed further.
+pub fn Restore.count_loaded_pieces(self) -> Size {
+  Set.of(@approved.steps[..@done].map(step => step.piece.name[..])).size
 }
 
 // Whether pieces that were added or repaired since the plan was made would lose less.
@@ -145,6 +157,7 @@ pub fn Restore.confirm(edit self, number: Int, consent: Consent) {
 
   @is_confirmed = true
   @is_set_back = false
+  @is_reopened = false
   @approved = @plan.chain
   @done = @plan.kept
 }
@@ -196,13 +209,11 @@ pub fn Restore.replan(edit self, number: Int, entries: [Entry]) {
   )
 }
 
-// Replans for another moment. The step in hand stays as it was given.
+// Replans for another moment, even if the restore is finished. The step in hand stays as it was
+// given.
 pub fn Restore.move_to(edit self, target: Target, number: Int, entries: [Entry]) {
-  claim if succeeds {
-    @plan.chain.target == target and @is_fresh_proposal(number, entries)
-  }
+  claim @plan.chain.target == target and @is_fresh_proposal(number, entries)
 
-  if @is_finished() { fail Rejection.finished }
   @propose(number, entries, target, done: @done, has_step: @can_read_current_piece(entries))
 }
 
@@ -269,6 +280,7 @@ fn Restore.propose(
   claim if is_one_history(entries) { @has_best_plan(entries) }
 
   @is_set_back = @is_under_way() and done == 0 and not has_step
+  @is_reopened = @is_reopened or @is_finished()
   @plan = Plan(number, entries, @approved.prefix(done).moved_to(target))
   @is_confirmed = false
   @approved = @approved.prefix(if has_step { done + 1 } else { done })

@@ -86,9 +86,9 @@ fn work_a_night(edit rng: random.Rng) {
     if rng.below(2) == 0 {
       edit entry = world.entries[rng.below(world.entries.size)]
       entry.is_damaged = true
-      name = entry.piece.name
-      if restore.relies_on(name) { restore.replan(number + 1, world.entries) }
-      if name == piece.name { continue }
+      damaged = entry.piece
+      if restore.relies_on(damaged) { restore.replan(number + 1, world.entries) }
+      if damaged == piece { continue }
     }
 
     database = world.obey(database, piece, action)

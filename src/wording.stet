@@ -90,6 +90,11 @@ pub fn show_restore(database: Name, restore: Restore) -> Reply {
       }
   }
 
+  // The database may have been used since a restore was finished.
+  claim if restore.is_reopened and restore.plan.kept > 0 and restore.plan.reach is not :nowhere {
+    result.details.has(warn_of_writes(database))
+  }
+
   plan = restore.plan
   if plan.reach is :nowhere { return show_dead_end(database) }
   if not restore.is_confirmed { return show_proposal(database, restore) }
@@ -110,7 +115,8 @@ pub fn show_restore(database: Name, restore: Restore) -> Reply {
 }
 
 pub fn show_cancellation(database: Name, restore: Restore) -> Reply {
-  loaded = "{restore.done.with_noun("piece", "pieces")} had been loaded into {database}."
+  loaded =
+    "{restore.count_loaded_pieces().with_noun("piece", "pieces")} had been loaded into {database}."
   if not restore.is_under_way() { return Reply("canceled: {loaded}") }
 
   // A count of 0 would read as if the database were untouched.
@@ -135,6 +141,7 @@ fn show_proposal(database: Name, restore: Restore) -> Reply {
     details.push(
       "If a later piece went in partly, this plan isn't safe, so send RESTART {database}"
     )
+    if restore.is_reopened { details.push(warn_of_writes(database)) }
   } else if restore.done > 0 {
     if restore.piece_past_moment() is some(piece) {
       details.push("What went in from {piece.name} is, or may be, past that moment.")
@@ -165,6 +172,11 @@ fn show_proposal(database: Name, restore: Restore) -> Reply {
       "earlier: Anything later will be LOST. To accept that, send SETTLE {database} {plan.number}"
     },
   }
+}
+
+fn warn_of_writes(database: Name) -> Text {
+  "If anything has been written to {database} since it was restored, this plan isn't safe, so send"
+    + " RESTART {database}"
 }
 
 fn show_end(plan: Plan) -> Text {

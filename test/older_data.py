@@ -32,5 +32,14 @@ try:
 
     send("STATUS shop", "OK finished: shop is restored through #3711, as requested.")
     send("STATUS blog", "3. Replay log fri from #3001 through 2027-01-08T02:00:00Z and STOP there")
+
+    send("MOVE shop AT #3800", "Replay log fri from #3712 through #3800 and STOP there")
+    send("STATUS shop", "If anything has been written to shop since it was restored")
+    send("CONFIRM shop 3", "OK step:")
+    send("DONE shop fri", "OK finished: shop is restored through #3800, as requested.")
+
+    send("MOVE blog AT #4000", "That step still ends at 2027-01-08T02:00:00Z")
+    send("CONFIRM blog 4", "ERR step:")
+    send("DONE blog fri", "Replay log fri from just after 2027-01-08T02:00:00Z through #4000 (")
 finally:
     server.kill()
