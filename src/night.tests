@@ -16,8 +16,10 @@ data Job {
   number: Int = 0,
   reach: Reach = :nowhere,
   is_confirmed: Bool = false,
-  has_begun: Bool = false,  // Whether any of its plans has been confirmed.
-  steps: List<Step> = [],   // What's left of the latest plan.
+  has_begun: Bool = false,    // Whether a plan has been confirmed since any reopening.
+  is_reopened: Bool = false,  // Whether it's been moved since it finished, and not yet confirmed.
+  agreed_last: Int = 0,       // The latest transaction that was wanted at the last confirmation.
+  steps: List<Step> = [],     // What's left of the latest plan.
   in_hand: Step? = none,
   loaded: List<chain.Step> = [],
   database: model.Database? = none,
@@ -27,9 +29,11 @@ fn Job.is_finished(self) -> Bool { @is_confirmed and @steps.is_empty() }
 
 fn Job.is_under_way(self) -> Bool { @has_begun and not @is_finished() }
 
-fn Job.needs(self, name: Name) -> Bool {
+fn Job.needs(self, piece: Piece) -> Bool {
   not @is_finished()
-    and (@in_hand?.name == name or @steps.any(step => step.name == name) or @has_loaded(name))
+    and (@in_hand?.name == piece.name
+      or @steps.any(step => step.name == piece.name)
+      or @loaded.any(step => step.piece == piece))
 }
 
 fn Job.has_loaded(self, name: Name) -> Bool { @loaded.any(step => step.piece.name == name) }
@@ -64,7 +68,7 @@ fn Site.random_command(self, edit rng: random.Rng) -> Command {
   on_route = job.loaded.map(step => step.piece.name) + job.steps.map(step => step.name)
   likely: Name = if rng.below(2) == 0 { rng.choice(on_route) else name } else { name }
   damaged = @world.entries.filter(entry => entry.is_damaged).map(entry => entry.piece.name)
-  match rng.below(34) {
+  match rng.below(38) {
     0..=3 => :add(@random_piece(name, edit rng))
     4..=5 => :forget(likely)
     6 => :plan(model.random_target(edit rng))
@@ -76,8 +80,10 @@ fn Site.random_command(self, edit rng: random.Rng) -> Command {
     17 => :restart
     18 => :cancel
     19 => :unbegun(likely)
+    34..=37 => :move(model.random_target(edit rng))
     20..=22 if job.in_hand is some(step) and not job.is_confirmed => :unbegun(step.name)
     _ if job.in_hand is some(step) and (job.is_confirmed or rng.below(2) == 0) => :done(step.name)
+    _ if job.is_confirmed and rng.below(2) == 0 => :move(model.random_target(edit rng))
     _ if job.is_confirmed or job.reach is :nowhere => :plan(model.random_target(edit rng))
     else => :confirm(job.number, if job.reach is :exact { :confirm } else { :settle })
   }
@@ -101,14 +107,17 @@ fn Site.refusal(self, command: Command) -> Text? {
   match (command, @job) {
     (:add(piece), _) => @refusal_to_add(piece)
     (:forget(name) | :damaged(name) | :readable(name), _) if @piece(name) is none => "missing"
-    (:forget(name), some(job)) if job.needs(name) => "needed"
+    (:forget(name), some(job)) if @piece(name) is some(piece) and job.needs(piece) => "needed"
     (:forget(_), some(job)) if job.is_under_way() and @world.entries.size == 1 => "needed"
     (:forget(name), _) if @world.entries.any(entry => entry.piece.kind == :partial(name)) =>
       "needed"
     (:plan(_), _) if @world.entries.is_empty() => "missing"
     (:plan(_), some(job)) if job.is_under_way() => "busy"
     (:plan(target), _) if World { ..@world, target }.best_score(none) is none => "stuck"
-    (:confirm(_, _) | :done(_) | :unbegun(_) | :replan | :restart | :cancel, none) => "missing"
+    (:move(_) | :confirm(_, _) | :done(_) | :unbegun(_) | :replan | :restart | :cancel, none) =>
+      "missing"
+    (:move(target), some(job)) if World { ..@world, target }.best_score_from(job.loaded) is none =>
+      "stuck"
     (:confirm(number, consent), some(job))
       if @refusal_to_confirm(job, number, consent) is some(word) => word
     (:confirm(_, _), _) if @step_in_the_way() is not none => "step"
@@ -170,12 +179,21 @@ fn Site.apply(edit self, command: Command) -> Bool {
     :confirm(_, _) | :done(_) | :unbegun(_) | :replan => {}
   }
 
+  damaged = if command is :damaged(name) { @piece(name) } else { none }
   edit job = @job else return false
   match command {
     :confirm(_, _) => job.begin(@world)
     :done(_) => job.finish_step(@world)
     :unbegun(_) => job.in_hand = none
-    :damaged(name) if job.needs(name) => {
+    :move(_) => {
+      if job.is_finished() {
+        job.has_begun = false
+        job.is_reopened = true
+      }
+
+      return true
+    }
+    :damaged(name) if damaged is some(piece) and job.needs(piece) => {
       if job.in_hand?.name == name { job.in_hand = none }
       return true
     }
@@ -196,6 +214,8 @@ fn fetch(world: World, step: Step) -> Piece {
 fn Job.begin(edit self, world: World) {
   @is_confirmed = true
   @has_begun = true
+  @is_reopened = false
+  @agreed_last = world.wanted()
   @in_hand = @steps.first()
   if @in_hand is some(step) and fetch(world, step).kind is :full {
     @loaded.clear()
@@ -207,7 +227,7 @@ fn Job.finish_step(edit self, world: World) {
   step = @in_hand.take() else panic("no step is in hand")
   piece = fetch(world, step)
   database = world.obey(@database, piece, step.action)
-  expect database.last <= world.wanted()
+  expect database.last <= @agreed_last
   expect step.warns_to_stop or database.last == piece.last
   @database = database
   stop: chain.Target? = if step.warns_to_stop and step.action is :replay(_, at) { at } else { none }
@@ -226,6 +246,15 @@ fn Job.read_plan(edit self, world: World, number: Int, reply: Str) {
   @steps = read_steps(reply)
   goes_on_from = word_after(reply, "It goes on from ")
   expect goes_on_from is none or goes_on_from == @loaded.last()?.piece.name
+  expect reply.contains("If anything has been written")
+    == (@is_reopened and goes_on_from is not none)
+  if @reach is not :nowhere {
+    expect word_after(reply, "What went in from ")
+      == @loaded.first_where(step => world.may_be_past(step))?.piece.name
+  }
+
+  // What's kept is really within the moment.
+  expect goes_on_from is none or (@database is some(database) and database.last <= world.wanted())
 
   kept = if goes_on_from is none { 0 } else { @loaded.size }
   pieces = @loaded[..kept].map(step => step.piece) + @steps.map(step => fetch(world, step))
