@@ -185,6 +185,31 @@ pub fn Chain.action(self, at: Int) -> Action {
   :replay(@steps[at - 1].end(), @steps[at].end())
 }
 
+// ## What a real database would hold
+
+// The latest transaction by a moment, if `commits` has the time of each one.
+spec fn last_by(commits: [Moment], moment: Target) -> Int {
+  match moment {
+    :transaction(number) => number
+    :time(time) => commits.count(commit => commit <= time)
+  }
+}
+
+// Whenever each transaction was really committed, no step ends past the target. Nor does a replay
+// go backward, which would load a transaction twice, or ask a log for one that it doesn't hold.
+pub proof fn loads_each_transaction_once(chain: Chain, commits: [Moment], at: Int) {
+  require 0 <= at < chain.steps.size
+  require every step in chain.steps { step.piece.last == last_by(commits, :time(step.piece.as_of)) }
+  decreases at
+  claim last_by(commits, chain.steps[at].end()) <= last_by(commits, chain.target)
+  claim if chain.steps[at].piece.kind is :log(first) {
+    had = last_by(commits, chain.steps[at - 1].end())
+    first - 1 <= had <= last_by(commits, chain.steps[at].end()) <= chain.steps[at].piece.last
+  }
+
+  if at > 0 { loads_each_transaction_once(chain, commits, at - 1) }
+}
+
 // ## Saving
 
 pub Chain is Bytes {

@@ -131,6 +131,18 @@ pub fn run(edit state: State, database: Name, command: Command) -> Reply {
         and (was.is_finished() or was.is_reopened))
   }
 
+  // `State.rules` asks for these too, but its one search runs out if it has to prove them all.
+  claim if succeeds and (old state).catalog.is_valid() and (old state).has_readable_routes() {
+    state.has_readable_routes()
+  }
+
+  claim if succeeds and (old state).catalog.is_valid() and (old state).hides_no_loss() {
+    state.hides_no_loss()
+  }
+
+  claim if succeeds and (old state).catalog.is_valid() { state.offers_best_plans(old state) }
+  claim if succeeds and (old state).has_unique_numbers() { state.has_unique_numbers() }
+
   match command {
     :add(piece) => add(edit state, database, piece)
     :forget(name) => forget(edit state, database, name)
@@ -216,6 +228,10 @@ fn forget(edit state: State, database: Name, name: Name) -> Reply {
 }
 
 fn propose(edit state: State, database: Name, target: Target) -> Reply {
+  claim if succeeds and (old state).catalog.is_valid() and (old state).hides_no_loss() {
+    state.hides_no_loss()
+  }
+
   if state.find_restore(database) is some(previous) and previous.is_under_way() {
     fail Rejection.under_way(database)
   }
@@ -226,6 +242,27 @@ fn propose(edit state: State, database: Name, target: Target) -> Reply {
 }
 
 fn move(edit state: State, database: Name, target: Target) -> Reply {
+  claim if succeeds and (old state).catalog.is_valid() and (old state).hides_no_loss() {
+    state.hides_no_loss()
+  }
+
+  // A new moment changes neither what's loaded nor whether the restore is under way.
+  claim if succeeds {
+    (old state).restore_row(database) is some(was)
+      and state.restore_row(database) is some(restore)
+      and restore.loaded() == was.loaded()
+      and restore.is_under_way() == was.is_under_way()
+      and restore.is_reopened == (was.is_finished() or was.is_reopened)
+  }
+
+  // The step in hand stays as it was given.
+  claim if succeeds
+      and (old state).catalog.is_valid()
+      and (old state).restore_row(database)?.current_step() is some(step)
+      and (old state).catalog.can_read(database, step.piece) {
+    state.restore_row(database)?.current_step() == step
+  }
+
   var restore = state.restore_of(database)
   restore.move_to(target, state.new_plan_number(), state.catalog.entries_of(database))
   if restore.plan.reach is :nowhere { fail Rejection.no_route }
@@ -282,6 +319,10 @@ fn report_damage(edit state: State, database: Name, name: Name) -> Reply {
 }
 
 fn replan(edit state: State, database: Name) -> Reply {
+  claim if succeeds and (old state).catalog.is_valid() and (old state).hides_no_loss() {
+    state.hides_no_loss()
+  }
+
   // A new plan changes neither what's loaded nor whether the restore is under way.
   claim if succeeds {
     (old state).restore_row(database) is some(was)

@@ -13,6 +13,9 @@ pub type Plan {
   pub readonly kept: Size,  // How many of its steps were loaded under earlier plans.
   pub readonly reach: Reach,
 }
+  // A log that it gives or ends with is loaded whole, or else right up to the moment. So a stop
+  // that was made for an earlier moment can't leave out a transaction that `reach` counts.
+  claim @chain.stops_only_at_target(from: min(@kept, @chain.steps.size - 1))
 
 pub Plan is Bytes
 

@@ -30,6 +30,7 @@ pub type Restore {
   claim if @is_confirmed {
     @approved == @plan.chain and not @is_set_back and not @is_reopened
   }
+  claim if @is_reopened { @done == @approved.steps.size and not @is_set_back }
 
   // A proposal either starts over, or goes on from just what's in the database.
   claim @plan.kept <= @plan.chain.steps.size
@@ -277,10 +278,12 @@ fn Restore.propose(
   done: Size,
   has_step: Bool,
 ) {
+  proved require not has_step or @current_step() is not none
   claim if is_one_history(entries) { @has_best_plan(entries) }
 
+  was_finished = @is_finished()
   @is_set_back = @is_under_way() and done == 0 and not has_step
-  @is_reopened = @is_reopened or @is_finished()
+  @is_reopened = @is_reopened or was_finished
   @plan = Plan(number, entries, @approved.prefix(done).moved_to(target))
   @is_confirmed = false
   @approved = @approved.prefix(if has_step { done + 1 } else { done })

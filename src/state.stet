@@ -92,7 +92,7 @@ pub spec fn State.hides_no_loss(self) -> Bool {
 }
 
 // A new plan is the best that its own database's catalog allows, as that's saved with it.
-spec fn State.offers_best_plans(self, before: State) -> Bool {
+pub spec fn State.offers_best_plans(self, before: State) -> Bool {
   every database: Name {
     if @restore_row(database) is some(restore)
         and before.restore_row(database)?.plan != restore.plan {
@@ -118,7 +118,7 @@ spec fn State.settles_only_for_latest(self, before: State) -> Bool {
 }
 
 // Each saved plan's number has been counted, and no other database's plan has it.
-spec fn State.has_unique_numbers(self) -> Bool {
+pub spec fn State.has_unique_numbers(self) -> Bool {
   every database: Name {
     if @restore_row(database) is some(restore) {
       restore.plan.number <= @plans_made and every other: Name {

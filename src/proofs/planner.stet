@@ -118,9 +118,15 @@ proof fn covers_every_route(search: Search, entries: [Entry], loaded: Chain) {
   }
 }
 
+// How many of a route's steps its first node stands for. A paused log has no node of its own.
+spec fn root_size(loaded: Chain, route: Route) -> Int {
+  if route.kept == 0 or loaded.is_paused() { route.kept + 1 } else { route.kept }
+}
+
 // A route is covered as far as its first `size` steps.
 proof fn covers_route(search: Search, route: Route, size: Int) {
-  require is_route_from(search.loaded, route), max(route.kept, 1) <= size <= route.chain.steps.size
+  require is_route_from(search.loaded, route)
+  require root_size(search.loaded, route) <= size <= route.chain.steps.size
   require every step in route.chain.steps { search.has_tried(step.piece) }
   decreases size
   claim search.covers(
@@ -133,5 +139,5 @@ proof fn covers_route(search: Search, route: Route, size: Int) {
     search.has_node(route.chain.steps[0].piece, work_of(route.chain.steps[route.kept..size]))
   }
 
-  if size > max(route.kept, 1) { covers_route(search, route, size - 1) }
+  if size > root_size(search.loaded, route) { covers_route(search, route, size - 1) }
 }
