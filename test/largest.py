@@ -108,6 +108,18 @@ try:
     bob.timed("SETTLE", 5, "ERR step:")
     assert "Replay log quick from #511 " in bob.timed("UNBEGUN", name(52), "OK earlier:")
 
+    # The moment moves back past what's loaded, into a log, and then to the far end again.
+    assert f"from {name(11)} is, or may be, past" in bob.timed("MOVE", "AT #100", "OK proposed:")
+    bob.timed("MOVE", "AT #525", "OK proposed:")
+    bob.timed("CONFIRM", 8, "OK step:")
+    bob.timed("DONE", "quick", "OK finished:")
+    plan = bob.timed("MOVE", "BEFORE #499975", "OK proposed:")
+    assert " from #526 through #530 (" in plan and "If anything has been written" in plan
+    assert f"Replay log {name(PIECES - 2)} from #499971 through #499974 and STOP" in plan
+    bob.timed("CONFIRM", 9, "OK step:")
+
+    bob.timed("MOVE", "BEFORE #499985", "OK earlier:")
+
     bob.timed("RESTART", "", "OK earlier:")
     assert "being restored" in bob.send("DATABASES", "OK listed:")
     bob.timed("PLAN", "AT #10", "ERR busy:")
