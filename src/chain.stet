@@ -195,7 +195,7 @@ spec fn last_by(commits: [Moment], moment: Target) -> Int {
   }
 }
 
-// Whenever each transaction was really committed, no step ends past the target. Nor does a replay
+// No matter when each transaction was committed, no step ends past the target. Nor does a replay
 // go backward, which would load a transaction twice, or ask a log for one that it doesn't hold.
 pub proof fn loads_each_transaction_once(chain: Chain, commits: [Moment], at: Int) {
   require 0 <= at < chain.steps.size
