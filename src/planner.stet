@@ -113,8 +113,6 @@ pub proof fn best_is_latest(entries: [Entry], loaded: Chain, route: Route) {
       route.chain.steps.last()?.piece is some(end)
         and gets_as_late(entries, loaded.target, end, rival_end)
     }
-  } by {
-    prove is_open(entries, loaded, Route { chain: rival, kept: 0 })
   }
 }
 

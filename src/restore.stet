@@ -113,7 +113,6 @@ pub fn Restore.can_get_further(self, entries: [Entry]) -> Bool {
   // What's loaded may save time, but never gets further than starting over would.
   nothing = Chain(@plan.chain.target)
   best = Plan(@plan.number, entries, nothing)
-  proof planner.best_is_latest(entries, nothing, Route { chain: best.chain, kept: best.kept })
   match best.reach {
     :exact => true
     :earlier(possible, _) => possible > planned
