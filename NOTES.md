@@ -1,9 +1,10 @@
 # Notes
 
 ## Open questions
-- **Has a piece left the catalog if it's forgotten, and then added again with the very same
-  description?** It counts as the same piece, so `MOVE` may go on from it, as after `READABLE`. A
-  good copy of a piece that went in damaged needs a new name, or a `RESTART`.
+- **What should `FORGET db BEFORE moment` do if a piece from before the moment is still needed?**
+  Rules 5, 8 and 12 keep such a piece, so for now the whole request gets `ERR needed`. It could
+  forget the others instead, but then an `OK` would leave expired pieces on offer. This comes up
+  whenever the moment falls after a full backup, and not after the last of its partial backups.
 
 ## Rules that must always hold
 1. My chain starts with a full backup, and never skips or repeats a transaction.
@@ -29,6 +30,9 @@
     that I'm told, each loaded once, and nothing past the moment that I last asked for.
 14. After `MOVE` I'm given no new step until I accept the new plan, and no new step goes past the
     new moment.
+15. `FORGET db BEFORE moment` never removes a piece that ends at or after my moment, or a piece of
+    another database.
+16. The counts that it tells me are true, and a crash never leaves it half done.
 
 ## Other rules
 - The quickest chain has the least total load time, and then the fewest steps. A log counts in full
@@ -89,4 +93,13 @@
   `ADD` replies with a new one. For a finished restore, `ADD` only points it out.
 - `FORGET` refuses the base of a partial backup, a piece of an unfinished restore, and the last
   piece of a database whose restore is under way.
+- `FORGET db BEFORE moment` forgets every piece, damaged or not, whose as-of is earlier than a time,
+  or whose last transaction is lower than a transaction. There may be none. An unknown database is
+  refused as by `LIST`.
+- It forgets all of those or none. It's refused if one is part of an unfinished restore, or is the
+  base of a partial backup that would stay, or if no piece would be left of a database whose restore
+  is under way.
+- A database whose last piece is forgotten leaves the catalog, along with its restore.
+- A piece that's forgotten, and then added again with the very same description, counts as the same
+  piece, so `MOVE` may go on from it. It's no longer marked as damaged, as after `READABLE`.
 - Keywords may be in either case, but names are exact. Blank lines are ignored.
