@@ -639,6 +639,16 @@ test "a moved restore doesn't take a new piece for a forgotten one of the same n
   })
 }
 
+test "a piece that's added again as it was is the same piece, so a good copy needs a new name" {
+  with_server(() => {
+    send_all(finish + ["DAMAGED shop fri", "FORGET shop fri", add_copy])
+    expect send("ann", "MOVE shop AT #3800").contains("It STARTS OVER")
+    send_all(["ADD shop LOG fri 3001 4000 2027-01-08T03:00:00Z 15m"])
+    expect send("ann", "MOVE shop AT #3800").contains("It goes on from fri,")
+    expect send("ann", "RESTART shop").contains(load_sun)
+  })
+}
+
 test "RESTART discards a finished restore for good, but doesn't put it under way" {
   with_server(() => {
     send_all(finish + ["MOVE shop AT #3800", "RESTART shop"])
