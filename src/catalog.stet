@@ -1,5 +1,6 @@
 // The backups that each database has.
 import server/store
+import ./chain { passes, Target }
 import ./piece { Name, Piece, Transaction }
 import ./rejection { Rejection }
 
@@ -174,6 +175,22 @@ pub fn Catalog.forget(edit self, database: Name, name: Name) {
   if not @entries.has((database, name)) { fail Rejection.no_piece(name) }
   if @entries.count_by(it => it.base, (database, name)) > 0 { fail Rejection.has_partials(name) }
   @entries.remove((database, name))
+}
+
+// Forgets every piece that ends by the moment. A base may go together with all of its partials.
+pub fn Catalog.forget_through(edit self, database: Name, moment: Target) {
+  entries = @entries_of(database)
+  for Entry { piece, .. } in entries {
+    if piece.kind is :partial(base)
+        and passes(piece, moment)
+        and not passes(@entry(database, base).piece, moment) {
+      fail Rejection.has_partials(base)
+    }
+  }
+
+  for Entry { piece, .. } in entries {
+    if not passes(piece, moment) { @entries.remove((database, piece.name)) }
+  }
 }
 
 pub fn Catalog.set_damaged(edit self, database: Name, name: Name, is_damaged: Bool) {

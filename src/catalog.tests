@@ -1,4 +1,4 @@
-import ./samples { full, log, minute, partial }
+import ./samples { full, log, minute, partial, week }
 
 fn catalog_of(pieces: [Piece]) -> Catalog {
   var catalog = Catalog()
@@ -39,6 +39,27 @@ test "a base is kept until its last partial is gone, whatever other databases ha
   }
 
   catalog.forget("shop", "f")
+}
+
+fn names_in(catalog: Catalog, database: Name) -> List<Name> {
+  catalog.entries_of(database).map(entry => entry.piece.name)
+}
+
+test "the pieces that end by a moment are forgotten together, unless a later partial needs one" {
+  var catalog = catalog_of(week)
+  for piece in week { catalog.add("shop2", piece) }
+  (early, late): (Target, Target) =
+    each((:transaction(29), :transaction(30)), (:time(minute(30) - 1us), :time(minute(30))))
+  expect catalog.forget_through("shop", early) fails :has_partials("f")
+  expect catalog.count("shop") == 5
+  catalog.forget_through("shop", late)
+  expect names_in(catalog, "shop") == ["c"] and catalog.count("shop2") == 5
+}
+
+test "a base goes with a partial that ties with it, whichever is listed first" {
+  var catalog = catalog_of([full("f", 10), partial(each("a", "z"), "f", 10), log("l", 11, 20)])
+  catalog.forget_through("shop", :transaction(10))
+  expect names_in(catalog, "shop") == ["l"]
 }
 
 type Small = Int where 0 <= it <= 4
