@@ -106,6 +106,11 @@ pub spec fn Catalog.can_read(self, database: Name, piece: Piece) -> Bool {
 
 pub fn Catalog.count(self, database: Name) -> Int { @entries.count_under(database) }
 
+// Whether this very piece is in the catalog, and not just one with its name.
+pub fn Catalog.has(self, database: Name, piece: Piece) -> Bool {
+  @entries.get((database, piece.name))?.piece == piece
+}
+
 pub fn Catalog.entry(self, database: Name, name: Name) -> Entry {
   @entries.get((database, name)) else fail Rejection.no_piece(name)
 }

@@ -1,5 +1,5 @@
 // The requests that write. Each edits a draft of the State, which is discarded if it's refused.
-import ./chain { Target }
+import ./chain { passes, Target }
 import ./piece { Name, Piece }
 import ./protocol { Command }
 import ./rejection { Rejection }
@@ -51,7 +51,11 @@ pub fn run(edit state: State, database: Name, command: Command) -> Reply {
 
   claim every owner: Name, name: Name {
     if (old state).catalog.is_damaged(owner, name) and not state.catalog.is_damaged(owner, name) {
-      owner == database and (command == :readable(name) or command == :forget(name))
+      owner == database and match command {
+        :readable(piece) | :forget(piece) => piece == name
+        :forget_through(_) => state.catalog.row(owner, name) is none
+        else => false
+      }
     }
   }
 
@@ -146,6 +150,7 @@ pub fn run(edit state: State, database: Name, command: Command) -> Reply {
   match command {
     :add(piece) => add(edit state, database, piece)
     :forget(name) => forget(edit state, database, name)
+    :forget_through(moment) => forget_through(edit state, database, moment)
     :plan(target) => propose(edit state, database, target)
     :move(target) => move(edit state, database, target)
     :confirm(number, consent) => confirm(edit state, database, number, consent)
@@ -225,6 +230,26 @@ fn forget(edit state: State, database: Name, name: Name) -> Reply {
   }
 
   Reply("forgotten: {name}")
+}
+
+fn forget_through(edit state: State, database: Name, moment: Target) -> Reply {
+  latest = state.find_restore(database)
+  if latest is some(restore) and not restore.is_finished() {
+    // A restore that finished and was then moved may have loaded pieces that are already gone.
+    needed =
+      restore.find_piece(piece => not passes(piece, moment) and state.catalog.has(database, piece))
+    if needed is some(piece) { fail Rejection.in_use(piece.name) }
+  }
+
+  had = state.catalog.count(database)
+  state.catalog.forget_through(database, moment)
+  left = state.catalog.count(database)
+  if left == 0 {
+    if latest?.is_under_way() == true { fail Rejection.every_piece(database) }
+    state.remove_restore(database)
+  }
+
+  wording.show_forgotten(database, had - left, left)
 }
 
 fn propose(edit state: State, database: Name, target: Target) -> Reply {

@@ -659,6 +659,160 @@ test "RESTART discards a finished restore for good, but doesn't put it under way
   })
 }
 
+// ## Forgetting expired backups
+
+const add_seven = """
+  {add_readme_pieces}
+  ADD shop FULL dec 100 2026-12-27T00:00:00Z 30m
+  ADD shop PARTIAL tue dec 400 2026-12-29T00:00:00Z 5m
+  {add_eve}
+  """
+
+const add_eve = "ADD shop LOG eve 401 800 2026-12-31T00:00:00Z 5m"
+const forget_december = "FORGET shop BEFORE 2027-01-03T00:00:00Z"
+const forgot_december = "OK forgotten: 3 pieces. shop has 4 left."
+
+// The names in shop's catalog, in order.
+fn pieces() -> Text {
+  list = send("bob", "LIST shop")
+  list.lines().filter(line => line.starts_with("  ")).map(line => line.trim().cut(':').0).join(" ")
+}
+
+test "the pieces from before a time are forgotten for good, and one that ends right then stays" {
+  with_server(() => {
+    expect send("ann", "HELP").contains("  FORGET db BEFORE moment ")
+    send_all([add_seven])
+    expect send("ann", forget_december) == forgot_december
+    expect send("ann", forget_december) == "OK forgotten: 0 pieces. shop has 4 left."
+    kill_and_start()
+    expect pieces() == "sun mon thu fri"
+    expect send("ann", "PLAN shop AT #500").starts_with("ERR stuck:")
+  })
+}
+
+test "the pieces from before a transaction are forgotten, and one that ends with it stays" {
+  with_server(() => {
+    send_all([add_seven])
+    expect send("ann", "FORGET shop BEFORE #800") == "OK forgotten: 2 pieces. shop has 5 left."
+    expect pieces() == "eve sun mon thu fri"
+    expect send("ann", "FORGET shop BEFORE #801") == "OK forgotten: 1 piece. shop has 4 left."
+  })
+}
+
+test "a damaged piece expires too, along with its mark" {
+  with_server(() => {
+    send_all([add_seven, "DAMAGED shop eve"])
+    expect send("ann", "forget shop before 2026-12-31T01:00:00.000001+01:00") == forgot_december
+    send_all([add_eve])
+    expect pieces() == "eve sun mon thu fri" and not send("ann", "LIST shop").contains("DAMAGED")
+  })
+}
+
+test "a restore carries on while older pieces are forgotten" {
+  with_server(() => {
+    send_all([add_seven, "PLAN shop BEFORE #3712", "CONFIRM shop 1", "DONE shop sun"])
+    status = send("ann", "STATUS shop")
+    expect send("ann", "FORGET shop BEFORE 2027-01-01T00:00:00Z") == forgot_december
+    expect send("ann", "STATUS shop") == status
+    send_all(["DONE shop thu"])
+    expect send("ann", "DONE shop fri").ends_with("shop is restored through #3711, as requested.")
+  })
+}
+
+const finish_in_december: List<Text> = [
+  add_seven,
+  "PLAN shop AT #500",
+  "CONFIRM shop 1",
+  "DONE shop dec",
+  "DONE shop tue",
+  "DONE shop eve",
+]
+
+test "a finished restore's pieces may expire, and then a moved one starts over" {
+  with_server(() => {
+    send_all(finish_in_december)
+    expect send("ann", "FORGET shop BEFORE #1000") == forgot_december
+    expect send("ann", "STATUS shop").ends_with("shop is restored through #500, as requested.")
+    replay = "2. Replay log mon from #1001 through #1500 and STOP there (20m)"
+    offer = expect_plan("MOVE shop AT #1500", "CONFIRM shop 2", [load_sun, replay])
+    expect offer.contains("It STARTS OVER") and offer.contains("about 1h.")
+
+    // What it loaded is gone, so that holds up neither a repeat nor a new piece with an old name.
+    expect send("ann", "FORGET shop BEFORE #1000") == "OK forgotten: 0 pieces. shop has 4 left."
+    send_all(["ADD shop FULL dec 200 2026-12-28T00:00:00Z 30m"])
+    expect send("ann", "FORGET shop BEFORE #1000") == "OK forgotten: 1 piece. shop has 4 left."
+  })
+}
+
+test "a database whose every piece expires leaves the catalog, and another is left alone" {
+  with_server(() => {
+    send_all(if each(false, true) { finish_in_december } else { [add_seven] })
+    send_all([add_seven.replace("shop", "web")])
+    expect send("ann", "FORGET shop BEFORE #4001") == "OK forgotten: 7 pieces. shop has 0 left."
+    expect send("ann", "DATABASES") == "  web: 7 pieces\nOK listed: That's all."
+    refusal = send("ann", "FORGET shop BEFORE #4001")
+    expect refusal.starts_with("ERR missing:") and refusal == send("ann", "LIST shop")
+    expect send("ann", "STATUS shop").starts_with("ERR missing:")
+  })
+}
+
+test "FORGET needs BEFORE and a whole moment, and a piece may be called BEFORE" {
+  with_server(() => {
+    send_all([add_seven])
+    expect send("ann", "FORGET shop AT #800")
+      == "ERR usage: FORGET db piece, or FORGET db BEFORE moment"
+    expect send("ann", "FORGET shop BEFORE 2027-01-03").starts_with("ERR value:")
+    expect send("ann", "FORGET shop BEFORE #0").starts_with("ERR value:")
+    send_all(["ADD shop LOG BEFORE 1001 1200 2027-01-04T00:00:00Z 1m"])
+    expect send("ann", "FORGET shop BEFORE") == "OK forgotten: BEFORE"
+    expect listing() == "shop: 7 pieces"
+  })
+}
+
+// Expects the pieces before a moment to be needed for this reason, and nothing to change.
+fn expect_needed(moment: Str, reason: Str) {
+  (list, status) = (send("ann", "LIST shop"), send("ann", "STATUS shop"))
+  expect send("ann", "FORGET shop BEFORE {moment}").starts_with("ERR needed: {reason}")
+  expect send("ann", "LIST shop") == list and send("ann", "STATUS shop") == status
+}
+
+test "nothing expires if a later partial backup would lose its base" {
+  with_server(() => {
+    send_all([add_seven, "DAMAGED shop thu"])
+    expect_needed(each("#1001", "#3000", "2027-01-07T00:00:00Z"), "sun is the base of")
+    expect send("ann", "FORGET shop BEFORE #3001") == "OK forgotten: 6 pieces. shop has 1 left."
+  })
+}
+
+test "nothing expires if a waiting plan, or one under way, would lose a piece" {
+  with_server(() => {
+    send_all(finish_in_december[..each(2..=5)])
+    expect_needed("#1000", "dec is part of a restore")
+    send_all(["CANCEL shop"])
+    expect send("ann", forget_december) == forgot_december
+  })
+}
+
+test "nothing expires if a piece that's loaded or in hand would, though the new plan leaves it out" {
+  with_server(() => {
+    send_all(finish_in_december[..each(3..=6)] + ["MOVE shop AT #1000"])
+    expect read_steps(send("ann", "STATUS shop")).map(step => step.name) == ["sun"]
+    expect_needed("#1000", "dec is part of a restore")
+    send_all(["CONFIRM shop 2"])
+    expect send("ann", forget_december) == forgot_december
+  })
+}
+
+test "a restore that's stuck isn't dropped by letting every piece expire" {
+  with_server(() => {
+    send_all(begin)
+    expect send("ann", "DAMAGED shop sun").contains("OK stuck:")
+    expect_needed("#4001", "That's every piece of shop,")
+    expect send("ann", "FORGET shop BEFORE #4000") == "OK forgotten: 3 pieces. shop has 1 left."
+    expect listing() == "shop: 1 piece, being restored"
+  })
+}
+
 // ## Races and failures
 
 // A technician who has yet to connect loses every race.

@@ -45,6 +45,14 @@ fn Site.piece(self, name: Name) -> Piece? {
   @world.entries.first_where(entry => entry.piece.name == name)?.piece
 }
 
+// The pieces that FORGET BEFORE covers, if `target` is the last moment before the one that's typed.
+fn Site.expired(self, target: chain.Target) -> List<Piece> {
+  @world.entries.map(entry => entry.piece).filter(piece => match target {
+    :transaction(number) => piece.last < number + 1
+    :time(moment) => piece.as_of < moment + 1us
+  })
+}
+
 fn Site.contradicts(self, piece: Piece) -> Bool {
   @world.entries.any(
     entry => (entry.piece.last - piece.last) * (entry.piece.as_of - piece.as_of).seconds() < 0
@@ -68,7 +76,7 @@ fn Site.random_command(self, edit rng: random.Rng) -> Command {
   on_route = job.loaded.map(step => step.piece.name) + job.steps.map(step => step.name)
   likely: Name = if rng.below(2) == 0 { rng.choice(on_route) else name } else { name }
   damaged = @world.entries.filter(entry => entry.is_damaged).map(entry => entry.piece.name)
-  match rng.below(38) {
+  match rng.below(39) {
     0..=3 => :add(@random_piece(name, edit rng))
     4..=5 => :forget(likely)
     6 => :plan(model.random_target(edit rng))
@@ -81,6 +89,7 @@ fn Site.random_command(self, edit rng: random.Rng) -> Command {
     18 => :cancel
     19 => :unbegun(likely)
     34..=37 => :move(model.random_target(edit rng))
+    38 => :forget_through(model.random_target(edit rng))
     20..=22 if job.in_hand is some(step) and not job.is_confirmed => :unbegun(step.name)
     _ if job.in_hand is some(step) and (job.is_confirmed or rng.below(2) == 0) => :done(step.name)
     _ if job.is_confirmed and rng.below(2) == 0 => :move(model.random_target(edit rng))
@@ -111,7 +120,8 @@ fn Site.refusal(self, command: Command) -> Text? {
     (:forget(_), some(job)) if job.is_under_way() and @world.entries.size == 1 => "needed"
     (:forget(name), _) if @world.entries.any(entry => entry.piece.kind == :partial(name)) =>
       "needed"
-    (:plan(_), _) if @world.entries.is_empty() => "missing"
+    (:forget_through(_) | :plan(_), _) if @world.entries.is_empty() => "missing"
+    (:forget_through(target), _) if @needs_any(@expired(target)) => "needed"
     (:plan(_), some(job)) if job.is_under_way() => "busy"
     (:plan(target), _) if World { ..@world, target }.best_score(none) is none => "stuck"
     (:move(_) | :confirm(_, _) | :done(_) | :unbegun(_) | :replan | :restart | :cancel, none) =>
@@ -126,6 +136,14 @@ fn Site.refusal(self, command: Command) -> Text? {
     (:replan | :restart, some(job)) if job.is_finished() => "finished"
     else => none
   }
+}
+
+// Whether a restore, or a partial backup that isn't among them, would miss these pieces.
+fn Site.needs_any(self, pieces: [Piece]) -> Bool {
+  others = @world.entries.map(entry => entry.piece).filter(piece => not pieces.has(piece))
+  if pieces.any(piece => others.any(other => other.kind == :partial(piece.name))) { return true }
+  job = @job else return false
+  pieces.any(piece => job.needs(piece)) or (job.is_under_way() and others.is_empty())
 }
 
 fn Site.refusal_to_add(self, piece: Piece) -> Text? {
@@ -164,6 +182,11 @@ fn Site.apply(edit self, command: Command) -> Bool {
     :add(piece) => @world.entries.push(Entry { piece })
     :forget(name) => {
       @world.entries.retain(entry => entry.piece.name != name)
+      if @world.entries.is_empty() { @job = none }
+    }
+    :forget_through(target) => {
+      expired = @expired(target)
+      @world.entries.retain(entry => not expired.has(entry.piece))
       if @world.entries.is_empty() { @job = none }
     }
     :plan(target) => {
@@ -360,6 +383,13 @@ fn Night.try_command(edit self, at: Int, command: Command, send: fn(Str) -> Text
   if command is :damaged(name) and site.job is some(job) and site.piece(name) is some(piece) {
     expect reply.contains("The last restore used it")
       == (job.is_finished() and job.loaded.any(step => step.piece == piece))
+  }
+
+  if command is :forget_through(target) {
+    count = site.expired(target).size
+    noun = if count == 1 { "piece" } else { "pieces" }
+    left = site.world.entries.size - count
+    expect reply == "OK forgotten: {count} {noun}. {site.name} has {left} left."
   }
 
   if command is :cancel and site.job is some(job) {

@@ -16,6 +16,7 @@ pub type Query =
 pub type Command =
   | add(Piece)
   | forget(piece: Name)
+  | forget_through(Target)
   | plan(Target)
   | move(Target)
   | confirm(plan: Int, consent: Consent)
@@ -49,6 +50,7 @@ pub const forms: List<(Text, Text)> = [
   ("ADD db PARTIAL piece base last as-of load-time", "catalog the changes since a full backup"),
   ("ADD db LOG piece first last as-of load-time", "catalog a run of transactions"),
   ("FORGET db piece", "remove a piece from the catalog"),
+  ("FORGET db BEFORE moment", "remove every piece that ends before a moment"),
   ("HELP", "show this list"),
   ("QUIT", "disconnect"),
 ]
@@ -109,6 +111,8 @@ fn parse_command(verb: Str, arguments: [Str]) -> Command {
   match (verb, arguments) {
     ("ADD", [kind, ..]) => :add(parse_piece(kind.upper_ascii(), arguments[1..]))
     ("FORGET", [name]) => :forget(parse_name(name))
+    ("FORGET", [bound, moment]) if bound.equals_no_case_ascii("BEFORE") =>
+      :forget_through(just_before(parse_target(moment)))
     ("PLAN", [bound, moment]) if bound.equals_no_case_ascii("AT") => :plan(parse_target(moment))
     ("PLAN", [bound, moment]) if bound.equals_no_case_ascii("BEFORE") =>
       :plan(just_before(parse_target(moment)))

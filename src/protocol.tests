@@ -68,6 +68,15 @@ test "MOVE reads a moment as PLAN does" {
   expect parse("MOVE shop TO #1") fails :usage("MOVE db BEFORE moment, or MOVE db AT moment")
 }
 
+test "FORGET reads a moment as PLAN does, but has no AT" {
+  moment = "{each("BEFORE", "before")} {each("#1", "#3712", "2027-01-08T03:47:00.5+01:00")}"
+  :command(_, :plan(target)) = parse("PLAN shop {moment}") else panic("that's a PLAN")
+  expect parse("forget shop {moment}") == :command("shop", :forget_through(target))
+  expect parse("FORGET shop{each("", " AT #1", " BEFORE #1 #2")}") fails :usage(
+    "FORGET db piece, or FORGET db BEFORE moment"
+  )
+}
+
 test "zeros may follow the microseconds" {
   expect parse("PLAN shop AT 1970-01-01T01:00:00.000001{each("", "000", "000000")}+01:00")
     == :command("shop", :plan(:time(Moment.epoch() + 1us)))

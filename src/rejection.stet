@@ -13,6 +13,7 @@ pub type Rejection =
   | has_partials(Name)
   | in_use(Name)
   | last_piece(database: Name)
+  | every_piece(database: Name)
   | catalog_full
   | no_restore(Name)
   | under_way(Name)
@@ -44,6 +45,7 @@ pub fn Rejection.explain(self) -> Text {
     :has_partials(name) => "needed: {name} is the base of partial backups. FORGET those first."
     :in_use(name) => "needed: {name} is part of a restore that isn't finished."
     :last_piece(name) => "needed: That's the last piece of {name}, which is being restored."
+    :every_piece(name) => "needed: That's every piece of {name}, which is being restored."
     :catalog_full => "full: The catalog has no room. FORGET some old pieces."
     :no_restore(name) => "missing: {name} has no restore. Begin with PLAN."
     :under_way(name) => "busy: {name} is being restored. See STATUS {name}, or CANCEL {name}."

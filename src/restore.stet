@@ -99,6 +99,13 @@ pub fn Restore.relies_on(self, piece: Piece) -> Bool {
     or @approved.steps.any(step => step.piece == piece)
 }
 
+// A piece that it relies on, and that passes the test. This takes one walk along the chain, where
+// asking `relies_on` about many pieces would take one for each.
+pub fn Restore.find_piece(self, is_sought: fn(Piece) -> Bool) -> Piece? {
+  @plan.chain.steps.first_where(step => is_sought(step.piece))?.piece
+    else @approved.steps.first_where(step => is_sought(step.piece))?.piece
+}
+
 // A log counts once, however often it was replayed further.
 pub fn Restore.count_loaded_pieces(self) -> Size {
   Set.of(@approved.steps[..@done].map(step => step.piece.name[..])).size

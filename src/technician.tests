@@ -20,6 +20,7 @@ pub fn type_command(database: Name, command: Command, says_before: Bool) -> Text
       "ADD {database} {head} {piece.last} {piece.as_of} {piece.load_time.seconds()}s"
     }
     :forget(name) => "FORGET {database} {name}"
+    :forget_through(target) => "FORGET {database} {type_moment(target, says_before: true)}"
     :plan(target) => "PLAN {database} {type_moment(target, says_before)}"
     :move(target) => "MOVE {database} {type_moment(target, says_before)}"
     :confirm(number, :confirm) => "CONFIRM {database} {number}"

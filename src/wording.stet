@@ -68,6 +68,12 @@ pub fn show_entry(entry: Entry) -> Text {
     + " ({show_duration(piece.load_time)}){if entry.is_damaged { " DAMAGED" } else { "" }}"
 }
 
+pub fn show_forgotten(database: Name, count: Int, left: Int) -> Reply {
+  Reply(
+    "forgotten: {count.with_noun("piece", "pieces")}. {database} has {left.with_commas()} left."
+  )
+}
+
 // ## Restores
 
 // Says where a restore stands, and ends with what to send next.
