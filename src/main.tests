@@ -888,6 +888,32 @@ test "a piece that's forgotten as a plan is made is either kept or left out of i
   })
 }
 
+test "pieces that expire as a plan is made are either all kept or all left out of it" {
+  with_server(() => {
+    send_all([add_seven])
+    connect_bob()
+    (offer, forgetting) = simulate(
+      only: [],
+      () => tasks.all(() => send("ann", "PLAN shop AT #500"), () => send("bob", forget_december)),
+    )
+
+    if offer.ends_with("send CONFIRM shop 1") {
+      expect forgetting.starts_with("ERR needed:") and listing() == "shop: 7 pieces"
+    } else {
+      expect offer.starts_with("ERR stuck:") and forgetting == forgot_december
+    }
+  })
+}
+
+test "when two technicians forget the same pieces at once, they're counted once" {
+  with_server(() => {
+    send_all([add_seven])
+    connect_bob()
+    replies = simulate(only: [], () => tasks.map(["ann", "bob"], who => send(who, forget_december)))
+    expect replies.sorted() == ["OK forgotten: 0 pieces. shop has 4 left.", forgot_december]
+  })
+}
+
 test "a restore outlasts a long step and a power failure" {
   with_server(() => {
     send_all(begin_shop)
@@ -945,6 +971,23 @@ test "a report is saved whole when its connection is reset during a slow flush" 
       () => send("ann", "DAMAGED shop diff"),
     )
     expect_saved_together(reply)
+  })
+}
+
+test "whatever fails, the expired pieces are all forgotten or all kept" {
+  with_server(() => {
+    send_all([add_seven])
+    reply = simulate(() => send("ann", forget_december))
+    power_loss()
+    start([])
+    left = pieces()
+    if reply.contains("OK ") {
+      expect reply == forgot_december and left == "sun mon thu fri"
+    } else if reply.contains("ERR unsaved:") {
+      expect left == "dec tue eve sun mon thu fri"
+    } else {
+      expect left == "sun mon thu fri" or left == "dec tue eve sun mon thu fri"
+    }
   })
 }
 
