@@ -1,6 +1,7 @@
 #!/usr/bin/env python3
 """Runs each command of the built server on the largest catalog that a database may have: one chain
-of 50,000 pieces with the longest names. Then it kills the server, and picks the restore up again."""
+of 50,000 pieces with the longest names. Then it kills the server, and picks the restore up again.
+Last, it lets such catalogs expire."""
 import os
 import socket
 import subprocess
@@ -45,11 +46,18 @@ def name(n):
     return str(n).zfill(128)
 
 
+def as_of(n):
+    return time.strftime("%Y-%m-%dT%H:%M:%SZ", time.gmtime(300 * n))
+
+
 def piece(n):
-    as_of = time.strftime("%Y-%m-%dT%H:%M:%SZ", time.gmtime(300 * n))
     if n == 0:
-        return f"FULL {name(n)} 0 {as_of} 30d"
-    return f"LOG {name(n)} {10 * n - 9} {10 * n} {as_of} 30d"
+        return f"FULL {name(n)} 0 {as_of(n)} 30d"
+    return f"LOG {name(n)} {10 * n - 9} {10 * n} {as_of(n)} 30d"
+
+
+def small_piece(n):
+    return f"LOG log{n} {n} {n} {as_of(n)} 1m" if n else f"FULL full 0 {as_of(n)} 1m"
 
 
 def data_size():
@@ -60,17 +68,28 @@ def data_size():
     return size
 
 
-def add_share(client):
-    console = Console()
-    for n in range(client, PIECES, CLIENTS):
-        console.send(f"ADD {DB} {piece(n)}", "OK added:")
+def fill(database, describe):
+    def add_share(client):
+        console = Console()
+        for n in range(client, PIECES, CLIENTS):
+            console.send(f"ADD {database} {describe(n)}", "OK added:")
+
+    with ThreadPoolExecutor(CLIENTS) as pool:
+        list(pool.map(add_share, range(CLIENTS)))
+
+
+def forget_before(console, database, moment, count, left):
+    began = time.monotonic()
+    expected = f"OK forgotten: {count} pieces. {database} has {left} left.\n"
+    console.send(f"FORGET {database} BEFORE {moment}", expected)
+    seconds = time.monotonic() - began
+    print(f"FORGET of {count}: {seconds:.3f} s")
+    assert seconds < 10
 
 
 server = start_server()
 try:
-    with ThreadPoolExecutor(CLIENTS) as pool:
-        list(pool.map(add_share, range(CLIENTS)))
-
+    fill(DB, piece)
     ann = Console()
     ann.timed("ADD", piece(PIECES), "ERR full:")
     assert "50000 pieces" in ann.send("DATABASES", "OK listed:").replace(",", "")
@@ -124,8 +143,27 @@ try:
     assert "being restored" in bob.send("DATABASES", "OK listed:")
     bob.timed("PLAN", "AT #10", "ERR busy:")
     bob.timed("FORGET", name(PIECES - 2), "ERR needed:")
+    bob.timed("FORGET", "BEFORE #500000", "ERR needed:")
     assert "partly overwritten" in bob.timed("CANCEL", "", "OK canceled:")
     bob.timed("FORGET", name(PIECES - 2), "OK forgotten:")
+
+    # The older half expires while a plan uses the newer half, and then the rest does.
+    bob.timed("ADD", f"FULL half 250000 {as_of(25_000)} 1m", "OK added:")
+    assert "It takes 24,998 steps" in bob.timed("PLAN", "AT #499970", "OK proposed:")
+    forget_before(bob, DB, as_of(25_000), "25,001", "24,999")
+    bob.timed("CANCEL", "", "OK canceled:")
+    forget_before(bob, DB, "#500000", "24,999", "0")
+
+    fill(DB, piece)
+    forget_before(bob, DB, "#500000", "50,000", "0")
+    fill("big", small_piece)
+    forget_before(bob, "big", "#49000", "49,000", "1,000")
+
+    server.kill()
+    server.wait()
+    server = start_server()
+    bob = Console()
+    assert bob.send("DATABASES", "OK listed:") == "  big: 1,000 pieces\nOK listed: That's all.\n"
 
     server.terminate()
     assert bob.stream.readline().startswith("ERR closing:")
