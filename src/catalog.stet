@@ -116,19 +116,20 @@ pub fn Catalog.entry(self, database: Name, name: Name) -> Entry {
 }
 
 pub fn Catalog.entries_of(self, database: Name) -> List<Entry> {
-  claim if succeeds and @is_valid() { @is_listed_in(database, result) and is_one_history(result) }
+  claim if succeeds and @is_valid() {
+    @is_listed_in(database, result) and is_one_history(result)
+  } by {
+    prove every entry in result {
+      any key: EntryKey { key.0 == database and @entries.row(key) == entry }
+    }
+
+    prove every key: EntryKey {
+      if key.0 == database and @entries.row(key) is some(entry) { result.has(entry) }
+    }
+  }
 
   if @count(database) == 0 { fail Rejection.no_database(database) }
-  entries = @entries.all_by(it => it.position).under(database).values()
-  prove every entry in entries {
-    any key: EntryKey { key.0 == database and @entries.row(key) == entry }
-  }
-
-  prove every key: EntryKey {
-    if key.0 == database and @entries.row(key) is some(entry) { entries.has(entry) }
-  }
-
-  entries
+  @entries.all_by(it => it.position).under(database).values()
 }
 
 // The list has all of a database's entries, and no others.
@@ -184,8 +185,28 @@ pub fn Catalog.forget(edit self, database: Name, name: Name) {
 
 // Forgets every piece that ends by the moment. A base may go together with all of its partials.
 pub fn Catalog.forget_through(edit self, database: Name, moment: Target) {
+  claim if (old self).is_valid() { @is_valid() }
+  claim if succeeds and (old self).is_valid() { @is_left_from(old self, database, moment) }
+  claim every key: EntryKey {
+    @entries.row(key) == (old self).entries.row(key)
+      or (key.0 == database and @entries.row(key) is none)
+  }
+
+  claim if (old self).is_valid() {
+    fails
+      == ((old self).count(database) == 0 or any name: Name {
+        (old self).row(database, name) is some(entry)
+          and (old self).outlives_base(database, entry.piece, moment)
+      })
+  }
+
   entries = @entries_of(database)
-  for Entry { piece, .. } in entries {
+  for at, entry in entries {
+    invariant if @is_valid() {
+      every seen in entries[..at] { not @outlives_base(database, seen.piece, moment) }
+    }
+
+    piece = entry.piece
     if piece.kind is :partial(base)
         and passes(piece, moment)
         and not passes(@entry(database, base).piece, moment) {
@@ -193,9 +214,56 @@ pub fn Catalog.forget_through(edit self, database: Name, moment: Target) {
     }
   }
 
-  for Entry { piece, .. } in entries {
+  prove if @is_valid() {
+    every key: EntryKey {
+      if key.0 == database and @entries.row(key) is some(entry) {
+        not @outlives_base(database, entry.piece, moment)
+      }
+    }
+  }
+
+  for at, entry in entries {
+    invariant every key: EntryKey {
+      is_gone = key.0 == database and any done in entries[..at] {
+        done.piece.name == key.1 and expires_by(done.piece, moment)
+      }
+
+      @entries.row(key) == if is_gone { none } else { (old self).entries.row(key) }
+    }
+
+    piece = entry.piece
     if not passes(piece, moment) { @entries.remove((database, piece.name)) }
   }
+
+  prove if (old self).is_valid() { @is_left_from(old self, database, moment) }
+}
+
+pub spec fn expires_by(piece: Piece, moment: Target) -> Bool {
+  match moment {
+    :transaction(number) => piece.last <= number
+    :time(time) => piece.as_of <= time
+  }
+}
+
+// The database's pieces that end by the moment are gone, and all else is as it was.
+pub spec fn Catalog.is_left_from(self, before: Catalog, database: Name, moment: Target) -> Bool {
+  every owner: Name, name: Name {
+    if owner == database
+        and before.row(owner, name) is some(was)
+        and expires_by(was.piece, moment) {
+      @row(owner, name) is none
+    } else {
+      @row(owner, name) == before.row(owner, name)
+    }
+  }
+}
+
+// The piece is a partial backup that would stay, and its base wouldn't.
+pub spec fn Catalog.outlives_base(self, database: Name, piece: Piece, moment: Target) -> Bool {
+  piece.kind is :partial(name)
+    and not expires_by(piece, moment)
+    and @row(database, name) is some(base)
+    and expires_by(base.piece, moment)
 }
 
 pub fn Catalog.set_damaged(edit self, database: Name, name: Name, is_damaged: Bool) {

@@ -1,4 +1,5 @@
 // The requests that write. Each edits a draft of the State, which is discarded if it's refused.
+import ./catalog { expires_by }
 import ./chain { passes, Target }
 import ./piece { Name, Piece }
 import ./protocol { Command }
@@ -14,6 +15,17 @@ pub fn run(edit state: State, database: Name, command: Command) -> Reply {
     other == database
       or (state.restore_row(other) == (old state).restore_row(other)
         and state.catalog.row(other, name) == (old state).catalog.row(other, name))
+  }
+
+  // Only FORGET removes a piece, and never one that's later than it was told to.
+  claim if succeeds and (old state).catalog.is_valid() {
+    every name: Name {
+      if (old state).catalog.row(database, name) is some(entry)
+          and state.catalog.row(database, name) is none {
+        command == :forget(name)
+          or (command is :forget_through(moment) and expires_by(entry.piece, moment))
+      }
+    }
   }
 
   // A restore's moment is the one that PLAN or MOVE was last given, and no other command changes
@@ -135,17 +147,9 @@ pub fn run(edit state: State, database: Name, command: Command) -> Reply {
         and (was.is_finished() or was.is_reopened))
   }
 
-  // `State.rules` asks for these too, but its one search runs out if it has to prove them all.
-  claim if succeeds and (old state).catalog.is_valid() and (old state).has_readable_routes() {
-    state.has_readable_routes()
-  }
-
-  claim if succeeds and (old state).catalog.is_valid() and (old state).hides_no_loss() {
-    state.hides_no_loss()
-  }
-
-  claim if succeeds and (old state).catalog.is_valid() { state.offers_best_plans(old state) }
-  claim if succeeds and (old state).has_unique_numbers() { state.has_unique_numbers() }
+  // `State.rules` asks for these too, but one search runs out if it has to prove them of every
+  // command. So each command's function claims them as well.
+  claim if succeeds { state.keeps_rules_of(old state) } by { cases command }
 
   match command {
     :add(piece) => add(edit state, database, piece)
@@ -191,13 +195,7 @@ pub fn run(edit state: State, database: Name, command: Command) -> Reply {
 }
 
 fn add(edit state: State, database: Name, piece: Piece) -> Reply {
-  claim if succeeds and (old state).catalog.is_valid() and (old state).has_readable_routes() {
-    state.has_readable_routes()
-  }
-
-  claim if succeeds and (old state).catalog.is_valid() and (old state).hides_no_loss() {
-    state.hides_no_loss()
-  }
+  claim if succeeds { state.keeps_rules_of(old state) }
 
   state.catalog.add(database, piece)
   var reply = Reply("added: {piece.name}")
@@ -217,6 +215,8 @@ fn add(edit state: State, database: Name, piece: Piece) -> Reply {
 }
 
 fn forget(edit state: State, database: Name, name: Name) -> Reply {
+  claim if succeeds { state.keeps_rules_of(old state) }
+
   piece = state.catalog.entry(database, name).piece
   latest = state.find_restore(database)
   if latest is some(restore) and not restore.is_finished() and restore.relies_on(piece) {
@@ -233,6 +233,58 @@ fn forget(edit state: State, database: Name, name: Name) -> Reply {
 }
 
 fn forget_through(edit state: State, database: Name, moment: Target) -> Reply {
+  claim if succeeds and (old state).catalog.is_valid() {
+    state.catalog.is_left_from((old state).catalog, database, moment)
+  }
+
+  // It's refused just for an unknown database, or if a partial backup or a restore would suffer.
+  claim if (old state).catalog.is_valid() {
+    was = (old state).catalog
+    is_needed = any name: Name {
+      was.row(database, name) is some(entry)
+        and (was.outlives_base(database, entry.piece, moment)
+          or (expires_by(entry.piece, moment)
+            and (old state).restore_row(database) is some(restore)
+            and not restore.is_finished()
+            and restore.relies_on(entry.piece)))
+    }
+
+    takes_all = every name: Name {
+      if was.row(database, name) is some(entry) { expires_by(entry.piece, moment) }
+    }
+
+    fails
+      == (was.count(database) == 0
+        or is_needed
+        or (takes_all and (old state).has_restore_under_way(database)))
+  }
+
+  // The counts are how far the catalog shrank, and what it has now.
+  claim if succeeds {
+    left = state.catalog.count(database)
+    gone = ((old state).catalog.count(database) - left).with_noun("piece", "pieces")
+    result == Reply("forgotten: {gone}. {database} has {left.with_commas()} left.")
+  }
+
+  // It only removes this database's pieces, and its restore if none is left.
+  claim every owner: Name, name: Name {
+    state.catalog.row(owner, name) == (old state).catalog.row(owner, name)
+      or (owner == database and state.catalog.row(owner, name) is none)
+  }
+
+  claim every owner: Name {
+    state.restore_row(owner) == (old state).restore_row(owner)
+      or (owner == database
+        and state.restore_row(owner) is none
+        and state.catalog.count(owner) == 0)
+  }
+
+  claim if succeeds and (old state).has_restore_under_way(database) {
+    state.catalog.count(database) > 0
+  }
+
+  claim if succeeds { state.keeps_rules_of(old state) }
+
   latest = state.find_restore(database)
   if latest is some(restore) and not restore.is_finished() {
     // A restore that finished and was then moved may have loaded pieces that are already gone.
@@ -253,9 +305,7 @@ fn forget_through(edit state: State, database: Name, moment: Target) -> Reply {
 }
 
 fn propose(edit state: State, database: Name, target: Target) -> Reply {
-  claim if succeeds and (old state).catalog.is_valid() and (old state).hides_no_loss() {
-    state.hides_no_loss()
-  }
+  claim if succeeds { state.keeps_rules_of(old state) }
 
   if state.find_restore(database) is some(previous) and previous.is_under_way() {
     fail Rejection.under_way(database)
@@ -267,9 +317,7 @@ fn propose(edit state: State, database: Name, target: Target) -> Reply {
 }
 
 fn move(edit state: State, database: Name, target: Target) -> Reply {
-  claim if succeeds and (old state).catalog.is_valid() and (old state).hides_no_loss() {
-    state.hides_no_loss()
-  }
+  claim if succeeds { state.keeps_rules_of(old state) }
 
   // A new moment changes neither what's loaded nor whether the restore is under way.
   claim if succeeds {
@@ -309,6 +357,8 @@ fn confirm(edit state: State, database: Name, number: Int, consent: Consent) -> 
     fails == (waiting.is_outdated(entries) or skips_step)
   }
 
+  claim if succeeds { state.keeps_rules_of(old state) }
+
   var restore = state.restore_of(database)
   in_the_way = restore.piece_in_the_way()
   restore.confirm(number, consent)
@@ -324,6 +374,8 @@ fn report_damage(edit state: State, database: Name, name: Name) -> Reply {
   claim if (old state).catalog.row(database, name) is not none {
     succeeds and state.catalog.is_damaged(database, name)
   }
+
+  claim if succeeds { state.keeps_rules_of(old state) }
 
   state.catalog.set_damaged(database, name, true)
   var reply = Reply("damaged: No plan will use {name}.")
@@ -344,9 +396,7 @@ fn report_damage(edit state: State, database: Name, name: Name) -> Reply {
 }
 
 fn replan(edit state: State, database: Name) -> Reply {
-  claim if succeeds and (old state).catalog.is_valid() and (old state).hides_no_loss() {
-    state.hides_no_loss()
-  }
+  claim if succeeds { state.keeps_rules_of(old state) }
 
   // A new plan changes neither what's loaded nor whether the restore is under way.
   claim if succeeds {
@@ -354,6 +404,7 @@ fn replan(edit state: State, database: Name) -> Reply {
       and state.restore_row(database) is some(restore)
       and restore.loaded() == was.loaded()
       and restore.is_under_way() == was.is_under_way()
+      and restore.is_reopened == was.is_reopened
   }
 
   // The step in hand outlasts its plan, unless its piece is damaged.
@@ -370,6 +421,11 @@ fn replan(edit state: State, database: Name) -> Reply {
 }
 
 fn save(edit state: State, database: Name, take restore: Restore) -> Reply {
+  claim state.restore_row(database) == restore and result == wording.show_restore(database, restore)
+  claim every other: Name {
+    other == database or state.restore_row(other) == (old state).restore_row(other)
+  }
+
   reply = wording.show_restore(database, restore)
   state.save_restore(database, restore)
   reply

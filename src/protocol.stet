@@ -80,6 +80,14 @@ pub fn parse(line: [u8]) -> Request {
       }
   }
 
+  // Nor is a piece that ends at the very moment forgotten.
+  claim if succeeds and result is :command(database, :forget_through(target)) {
+    line.utf8_lossy().word_list() is [_, name, bound, moment]
+      and name == database
+      and is_keyword(bound, "BEFORE")
+      and spells(moment, target, offset: 1)
+  }
+
   // Only the word SETTLE settles, and only for the plan that it names.
   claim if succeeds and result is :command(database, :confirm(number, consent)) {
     line.utf8_lossy().word_list() is [verb, name, plan]

@@ -63,6 +63,14 @@ pub State is saved_state.Stored {
   }
 }
 
+// The rules above that take the longest to prove.
+pub spec fn State.keeps_rules_of(self, before: State) -> Bool {
+  (if before.catalog.is_valid() and before.has_readable_routes() { @has_readable_routes() })
+    and (if before.catalog.is_valid() and before.hides_no_loss() { @hides_no_loss() })
+    and (if before.catalog.is_valid() { @offers_best_plans(before) })
+    and (if before.has_unique_numbers() { @has_unique_numbers() })
+}
+
 // No unfinished restore leads to a piece that's damaged or has left the catalog, either by its plan
 // or by the step in hand.
 pub spec fn State.has_readable_routes(self) -> Bool {
