@@ -813,6 +813,61 @@ test "a restore that's stuck isn't dropped by letting every piece expire" {
   })
 }
 
+// ## Reports that come late, or are taken back
+
+const take_further_replay_in_hand: List<Text> = finish + ["MOVE shop AT #3800", "CONFIRM shop 2"]
+
+fn expect_warning_past(stop: Str) {
+  status = send("ann", "STATUS shop")
+  refusal = send("ann", "DONE shop fri")
+  expect refusal.starts_with("ERR order: fri is loaded only through {stop}. If more of it went in,")
+  expect refusal.contains("RESTART") and send("ann", "STATUS shop") == status
+}
+
+test "a further replay that isn't counted gets a warning, which names the stop on record" {
+  with_server(() => {
+    send_all(take_further_replay_in_hand)
+    if each(true, false) {
+      expect send("bob", "DAMAGED shop fri").ends_with("send SETTLE shop 3")
+    } else {
+      send_all(["MOVE shop AT #3900", "UNBEGUN shop fri"])
+    }
+
+    expect_warning_past("#3711")
+    expect send("ann", "DONE shop sun").starts_with("ERR order: No step is under way.")
+  })
+}
+
+test "DONE warns of a log's latest stop, until all of that log is loaded" {
+  with_server(() => {
+    send_all([add_readme_pieces, "PLAN shop AT 2027-01-08T02:00:00Z", "CONFIRM shop 1"])
+    send_all(["DONE shop sun", "DONE shop thu", "DONE shop fri"])
+    expect_warning_past("2027-01-08T02:00:00Z")
+    send_all(["MOVE shop AT 2027-01-08T02:30:00Z", "CONFIRM shop 2", "DONE shop fri"])
+    expect_warning_past("2027-01-08T02:30:00Z")
+    send_all(["MOVE shop AT #4000", "CONFIRM shop 3", "DONE shop fri"])
+    expect send("ann", "DONE shop fri").starts_with("ERR order: No step is under way.")
+  })
+}
+
+test "DONE warns of a log's stop while another log is in hand" {
+  with_server(() => {
+    send_all(finish + [add_copy, "MOVE shop AT #3800"])
+    expect send("bob", "CONFIRM shop 2").ends_with("send DONE shop copy")
+    expect_warning_past("#3711")
+  })
+}
+
+test "DONE warns of a new piece that has the name of a loaded one" {
+  with_server(() => {
+    send_all(finish + ["FORGET shop thu"])
+    expect send("ann", "DONE shop thu").starts_with("ERR order: No step is under way.")
+    send_all(["ADD shop LOG thu 3712 4500 2027-01-09T00:00:00Z 15m"])
+    expect send("ann", "DONE shop thu")
+      .starts_with("ERR order: thu isn't the current step. If any of it went in,")
+  })
+}
+
 // ## Races and failures
 
 // A technician who has yet to connect loses every race.
