@@ -9,7 +9,7 @@ import ./protocol { Command }
 import ./reach { Reach }
 import ./restore { Consent }
 import ./samples { minute }
-import ./technician { read_reach, read_steps, Step, type_command, word_after }
+import ./technician { moment_after, read_reach, read_steps, Step, type_command, word_after }
 
 // A restore, as the technician knows it.
 data Job {
@@ -35,8 +35,6 @@ fn Job.needs(self, piece: Piece) -> Bool {
       or @steps.any(step => step.name == piece.name)
       or @loaded.any(step => step.piece == piece))
 }
-
-fn Job.has_loaded(self, name: Name) -> Bool { @loaded.any(step => step.piece.name == name) }
 
 // One database. Its world's entries are the ones that the console has accepted.
 data Site { name: Name, world: World, job: Job? = none }
@@ -318,6 +316,16 @@ fn Site.expect_status(self, status: Str) {
   }
 }
 
+// If anything went in that the console doesn't count, no step that it gives is safe. So a DONE
+// that's refused warns of that, unless the piece had nothing left to give.
+fn Site.expect_warning(self, name: Name, refusal: Str) {
+  job = @job else return
+  steps = job.loaded.filter(step => step.piece.name == name)
+  is_all_in = steps.any(step => step.stop is none and step.piece == (@piece(name) else step.piece))
+  expect refusal.contains("RESTART") == not is_all_in
+  if steps.last()?.stop is some(stop) { expect moment_after(refusal, " through ") == stop }
+}
+
 fn Site.expect_list(self, list: Str) {
   lines = list.lines().filter(line => line.starts_with("  "))
   listed = lines.map(line => "{line.trim().cut(':').0} {line.ends_with("DAMAGED")}")
@@ -369,13 +377,7 @@ fn Night.try_command(edit self, at: Int, command: Command, send: fn(Str) -> Text
   reply = send(type_command(site.name, command, says_before: @rng.below(2) == 0))
   if site.refusal(command) is some(word) {
     expect reply.starts_with("ERR {word}:")
-
-    // If a piece went in that the console doesn't count, no step that it gives is safe. But a line
-    // that's sent twice is no reason to start over.
-    if command is :done(name) and site.job is some(job) {
-      expect reply.contains("RESTART") == not job.has_loaded(name)
-    }
-
+    if command is :done(name) { site.expect_warning(name, reply) }
     return
   }
 

@@ -88,7 +88,7 @@ pub fn word_after(text: Str, phrase: Str) -> Text? {
 
 const punctuation = ascii_set("),.")
 
-fn moment_after(text: Str, phrase: Str) -> Target {
+pub fn moment_after(text: Str, phrase: Str) -> Target {
   word = word_after(text, phrase) else panic("a moment is missing")
   if word.strip_prefix("#") is some(digits) and digits.to_int() is some(number) {
     return :transaction(number)
