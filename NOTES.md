@@ -33,6 +33,8 @@
 15. `FORGET db BEFORE moment` never removes a piece that ends at or after my moment, or a piece of
     another database.
 16. The counts that it tells me are true, and a crash never leaves it half done.
+17. A `DONE` that my restore doesn't count always warns me, unless all of that piece is loaded
+    already.
 
 ## Other rules
 - The quickest chain has the least total load time, and then the fewest steps. A log counts in full
@@ -86,7 +88,9 @@
 - Starting over doesn't wait for the step in hand, since that load is discarded anyway. `RESTART`,
   or confirming a plan that starts over, ends that step.
 - `DONE` of a piece that's neither the current step nor loaded is refused, with a warning to start
-  over if any of it went in.
+  over if any of it went in. A new piece with the name of a loaded one isn't loaded. For a log
+  that's loaded only up to a stop, even in a finished restore, the refusal names its latest stop,
+  and says to start over if more went in.
 - `ADD` refuses a partial backup whose base isn't an earlier full backup in the catalog, and a piece
   that would give later transactions an earlier time.
 - If an added piece shows that a plan which says "as requested" falls short, that plan is off, and

@@ -106,9 +106,13 @@ pub spec fn Catalog.can_read(self, database: Name, piece: Piece) -> Bool {
 
 pub fn Catalog.count(self, database: Name) -> Int { @entries.count_under(database) }
 
+pub fn Catalog.find_piece(self, database: Name, name: Name) -> Piece? {
+  @entries.get((database, name))?.piece
+}
+
 // Whether this very piece is in the catalog, and not just one with its name.
 pub fn Catalog.has(self, database: Name, piece: Piece) -> Bool {
-  @entries.get((database, piece.name))?.piece == piece
+  @find_piece(database, piece.name) == piece
 }
 
 pub fn Catalog.entry(self, database: Name, name: Name) -> Entry {

@@ -161,7 +161,7 @@ pub fn run(edit state: State, database: Name, command: Command) -> Reply {
     :done(name) => {
       var restore = state.restore_of(database)
       if restore.is_confirmed {
-        restore.finish_step(name)
+        restore.finish_step(name, state.catalog.find_piece(database, name))
       } else {
         number = state.new_plan_number()
         restore.finish_interrupted_step(name, number, state.catalog.entries_of(database))

@@ -1,5 +1,7 @@
 // Why a request was refused. A refused request changes nothing.
+import ./chain { Target }
 import ./piece { Name }
+import ./wording { show_target }
 
 pub type Rejection =
   | unknown_command
@@ -28,7 +30,11 @@ pub type Rejection =
   | finished
   | wrong_piece(expected: Name)
   | out_of_turn(Name)
+  | past_stop(log: Name, stop: Target)
   | not_interrupted(Name)
+
+const start_over = "the plan isn't safe, so start over with RESTART, or with PLAN if it's finished."
+  + " Otherwise see STATUS."
 
 // A word for scripts, and then a sentence for people.
 pub fn Rejection.explain(self) -> Text {
@@ -62,9 +68,9 @@ pub fn Rejection.explain(self) -> Text {
     :no_step => "order: No step is under way. STATUS shows what to do."
     :finished => "finished: That restore is over. Begin another with PLAN."
     :wrong_piece(name) => "order: The current step is {name}."
-    :out_of_turn(name) =>
-      "order: {name} isn't the current step. If any of it went in, the plan isn't safe, so"
-        + " start over with RESTART, or with PLAN if it's finished. Otherwise see STATUS."
+    :out_of_turn(name) => "order: {name} isn't the current step. If any of it went in, {start_over}"
+    :past_stop(name, stop) => "order: {name} is loaded only through {show_target(stop)}."
+      + " If more of it went in, {start_over}"
     :not_interrupted(name) =>
       "order: {name} isn't a step that's in hand from a replaced plan. STATUS shows what to do."
   }

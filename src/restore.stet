@@ -170,12 +170,12 @@ pub fn Restore.confirm(edit self, number: Int, consent: Consent) {
 }
 
 // The piece is named so that a line that's sent twice can't skip a step.
-pub fn Restore.finish_step(edit self, name: Name) {
+pub fn Restore.finish_step(edit self, name: Name, listed: Piece?) {
   claim succeeds
     == (@is_confirmed and (old self).current_piece() is some(piece) and piece.name == name)
   claim @done == old @done + if succeeds { 1 } else { 0 }
 
-  @check_is_current(name)
+  @check_is_current(name, listed)
   if not @is_confirmed { fail Rejection.no_step }
   @done += 1
 }
@@ -187,14 +187,16 @@ pub fn Restore.resume_at(edit self, done: Size) {
   @done = done
 }
 
-fn Restore.check_is_current(self, name: Name) {
+// `listed` is the piece that has that name in the catalog now.
+fn Restore.check_is_current(self, name: Name, listed: Piece?) {
   current = @current_piece()
   if current?.name == name { return }
 
-  // The piece may have gone in under a plan that's since been replaced.
-  if not @approved.steps[..@done].any(step => step.piece.name == name) {
-    fail Rejection.out_of_turn(name)
-  }
+  // The piece, or more of it, may have gone in under a plan that's since been replaced.
+  latest = @approved.steps[..@done].last_where(step => step.piece.name == name)
+    else fail Rejection.out_of_turn(name)
+  if latest.stop is some(stop) { fail Rejection.past_stop(name, stop) }
+  if listed is some(piece) and piece != latest.piece { fail Rejection.out_of_turn(name) }
 
   if current is some(piece) { fail Rejection.wrong_piece(piece.name) }
   fail Rejection.no_step
@@ -239,7 +241,7 @@ pub fn Restore.finish_interrupted_step(edit self, name: Name, number: Int, entri
     @is_fresh_proposal(number, entries) and @done == old @done + 1
   }
 
-  @check_is_current(name)
+  @check_is_current(name, entries.first_where(entry => entry.piece.name == name)?.piece)
   @propose(number, entries, @plan.chain.target, done: @done + 1, has_step: false)
 }
 

@@ -7,20 +7,21 @@ fn proposed(target: Transaction) -> Restore { Restore(1, entries_of(week), :tran
 
 test "steps begin after confirmation, and go in order" {
   var restore = proposed(35)
-  expect restore.finish_step("f") fails :out_of_turn("f")
+  expect restore.finish_step("f", listed: none) fails :out_of_turn("f")
   expect restore.finish_interrupted_step("f", 2, entries_of(week)) fails :out_of_turn("f")
   expect restore.confirm(2, :confirm) fails :stale_plan
   expect restore.confirm(1, :settle) fails :nothing_to_settle(1)
   restore.confirm(1, :confirm)
-  restore.finish_step("f")
+  restore.finish_step("f", listed: none)
   expect restore.confirm(1, :confirm) fails :already_confirmed
-  expect restore.finish_step("f") fails :wrong_piece("p")
-  expect restore.finish_step("c") fails :out_of_turn("c")
-  restore.finish_step("p")
+  expect restore.finish_step("f", listed: none) fails :wrong_piece("p")
+  expect restore.finish_step("c", listed: none) fails :out_of_turn("c")
+  restore.finish_step("p", listed: none)
   expect not restore.is_finished()
-  restore.finish_step("c")
+  restore.finish_step("c", listed: none)
   expect restore.is_finished()
-  expect restore.finish_step("c") fails :no_step
+  expect restore.finish_step("p", listed: none) fails :no_step
+  expect restore.finish_step("c", listed: none) fails :past_stop("c", :transaction(35))
 }
 
 test "a plan that ends early has to be settled for" {
@@ -40,7 +41,7 @@ test "having settled once doesn't cover a still earlier moment" {
   var restore = proposed(35)
   restore.replan(2, entries_of(week, damaged: ["c"]))
   restore.confirm(2, :settle)
-  restore.finish_step("f")
+  restore.finish_step("f", listed: none)
   restore.replan(3, entries_of(week, damaged: ["c", "p", "b"]))
   expect restore.plan.reach is :earlier(20, _)
   expect restore.current_piece() is none
@@ -52,7 +53,7 @@ test "having settled once doesn't cover a still earlier moment" {
 test "a finished restore can't be replanned, since its database may be in use" {
   var restore = proposed(10)
   restore.confirm(1, :confirm)
-  restore.finish_step("f")
+  restore.finish_step("f", listed: none)
   expect restore.replan(2, entries_of(week)) fails :finished
   expect restore.restart(2, entries_of(week)) fails :finished
 }
@@ -95,7 +96,7 @@ fn work_a_night(edit rng: random.Rng) {
     expect database is some(state) and state.last <= world.wanted()
     loaded.push(step)
     if restore.is_confirmed {
-      restore.finish_step(piece.name)
+      restore.finish_step(piece.name, listed: piece)
     } else {
       restore.finish_interrupted_step(piece.name, number + 2, world.entries)
     }

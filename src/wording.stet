@@ -32,7 +32,7 @@ spec fn can_be_spelled(target: Target) -> Bool {
   }
 }
 
-fn show_target(target: Target) -> Text {
+pub fn show_target(target: Target) -> Text {
   claim if can_be_spelled(target) { spells(result, target, offset: 0) }
 
   match target {
