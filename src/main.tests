@@ -868,6 +868,77 @@ test "DONE warns of a new piece that has the name of a loaded one" {
   })
 }
 
+test "a further replay is counted once the report of its damage is taken back" {
+  with_server(() => {
+    send_all(take_further_replay_in_hand + ["DAMAGED shop fri"])
+    _ = expect_plan("READABLE shop fri", "CONFIRM shop 4", [
+      "4. Replay log fri from #3712 through #3800 and STOP there (15m)",
+    ])
+    _ = expect_plan("DONE shop fri", "CONFIRM shop 5", [])
+    offer = send("ann", "MOVE shop BEFORE #3712")
+    expect offer.contains("It STARTS OVER") and offer.contains("about 1h5m.")
+    expect offer.ends_with("send CONFIRM shop 6")
+  })
+}
+
+const interrupt_fri: List<Text> = [
+  add_readme_pieces,
+  "PLAN shop AT #4000",
+  "CONFIRM shop 1",
+  "DONE shop sun",
+  "DONE shop thu",
+  "DAMAGED shop fri",
+]
+
+test "a report that's taken back puts the step back in hand, as it was given" {
+  with_server(() => {
+    send_all(interrupt_fri)
+    kill_and_start()
+    expect send("bob", "READABLE shop fri").ends_with("send CONFIRM shop 3")
+    offer = send("bob", "MOVE shop BEFORE #3712")
+    expect offer.contains("That step still ends at #4000,") and offer.ends_with("CONFIRM shop 4")
+    expect send("bob", "CONFIRM shop 4").starts_with("ERR step:")
+    next_offer = send("ann", "DONE shop fri")
+    expect next_offer.contains("It STARTS OVER") and next_offer.ends_with("send CONFIRM shop 5")
+  })
+}
+
+test "a step can be put back however its plan has changed since the report" {
+  with_server(() => {
+    send_all(interrupt_fri + ["MOVE shop BEFORE #3712", "DAMAGED shop fri", "REPLAN shop"])
+    send_all(["DAMAGED shop sun", "FORGET shop mon", "READABLE shop sun"])
+    expect send("ann", "DONE shop fri").contains("If any of it went in,")
+    expect send("ann", "UNBEGUN shop fri").starts_with("ERR order:")
+    offer = send("bob", "READABLE shop fri")
+    expect offer.contains("That step still ends at #4000,") and offer.ends_with("CONFIRM shop 6")
+    expect send("bob", "READABLE shop fri").starts_with("OK readable:")
+    expect send("bob", "CONFIRM shop 6").starts_with("ERR step:")
+  })
+}
+
+const thu_is_readable = "OK readable: The next PLAN or REPLAN may use thu."
+
+test "a step that a report ended is gone once a plan is accepted, or the restore is restarted" {
+  with_server(() => {
+    send_all(take_thu_in_hand + ["DAMAGED shop thu", each("SETTLE shop 2", "RESTART shop")])
+    status = send("ann", "STATUS shop")
+    expect send("bob", "READABLE shop thu") == thu_is_readable
+    expect send("ann", "STATUS shop") == status
+  })
+}
+
+test "a step that a report ended is gone with its piece, even if that's added again" {
+  with_server(() => {
+    send_all([add_sunday, "ADD shop FULL sat 900 2027-01-02T00:00:00Z 1h", add_copy])
+    send_all(["PLAN shop AT #900", "CONFIRM shop 1", "MOVE shop AT #1000", "DAMAGED shop sat"])
+    status = send("ann", "STATUS shop")
+    expect send("bob", "FORGET shop {each("sat", "BEFORE #1000")}").starts_with("OK forgotten:")
+    send_all(["ADD shop FULL sat 900 2027-01-02T00:00:00Z 1h", "DAMAGED shop sat"])
+    expect send("bob", "READABLE shop sat").starts_with("OK readable:")
+    expect send("ann", "STATUS shop") == status and listing() == "shop: 3 pieces, being restored"
+  })
+}
+
 // ## Races and failures
 
 // A technician who has yet to connect loses every race.
