@@ -21,6 +21,7 @@ data Job {
   agreed_last: Int = 0,       // The latest transaction that was wanted at the last confirmation.
   steps: List<Step> = [],     // What's left of the latest plan.
   in_hand: Step? = none,
+  reported: Step? = none,  // The step that a report of damage ended, which may yet go in.
   loaded: List<chain.Step> = [],
   database: model.Database? = none,
 }
@@ -80,6 +81,7 @@ fn Site.random_command(self, edit rng: random.Rng) -> Command {
     6 => :plan(model.random_target(edit rng))
     7..=8 => :confirm(max(job.number - rng.below(2), 0), Consent.all[rng.below(2)])
     9 => :done(likely)
+    10 if job.in_hand is some(step) => :damaged(step.name)
     10..=12 => :damaged(likely)
     13..=15 => :readable(rng.choice(damaged) else name)
     16 => :replan
@@ -89,6 +91,7 @@ fn Site.random_command(self, edit rng: random.Rng) -> Command {
     34..=37 => :move(model.random_target(edit rng))
     38 => :forget_through(model.random_target(edit rng))
     20..=22 if job.in_hand is some(step) and not job.is_confirmed => :unbegun(step.name)
+    23..=26 if job.reported is some(step) => :readable(step.name)
     _ if job.in_hand is some(step) and (job.is_confirmed or rng.below(2) == 0) => :done(step.name)
     _ if job.is_confirmed and rng.below(2) == 0 => :move(model.random_target(edit rng))
     _ if job.is_confirmed or job.reach is :nowhere => :plan(model.random_target(edit rng))
@@ -201,7 +204,9 @@ fn Site.apply(edit self, command: Command) -> Bool {
   }
 
   damaged = if command is :damaged(name) { @piece(name) } else { none }
+  listed = @world.entries.map(entry => entry.piece.name)
   edit job = @job else return false
+  if job.reported is some(step) and not listed.has(step.name) { job.reported = none }
   match command {
     :confirm(_, _) => job.begin(@world)
     :done(_) => job.finish_step(@world)
@@ -215,9 +220,10 @@ fn Site.apply(edit self, command: Command) -> Bool {
       return true
     }
     :damaged(name) if damaged is some(piece) and job.needs(piece) => {
-      if job.in_hand?.name == name { job.in_hand = none }
+      if job.in_hand?.name == name { job.reported = job.in_hand.take() }
       return true
     }
+    :readable(name) if job.reported?.name == name => job.in_hand = job.reported.take()
     else => return command is :plan(_) | :replan | :restart
   }
 
@@ -238,6 +244,7 @@ fn Job.begin(edit self, world: World) {
   @is_reopened = false
   @agreed_last = world.wanted()
   @in_hand = @steps.first()
+  @reported = none
   if @in_hand is some(step) and fetch(world, step).kind is :full {
     @loaded.clear()
     @database = none
@@ -401,6 +408,7 @@ fn Night.try_command(edit self, at: Int, command: Command, send: fn(Str) -> Text
 
   if site.apply(command) and edit site.job is some(job) {
     @plans_made += 1
+    expect reply.contains("OK stuck:") or reply.contains("Plan {@plans_made} restores")
     job.read_plan(site.world, @plans_made, reply)
     site.expect_status(reply)
   } else if command is :confirm(_, _) | :done(_) {
