@@ -85,6 +85,10 @@
 - While such a step is in hand, and the waiting plan goes on from what's loaded without it as its
   next, `CONFIRM` and `SETTLE` get `ERR step`, after their other refusals. That refusal and the
   proposal name the piece, with both `DONE` and `UNBEGUN`.
+- `DAMAGED` of the piece in hand suspends its step, which then holds up nothing, and can't be
+  reported as done or unbegun. `READABLE` puts it back in hand, as it was given, and replies with a
+  new proposal, or as stuck if there's no route. It's gone for good once a plan is accepted, the
+  restore is restarted or canceled, or that piece is forgotten.
 - Starting over doesn't wait for the step in hand, since that load is discarded anyway. `RESTART`,
   or confirming a plan that starts over, ends that step.
 - `DONE` of a piece that's neither the current step nor loaded is refused, with a warning to start

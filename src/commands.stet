@@ -72,10 +72,11 @@ pub fn run(edit state: State, database: Name, command: Command) -> Reply {
   }
 
   // A command that changes a restore shows it as it's saved, after a line about why any plan is
-  // off.
+  // off. Giving up a suspended step leaves nothing new to show.
   claim if succeeds
       and state.restore_row(database) is some(restore)
-      and (old state).restore_row(database) != restore {
+      and (old state).restore_row(database) != restore
+      and (old state).restore_row(database)?.without_suspended_step() != restore {
     shown = wording.show_restore(database, restore)
     result.summary == shown.summary
       and result.details.last_items(shown.details.size) == shown.details
@@ -122,6 +123,32 @@ pub fn run(edit state: State, database: Name, command: Command) -> Reply {
       :done(name) | :unbegun(name) | :damaged(name) => name == step.piece.name
       :confirm(_, _) | :restart => restore.loaded().is_empty()
       else => false
+    }
+  }
+
+  // It may go in even after a report of damage. So the step is then suspended, as it was given.
+  claim if succeeds
+      and (old state).catalog.is_valid()
+      and (old state).has_readable_routes()
+      and (old state).restore_row(database)?.current_step() is some(step)
+      and command == :damaged(step.piece.name) {
+    state.restore_row(database)?.suspended_step() == step
+  }
+
+  // READABLE puts it back in hand. Until then it's kept, unless a plan is accepted, the restore
+  // is restarted or canceled, or its piece is forgotten.
+  claim if succeeds
+      and (old state).catalog.is_valid()
+      and (old state).has_readable_routes()
+      and (old state).restore_row(database)?.suspended_step() is some(step) {
+    now = state.restore_row(database)
+    if command == :readable(step.piece.name) {
+      now?.current_step() == step
+    } else if command is :confirm(_, _) | :restart | :cancel
+        or state.catalog.row(database, step.piece.name) is none {
+      now?.suspended_step() is none
+    } else {
+      now?.suspended_step() == step
     }
   }
 
@@ -176,10 +203,7 @@ pub fn run(edit state: State, database: Name, command: Command) -> Reply {
       save(edit state, database, restore)
     }
     :damaged(name) => report_damage(edit state, database, name)
-    :readable(name) => {
-      state.catalog.set_damaged(database, name, false)
-      Reply("readable: The next PLAN or REPLAN may use {name}.")
-    }
+    :readable(name) => report_readable(edit state, database, name)
     :replan => replan(edit state, database)
     :restart => {
       var restore = state.restore_of(database)
@@ -227,6 +251,8 @@ fn forget(edit state: State, database: Name, name: Name) -> Reply {
   if state.catalog.count(database) == 0 {
     if latest?.is_under_way() == true { fail Rejection.last_piece(database) }
     state.remove_restore(database)
+  } else if latest is some(restore) {
+    drop_forgotten_step(edit state, database, restore)
   }
 
   Reply("forgotten: {name}")
@@ -266,7 +292,8 @@ fn forget_through(edit state: State, database: Name, moment: Target) -> Reply {
     result == Reply("forgotten: {gone}. {database} has {left.with_commas()} left.")
   }
 
-  // It only removes this database's pieces, and its restore if none is left.
+  // It only removes this database's pieces, its suspended step, and its restore if no piece is
+  // left.
   claim every owner: Name, name: Name {
     state.catalog.row(owner, name) == (old state).catalog.row(owner, name)
       or (owner == database and state.catalog.row(owner, name) is none)
@@ -274,6 +301,8 @@ fn forget_through(edit state: State, database: Name, moment: Target) -> Reply {
 
   claim every owner: Name {
     state.restore_row(owner) == (old state).restore_row(owner)
+      or (owner == database
+        and state.restore_row(owner) == (old state).restore_row(owner)?.without_suspended_step())
       or (owner == database
         and state.restore_row(owner) is none
         and state.catalog.count(owner) == 0)
@@ -299,9 +328,18 @@ fn forget_through(edit state: State, database: Name, moment: Target) -> Reply {
   if left == 0 {
     if latest?.is_under_way() == true { fail Rejection.every_piece(database) }
     state.remove_restore(database)
+  } else if latest is some(restore) {
+    drop_forgotten_step(edit state, database, restore)
   }
 
   wording.show_forgotten(database, had - left, left)
+}
+
+// A suspended step goes with its piece, or it could come back with another copy of that.
+fn drop_forgotten_step(edit state: State, database: Name, restore: Restore) {
+  if restore.suspended_step() is some(step) and not state.catalog.has(database, step.piece) {
+    state.save_restore(database, restore.without_suspended_step())
+  }
 }
 
 fn propose(edit state: State, database: Name, target: Target) -> Reply {
@@ -392,6 +430,21 @@ fn report_damage(edit state: State, database: Name, name: Name) -> Reply {
     reply.details.push("Plan {restore.plan.number} doesn't need it, so carry on.")
   }
 
+  reply
+}
+
+fn report_readable(edit state: State, database: Name, name: Name) -> Reply {
+  claim if succeeds { state.keeps_rules_of(old state) }
+
+  state.catalog.set_damaged(database, name, false)
+  if not state.has_suspended_step(database, name) {
+    return Reply("readable: The next PLAN or REPLAN may use {name}.")
+  }
+
+  var restore = state.restore_of(database)
+  restore.reinstate_step(state.new_plan_number(), state.catalog.entries_of(database))
+  var reply = save(edit state, database, restore)
+  reply.details.insert(0, "{name} is marked as readable, so its step is back in hand.")
   reply
 }
 

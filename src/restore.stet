@@ -25,12 +25,17 @@ pub type Restore {
 
   // Whether it was finished and then moved, and no plan has been confirmed since.
   pub readonly is_reopened: Bool = false,
+
+  // Whether a report of damage has taken the last approved step out of hand. It may go in after
+  // all, so it's kept in case the report is taken back.
+  is_suspended: Bool = false,
 }
   claim @done <= @approved.steps.size
   claim if @is_confirmed {
     @approved == @plan.chain and not @is_set_back and not @is_reopened
   }
   claim if @is_reopened { @done == @approved.steps.size and not @is_set_back }
+  claim if @is_suspended { not @is_confirmed and @done < @approved.steps.size }
 
   // A proposal either starts over, or goes on from just what's in the database.
   claim @plan.kept <= @plan.chain.steps.size
@@ -61,7 +66,13 @@ pub fn Restore.new(number: Int, entries: [Entry], target: Target) -> Restore {
 // ## Reading
 
 // The step that the technician has been given.
-pub fn Restore.current_step(self) -> Step? { @approved.steps.get(@done) }
+pub fn Restore.current_step(self) -> Step? {
+  if @is_suspended { none } else { @approved.steps.get(@done) }
+}
+
+pub fn Restore.suspended_step(self) -> Step? {
+  if @is_suspended { @approved.steps.get(@done) } else { none }
+}
 
 pub fn Restore.current_piece(self) -> Piece? { @current_step()?.piece }
 
@@ -96,14 +107,19 @@ pub fn Restore.is_under_way(self) -> Bool {
 // was finished, and its name used again.
 pub fn Restore.relies_on(self, piece: Piece) -> Bool {
   @plan.chain.steps.any(step => step.piece == piece)
-    or @approved.steps.any(step => step.piece == piece)
+    or @standing_steps().any(step => step.piece == piece)
 }
 
 // A piece that it relies on, and that passes the test. This takes one walk along the chain, where
 // asking `relies_on` about many pieces would take one for each.
 pub fn Restore.find_piece(self, is_sought: fn(Piece) -> Bool) -> Piece? {
   @plan.chain.steps.first_where(step => is_sought(step.piece))?.piece
-    else @approved.steps.first_where(step => is_sought(step.piece))?.piece
+    else @standing_steps().first_where(step => is_sought(step.piece))?.piece
+}
+
+// The approved steps, apart from a suspended one.
+fn Restore.standing_steps(self) -> [Step] {
+  if @is_suspended { @approved.steps[..@done] } else { @approved.steps[..] }
 }
 
 // A log counts once, however often it was replayed further.
@@ -165,6 +181,7 @@ pub fn Restore.confirm(edit self, number: Int, consent: Consent) {
   @is_confirmed = true
   @is_set_back = false
   @is_reopened = false
+  @is_suspended = false
   @approved = @plan.chain
   @done = @plan.kept
 }
@@ -209,13 +226,24 @@ pub fn Restore.replan(edit self, number: Int, entries: [Entry]) {
   claim if succeeds { @is_fresh_proposal(number, entries) }
 
   if @is_finished() { fail Rejection.finished }
-  @propose(
-    number,
-    entries,
-    @plan.chain.target,
-    done: @done,
-    has_step: @can_read_current_piece(entries),
-  )
+  @propose(number, entries, @plan.chain.target, done: @done, keeps_step: true)
+}
+
+// Puts a suspended step back in hand, as it was given. The proposal was made without it, so that's
+// replaced.
+pub fn Restore.reinstate_step(edit self, number: Int, entries: [Entry]) {
+  require @suspended_step() is not none
+  claim @is_fresh_proposal(number, entries)
+
+  @is_suspended = false
+  @propose(number, entries, @plan.chain.target, done: @done, keeps_step: true)
+}
+
+// Gives a suspended step up for good. The proposal doesn't depend on it, so that stands.
+pub fn Restore.without_suspended_step(take self) -> Restore {
+  if not @is_suspended { return self }
+  approved = @approved.prefix(@done)
+  Restore { ..self, approved, is_set_back: @done == 0, is_suspended: false }
 }
 
 // Replans for another moment, even if the restore is finished. The step in hand stays as it was
@@ -223,7 +251,7 @@ pub fn Restore.replan(edit self, number: Int, entries: [Entry]) {
 pub fn Restore.move_to(edit self, target: Target, number: Int, entries: [Entry]) {
   claim @plan.chain.target == target and @is_fresh_proposal(number, entries)
 
-  @propose(number, entries, target, done: @done, has_step: @can_read_current_piece(entries))
+  @propose(number, entries, target, done: @done, keeps_step: true)
 }
 
 // Replans as if nothing were loaded.
@@ -231,7 +259,7 @@ pub fn Restore.restart(edit self, number: Int, entries: [Entry]) {
   claim if succeeds { @is_fresh_proposal(number, entries) and @plan.kept == 0 }
 
   if @is_finished() { fail Rejection.finished }
-  @propose(number, entries, @plan.chain.target, done: 0, has_step: false)
+  @propose(number, entries, @plan.chain.target, done: 0, keeps_step: false)
 }
 
 // Records a step that was under way when its plan was replaced. The waiting proposal no longer
@@ -242,7 +270,7 @@ pub fn Restore.finish_interrupted_step(edit self, name: Name, number: Int, entri
   }
 
   @check_is_current(name, entries.first_where(entry => entry.piece.name == name)?.piece)
-  @propose(number, entries, @plan.chain.target, done: @done + 1, has_step: false)
+  @propose(number, entries, @plan.chain.target, done: @done + 1, keeps_step: false)
 }
 
 // Takes back such a step, because none of it went in. The proposal is replaced here too, so that a
@@ -254,7 +282,7 @@ pub fn Restore.withdraw_interrupted_step(edit self, name: Name, number: Int, ent
   }
 
   if @is_confirmed or @current_piece()?.name != name { fail Rejection.not_interrupted(name) }
-  @propose(number, entries, @plan.chain.target, done: @done, has_step: false)
+  @propose(number, entries, @plan.chain.target, done: @done, keeps_step: false)
 }
 
 // Neither the plan nor the step in hand has a damaged piece.
@@ -273,24 +301,25 @@ pub spec fn Restore.has_best_plan(self, entries: [Entry]) -> Bool {
     and reach.is_reach_of(entries, @plan.chain, @plan.reach)
 }
 
-fn Restore.can_read_current_piece(self, entries: [Entry]) -> Bool {
-  piece = @current_piece() else return false
-  entries.any(entry => entry.piece == piece and not entry.is_damaged)
-}
-
+// With `keeps_step`, any step that was given and isn't done outlasts its plan. It's suspended if
+// its piece is damaged.
 fn Restore.propose(
   edit self,
   number: Int,
   entries: [Entry],
   target: Target,
   done: Size,
-  has_step: Bool,
+  keeps_step: Bool,
 ) {
-  proved require not has_step or @current_step() is not none
+  proved require not keeps_step or done == @done
   claim if is_one_history(entries) { @has_best_plan(entries) }
 
   was_finished = @is_finished()
+  has_step = keeps_step and done < @approved.steps.size
+  is_suspended =
+    has_step and (@is_suspended or not entries.has(Entry { piece: @approved.steps[done].piece }))
   @is_set_back = @is_under_way() and done == 0 and not has_step
+  @is_suspended = is_suspended
   @is_reopened = @is_reopened or was_finished
   @plan = Plan(number, entries, @approved.prefix(done).moved_to(target))
   @is_confirmed = false

@@ -72,12 +72,15 @@ pub spec fn State.keeps_rules_of(self, before: State) -> Bool {
 }
 
 // No unfinished restore leads to a piece that's damaged or has left the catalog, either by its plan
-// or by the step in hand.
+// or by the step in hand. A suspended step's piece is still in the catalog, and marked as damaged.
 pub spec fn State.has_readable_routes(self) -> Bool {
   every database: Name {
     if @restore_row(database) is some(restore) and not restore.is_finished() {
       every step in restore.plan.chain.steps { @catalog.can_read(database, step.piece) }
         and if restore.current_piece() is some(piece) { @catalog.can_read(database, piece) }
+        and if restore.suspended_step()?.piece is some(piece) {
+          @catalog.row(database, piece.name) == Entry { piece, is_damaged: true }
+        }
     }
   }
 }
@@ -136,8 +139,9 @@ pub spec fn State.has_unique_numbers(self) -> Bool {
   }
 }
 
-// A chain may be long, so it's saved again only when its plan is replaced, confirmed or finished.
-// Doing that at each step would take the square of its length in disk.
+// A chain may be long, so it's saved again only when its plan is replaced, confirmed or finished,
+// or a suspended step is given up. Doing that at each step would take the square of its length in
+// disk.
 spec fn State.saves_chains_sparingly(self, before: State) -> Bool {
   every database: Name {
     if @restores.row(database) is some(now) and before.restores.row(database) is some(was) {
@@ -145,6 +149,7 @@ spec fn State.saves_chains_sparingly(self, before: State) -> Bool {
         or now.plan != was.plan
         or now.is_confirmed != was.is_confirmed
         or now.is_finished()
+        or (was.suspended_step() is not none and now.suspended_step() is none)
     }
   }
 }
@@ -180,13 +185,17 @@ pub fn State.restore_of(self, database: Name) -> Restore {
   @find_restore(database) else fail Rejection.no_restore(database)
 }
 
-// These two don't copy the restore.
+// These three don't copy the restore.
 pub fn State.is_restoring(self, database: Name) -> Bool {
   @restores.read(database, restore => restore.is_under_way()) == true
 }
 
 pub fn State.has_plan_disproved_by(self, database: Name, piece: Piece) -> Bool {
   @restores.read(database, restore => restore.plan.is_disproved_by(piece)) == true
+}
+
+pub fn State.has_suspended_step(self, database: Name, name: Name) -> Bool {
+  @restores.read(database, restore => restore.suspended_step()?.piece.name == name) == true
 }
 
 pub fn State.save_restore(edit self, database: Name, take restore: Restore) {
