@@ -939,6 +939,50 @@ test "a step that a report ended is gone with its piece, even if that's added ag
   })
 }
 
+// ## Correcting the catalog
+
+// This backup is all that shows that nothing was committed between sun and the moment.
+const add_quiet_wed = "ADD shop FULL wed 1000 2027-01-06T00:00:00Z 50m"
+const plan_on_wed: List<Text> = [add_sunday, add_quiet_wed, "PLAN shop BEFORE 2027-01-05T00:00:00Z"]
+
+test "a plan is off once the entry that showed it to reach its moment is forgotten" {
+  with_server(() => {
+    send_all(plan_on_wed)
+    offer = expect_plan("FORGET shop wed", "SETTLE shop 2", [load_sun])
+    expect offer.starts_with("  wed is forgotten.") and offer.contains("plan 1 ")
+    expect offer.contains("through #1000 (2027-01-03T00:00:00Z), SHORT")
+
+    send_all([add_quiet_wed.replace("1000", "2500")])
+    send_all(["ADD shop LOG mon 1001 2000 2027-01-05T00:00:00Z 20m"])
+    expect send("ann", "CONFIRM shop 1").starts_with("ERR stale:")
+    expect send("ann", "SETTLE shop 2").starts_with("ERR outdated:")
+    next_offer = send("ann", "REPLAN shop")
+    expect read_steps(next_offer).map(step => step.name) == ["sun", "mon"]
+    expect next_offer.contains("as requested") and next_offer.contains("about 1h.")
+  })
+}
+
+test "a confirmed plan is off too, and its step stays in hand" {
+  with_server(() => {
+    send_all(plan_on_wed + ["CONFIRM shop 1"])
+    expect send("bob", "FORGET shop wed").contains("first finish it and send DONE shop sun")
+    kill_and_start()
+    expect expect_plan("DONE shop sun", "SETTLE shop 3", []).contains("SHORT")
+  })
+}
+
+test "a plan stands if another entry still shows that it reaches its moment, or if it's finished" {
+  with_server(() => {
+    send_all(plan_on_wed)
+    send_all(
+      each(["ADD shop FULL sat 1000 2027-01-06T12:00:00Z 50m"], ["CONFIRM shop 1\nDONE shop sun"])
+    )
+    status = send("ann", "STATUS shop")
+    expect send("bob", "FORGET shop wed") == "OK forgotten: wed"
+    expect status.contains("as requested") and send("ann", "STATUS shop") == status
+  })
+}
+
 // ## Races and failures
 
 // A technician who has yet to connect loses every race.
