@@ -9,9 +9,10 @@ import ./samples { minute }
 // Transaction n was committed at commits[n - 1].
 pub data World { commits: List<Moment>, entries: List<Entry>, target: Target }
 
-// A short history with quiet spells, and pieces that overlap, tie and leave gaps.
-pub fn random_world(edit rng: random.Rng) -> World {
-  commits = List.filled_by(12, _ => minute(rng.below(20))).sorted()
+// A short history with quiet spells, and pieces that overlap, tie and leave gaps. Transactions are
+// committed only every `spacing` minutes.
+pub fn random_world(edit rng: random.Rng, spacing: Int = 1) -> World {
+  commits = List.filled_by(12, _ => minute(rng.below(20) / spacing * spacing)).sorted()
   var world = World { commits, entries: [], target: :transaction(0) }
   for index in 0..rng.below(16) {
     piece = world.random_piece("p{index}", edit rng)

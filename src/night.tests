@@ -15,6 +15,7 @@ import ./technician { moment_after, read_reach, read_steps, Step, type_command, 
 data Job {
   number: Int = 0,
   reach: Reach = :nowhere,
+  end: Piece? = none,  // The last piece of the latest plan.
   is_confirmed: Bool = false,
   has_begun: Bool = false,    // Whether a plan has been confirmed since any reopening.
   is_reopened: Bool = false,  // Whether it's been moved since it finished, and not yet confirmed.
@@ -37,6 +38,14 @@ fn Job.needs(self, piece: Piece) -> Bool {
       or @loaded.any(step => step.piece == piece))
 }
 
+// Whether it's unfinished and says "as requested", though this catalog doesn't show that.
+fn Job.is_unfounded(self, world: World) -> Bool {
+  not @is_finished()
+    and @reach is :exact
+    and @end is some(end)
+    and world.score(end, 0s, 0).is_unsure
+}
+
 // One database. Its world's entries are the ones that the console has accepted.
 data Site { name: Name, world: World, job: Job? = none }
 
@@ -50,6 +59,11 @@ fn Site.expired(self, target: chain.Target) -> List<Piece> {
     :transaction(number) => piece.last < number + 1
     :time(moment) => piece.as_of < moment + 1us
   })
+}
+
+// Any of these may be what shows that a plan with that end reaches a time.
+fn Site.pieces_ending_with(self, end: Piece) -> List<Piece> {
+  @world.entries.map(entry => entry.piece).filter(piece => piece.last == end.last and piece != end)
 }
 
 fn Site.contradicts(self, piece: Piece) -> Bool {
@@ -77,6 +91,8 @@ fn Site.random_command(self, edit rng: random.Rng) -> Command {
   damaged = @world.entries.filter(entry => entry.is_damaged).map(entry => entry.piece.name)
   match rng.below(39) {
     0..=3 => :add(@random_piece(name, edit rng))
+    4 if job.end is some(end) and rng.choice(@pieces_ending_with(end)) is some(piece) =>
+      :forget(piece.name)
     4..=5 => :forget(likely)
     6 => :plan(model.random_target(edit rng))
     7..=8 => :confirm(max(job.number - rng.below(2), 0), Consent.all[rng.below(2)])
@@ -224,6 +240,7 @@ fn Site.apply(edit self, command: Command) -> Bool {
       return true
     }
     :readable(name) if job.reported?.name == name => job.in_hand = job.reported.take()
+    :forget(_) => return job.is_unfounded(@world)
     else => return command is :plan(_) | :replan | :restart
   }
 
@@ -286,6 +303,7 @@ fn Job.read_plan(edit self, world: World, number: Int, reply: Str) {
 
   kept = if goes_on_from is none { 0 } else { @loaded.size }
   pieces = @loaded[..kept].map(step => step.piece) + @steps.map(step => fetch(world, step))
+  @end = pieces.last()
   score = world.score_of(pieces, kept)
   expect score == world.best_score_from(@loaded)
   expect (@reach is :exact) == (score?.missing == 0 and score?.is_unsure == false)
@@ -304,6 +322,7 @@ fn Site.expect_status(self, status: Str) {
   }
 
   for step in job.steps { _ = fetch(@world, step) }
+  expect not job.is_unfounded(@world)
   if job.reach is :nowhere {
     expect status.contains("OK stuck:")
     return
@@ -356,7 +375,8 @@ pub type Night { rng: random.Rng, sites: List<Site> = [], plans_made: Int = 0 }
 pub fn Night.new(seed: u64, send: fn(Str) -> Text) -> Night {
   var night = Night { rng: random.new(seed) }
   for at, name in ["shop", "shop2"] {
-    world = model.random_world(edit night.rng)
+    spacing = if night.rng.below(3) == 0 { 9 } else { 1 }
+    world = model.random_world(edit night.rng, spacing)
     night.sites.push(Site { name, world: World { ..world, entries: [] } })
     for entry in world.entries.sorted_by(entry => entry.piece.kind is :partial(_)) {
       night.try_command(at, :add(entry.piece), send)

@@ -55,6 +55,10 @@ pub State is saved_state.Stored {
         after.hides_no_loss()
       }
 
+      proved require if before.catalog.is_valid() and before.supports_exact_plans() {
+        after.supports_exact_plans()
+      }
+
       proved require if before.catalog.is_valid() { after.offers_best_plans(before) }
       proved require if before.catalog.is_valid() { after.settles_only_for_latest(before) }
       proved require if before.has_unique_numbers() { after.has_unique_numbers() }
@@ -67,6 +71,7 @@ pub State is saved_state.Stored {
 pub spec fn State.keeps_rules_of(self, before: State) -> Bool {
   (if before.catalog.is_valid() and before.has_readable_routes() { @has_readable_routes() })
     and (if before.catalog.is_valid() and before.hides_no_loss() { @hides_no_loss() })
+    and (if before.catalog.is_valid() and before.supports_exact_plans() { @supports_exact_plans() })
     and (if before.catalog.is_valid() { @offers_best_plans(before) })
     and (if before.has_unique_numbers() { @has_unique_numbers() })
 }
@@ -97,6 +102,26 @@ pub spec fn State.hides_no_loss(self) -> Bool {
       entry.piece.last <= end.last or match restore.plan.chain.target {
         :transaction(number) => entry.piece.last > number
         :time(moment) => entry.piece.as_of > moment
+      }
+    }
+  }
+}
+
+// Nor does it say so without grounds. For a time, the catalog as it is now lists a piece from then
+// or later that gets no further than the restore does.
+pub spec fn State.supports_exact_plans(self) -> Bool {
+  every database: Name {
+    if @restore_row(database) is some(restore)
+        and not restore.is_finished()
+        and restore.plan.reach is :exact
+        and restore.plan.chain.steps.last()?.piece is some(end) {
+      match restore.plan.chain.target {
+        :transaction(number) => end.last >= number
+        :time(moment) => any name: Name {
+          @catalog.row(database, name) is some(entry)
+            and entry.piece.as_of >= moment
+            and entry.piece.last <= end.last
+        }
       }
     }
   }
@@ -158,6 +183,7 @@ pub proof fn new_state_is_valid() {
   claim State().catalog.is_valid()
     and State().has_readable_routes()
     and State().hides_no_loss()
+    and State().supports_exact_plans()
     and State().has_unique_numbers()
 }
 
