@@ -35,6 +35,7 @@
 16. The counts that it tells me are true, and a crash never leaves it half done.
 17. A `DONE` that my restore doesn't count always warns me, unless all of that piece is loaded
     already.
+18. An unfinished plan says "as requested" only while the catalog shows that it reaches my moment.
 
 ## Other rules
 - The quickest chain has the least total load time, and then the fewest steps. A log counts in full
@@ -99,6 +100,9 @@
   that would give later transactions an earlier time.
 - If an added piece shows that a plan which says "as requested" falls short, that plan is off, and
   `ADD` replies with a new one. For a finished restore, `ADD` only points it out.
+- If `FORGET` removes the last piece that showed an unfinished plan to reach its moment, that plan
+  is off, and `FORGET` replies with a new one. A finished restore stays as it is, and so does a short
+  plan, with the time that it was given.
 - `FORGET` refuses the base of a partial backup, a piece of an unfinished restore, and the last
   piece of a database whose restore is under way.
 - `FORGET db BEFORE moment` forgets every piece, damaged or not, whose as-of is earlier than a time,

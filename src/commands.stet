@@ -248,14 +248,25 @@ fn forget(edit state: State, database: Name, name: Name) -> Reply {
   }
 
   state.catalog.forget(database, name)
+  var reply = Reply("forgotten: {name}")
   if state.catalog.count(database) == 0 {
     if latest?.is_under_way() == true { fail Rejection.last_piece(database) }
     state.remove_restore(database)
-  } else if latest is some(restore) {
+  } else if latest is some(restore) and not restore.is_finished() {
     drop_forgotten_step(edit state, database, restore)
+    plan = restore.plan
+    if plan.is_supported_by(piece)
+        and not state.catalog.entries_of(database).any(entry => plan.is_supported_by(entry.piece)) {
+      reply = replan(edit state, database)
+      reply.details.insert(
+        0,
+        "{name} is forgotten. Only it showed that your moment is reached,"
+          + " so plan {plan.number} is off.",
+      )
+    }
   }
 
-  Reply("forgotten: {name}")
+  reply
 }
 
 fn forget_through(edit state: State, database: Name, moment: Target) -> Reply {

@@ -34,3 +34,13 @@ pub fn Plan.is_disproved_by(self, piece: Piece) -> Bool {
     and piece.last > end.last
     and not passes(piece, @chain.target)
 }
+
+// Whether a piece shows that the plan reaches its time, by having nothing more than the plan does
+// at that time or a later one. The plan needn't load it.
+pub fn Plan.is_supported_by(self, piece: Piece) -> Bool {
+  @reach is :exact
+    and @chain.target is :time(moment)
+    and @chain.steps.last()?.piece is some(end)
+    and piece.as_of >= moment
+    and piece.last <= end.last
+}
