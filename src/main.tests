@@ -983,6 +983,38 @@ test "a plan stands if another entry still shows that it reaches its moment, or 
   })
 }
 
+// ## Advice that fits the plan
+
+fn expect_told_to_stop(name: Str, offer: Str) {
+  expect offer.contains("Before you accept this plan, stop any load of {name}.")
+  expect not offer.contains("finish") and not offer.contains("DONE")
+}
+
+test "a plan that starts over says to stop the load in hand, unless that's its first step" {
+  with_server(() => {
+    send_all([add_seven, "PLAN shop BEFORE #3712", "CONFIRM shop 1"])
+    from_december = send("ann", "MOVE shop AT #500")
+    expect from_december.contains("1. Replace the database with full backup dec")
+    expect_told_to_stop("sun", from_december)
+
+    from_sun = send("ann", "MOVE shop AT #1500")
+    expect from_sun.contains("If you've begun on sun, first finish it and send DONE shop sun")
+    expect from_sun.contains(load_sun) and not from_sun.contains("stop any load")
+
+    send_all(["CONFIRM shop 3", "DONE shop sun"])
+    expect_told_to_stop("mon", send("ann", "MOVE shop AT #500"))
+  })
+}
+
+test "a load that I'm told to stop can still be reported as done or unbegun" {
+  with_server(() => {
+    send_all(take_thu_in_hand + ["DONE shop thu"])
+    expect_told_to_stop("fri", send("ann", "MOVE shop AT #1500"))
+    offer = send("ann", "{each("DONE", "UNBEGUN")} shop fri")
+    expect offer.ends_with("send CONFIRM shop 3") and not offer.contains("stop any load")
+  })
+}
+
 // ## Races and failures
 
 // A technician who has yet to connect loses every race.
