@@ -80,6 +80,13 @@ fn Site.step_in_the_way(self) -> Step? {
   if job.reach is :nowhere or starts_over or next == job.in_hand { none } else { job.in_hand }
 }
 
+// The step in hand, if the latest plan begins by overwriting it with another piece.
+fn Site.wasted_step(self) -> Step? {
+  job = try @job
+  next = try job.steps.first()
+  if @piece(next.name)?.kind == :full and next != job.in_hand { job.in_hand } else { none }
+}
+
 // ## Choosing a command
 
 // Nearly half are the one that the console asked for, so that restores get somewhere.
@@ -328,7 +335,11 @@ fn Site.expect_status(self, status: Str) {
     return
   }
 
-  expect word_after(status, "send DONE {@name} ") == job.in_hand?.name
+  // A load is to be finished if it can be of use, and otherwise stopped.
+  wasted = @wasted_step()
+  expect word_after(status, "stop any load of ") == wasted?.name
+  expect word_after(status, "send DONE {@name} ")
+    == if wasted is none { job.in_hand?.name } else { none }
   expect word_after(status, "send UNBEGUN {@name} ") == @step_in_the_way()?.name
   if job.is_finished() {
     expect status.contains("OK finished:") and read_reach(status, @world.target) == job.reach
