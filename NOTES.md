@@ -91,7 +91,9 @@
   new proposal, or as stuck if there's no route. It's gone for good once a plan is accepted, the
   restore is restarted or canceled, or that piece is forgotten.
 - Starting over doesn't wait for the step in hand, since that load is discarded anyway. `RESTART`,
-  or confirming a plan that starts over, ends that step.
+  or confirming a plan that starts over, ends that step. A proposal that begins with a full backup
+  says to stop any load of the piece in hand, unless that piece is its first step. `DONE` and
+  `UNBEGUN` still work for it.
 - `DONE` of a piece that's neither the current step nor loaded is refused, with a warning to start
   over if any of it went in. A new piece with the name of a loaded one isn't loaded. For a log
   that's loaded only up to a stop, even in a finished restore, the refusal names its latest stop,

@@ -158,7 +158,12 @@ fn show_proposal(database: Name, restore: Restore) -> Reply {
 
   if restore.current_step() is some(step) {
     name = step.piece.name
-    details.push("If you've begun on {name}, first finish it and send DONE {database} {name}")
+    if plan.kept == 0 and plan.chain.steps.first() != step {
+      details.push("Before you accept this plan, stop any load of {name}.")
+    } else {
+      details.push("If you've begun on {name}, first finish it and send DONE {database} {name}")
+    }
+
     if step != Step.toward(plan.chain.target, step.piece) {
       details.push("That step still ends at {show_target(step.end())}, as it was given.")
     }
