@@ -1015,6 +1015,17 @@ test "a load that I'm told to stop can still be reported as done or unbegun" {
   })
 }
 
+test "a report that leaves a restore stuck as it was doesn't say to carry on" {
+  with_server(() => {
+    send_all(begin + ["DAMAGED shop sun"])
+    name = each("mon", "sun")
+    expect send("ann", "DAMAGED shop {name}") == """
+        The restore is still stuck. STATUS shows what to do.
+      OK damaged: No plan will use {name}.
+      """
+  })
+}
+
 // ## Races and failures
 
 // A technician who has yet to connect loses every race.
