@@ -363,6 +363,19 @@ fn Site.expect_warning(self, name: Name, refusal: Str) {
   if steps.last()?.stop is some(stop) { expect moment_after(refusal, " through ") == stop }
 }
 
+// A reply that leaves the restore as it was speaks of a plan only if there's one to follow.
+fn Site.expect_advice(self, command: Command, reply: Str) {
+  is_stuck = @job is some(job) and job.reach is :nowhere
+  has_plan = @job is some(job) and not job.is_finished() and not is_stuck
+  if not has_plan {
+    expect not reply.contains("carry on") and not reply.contains("Plan ")
+  }
+
+  if command is :damaged(_) {
+    expect reply.contains("carry on") == has_plan and reply.contains("still stuck") == is_stuck
+  }
+}
+
 fn Site.expect_list(self, list: Str) {
   lines = list.lines().filter(line => line.starts_with("  "))
   listed = lines.map(line => "{line.trim().cut(':').0} {line.ends_with("DAMAGED")}")
@@ -444,5 +457,7 @@ fn Night.try_command(edit self, at: Int, command: Command, send: fn(Str) -> Text
     site.expect_status(reply)
   } else if command is :confirm(_, _) | :done(_) {
     site.expect_status(reply)
+  } else {
+    site.expect_advice(command, reply)
   }
 }
