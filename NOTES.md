@@ -80,6 +80,8 @@
   never says that 0 pieces were loaded.
 - A piece stays marked as damaged for later restores too. If it was loaded already, the new plan
   starts over. Once a plan that starts over is confirmed, what was loaded counts as gone.
+- `DAMAGED` of a piece that an unfinished restore doesn't need says to carry on or, if the restore
+  is stuck, that it still is, and then names no plan.
 - A step that was in hand when its plan was replaced can be reported as `DONE` or `UNBEGUN`. Either
   leads to a new proposal, with a new number. `UNBEGUN` marks nothing as damaged, and is refused for
   any other piece, or under a confirmed plan.

@@ -437,6 +437,8 @@ fn report_damage(edit state: State, database: Name, name: Name) -> Reply {
   } else if is_used {
     reply = replan(edit state, database)
     reply.details.insert(0, "{name} is marked as damaged, so plan {restore.plan.number} is off.")
+  } else if restore.plan.reach is :nowhere {
+    reply.details.push("The restore is still stuck. STATUS shows what to do.")
   } else {
     reply.details.push("Plan {restore.plan.number} doesn't need it, so carry on.")
   }
