@@ -1,10 +1,7 @@
 # Notes
 
 ## Open questions
-- **What should `FORGET db BEFORE moment` do if a piece from before the moment is still needed?**
-  Rules 5, 8 and 12 keep such a piece, so for now the whole request gets `ERR needed`. It could
-  forget the others instead, but then an `OK` would leave expired pieces on offer. This comes up
-  whenever the moment falls after a full backup, and not after the last of its partial backups.
+None.
 
 ## Rules that must always hold
 1. My chain starts with a full backup, and never skips or repeats a transaction.
@@ -36,6 +33,8 @@
 17. A `DONE` that my restore doesn't count always warns me, unless all of that piece is loaded
     already.
 18. An unfinished plan says "as requested" only while the catalog shows that it reaches my moment.
+19. Expiry keeps the base of every partial backup that stays, and forgets all the other old pieces or
+    none.
 
 ## Other rules
 - The quickest chain has the least total load time, and then the fewest steps. A log counts in full
@@ -112,9 +111,12 @@
 - `FORGET db BEFORE moment` forgets every piece, damaged or not, whose as-of is earlier than a time,
   or whose last transaction is lower than a transaction. There may be none. An unknown database is
   refused as by `LIST`.
-- It forgets all of those or none. It's refused if one is part of an unfinished restore, or is the
-  base of a partial backup that would stay, or if no piece would be left of a database whose restore
-  is under way.
+- It keeps any of those that's the base of a partial backup that stays, even if either is damaged.
+  If there are any, a line before the counts says how many, and names the oldest, which is the first
+  that `LIST` shows. They count among those left.
+- It forgets all the rest or none. It's refused if one that would really go is part of an unfinished
+  restore, or if the catalog would no longer show that such a restore's plan reaches its moment, or
+  if no piece would be left of a database whose restore is under way.
 - A database whose last piece is forgotten leaves the catalog, along with its restore.
 - A piece that's forgotten, and then added again with the very same description, counts as the same
   piece, so `MOVE` may go on from it. It's no longer marked as damaged, as after `READABLE`.
