@@ -33,8 +33,8 @@ None.
 17. A `DONE` that my restore doesn't count always warns me, unless all of that piece is loaded
     already.
 18. An unfinished plan says "as requested" only while the catalog shows that it reaches my moment.
-19. Expiry keeps the base of every partial backup that stays, and forgets all the other old pieces or
-    none.
+19. Expiry keeps the base of every partial backup that stays, and forgets all the other old pieces
+    or none.
 
 ## Other rules
 - The quickest chain has the least total load time, and then the fewest steps. A log counts in full
@@ -104,8 +104,8 @@ None.
 - If an added piece shows that a plan which says "as requested" falls short, that plan is off, and
   `ADD` replies with a new one. For a finished restore, `ADD` only points it out.
 - If `FORGET` removes the last piece that showed an unfinished plan to reach its moment, that plan
-  is off, and `FORGET` replies with a new one. A finished restore stays as it is, and so does a short
-  plan, with the time that it was given.
+  is off, and `FORGET` replies with a new one. A finished restore stays as it is, and so does a
+  short plan, with the time that it was given.
 - `FORGET` refuses the base of a partial backup, a piece of an unfinished restore, and the last
   piece of a database whose restore is under way.
 - `FORGET db BEFORE moment` forgets every piece, damaged or not, whose as-of is earlier than a time,

@@ -187,8 +187,9 @@ pub fn Catalog.forget(edit self, database: Name, name: Name) {
   @entries.remove((database, name))
 }
 
-// Forgets every piece that ends by the moment. A base may go together with all of its partials.
-pub fn Catalog.forget_through(edit self, database: Name, moment: Target) {
+// Forgets every piece that ends by the moment, apart from the bases of the partial backups that
+// don't. Returns the names of those bases, oldest first.
+pub fn Catalog.forget_through(edit self, database: Name, moment: Target) -> List<Name> {
   claim if (old self).is_valid() { @is_valid() }
   claim if succeeds and (old self).is_valid() { @is_left_from(old self, database, moment) }
   claim every key: EntryKey {
@@ -196,50 +197,37 @@ pub fn Catalog.forget_through(edit self, database: Name, moment: Target) {
       or (key.0 == database and @entries.row(key) is none)
   }
 
-  claim if (old self).is_valid() {
-    fails
-      == ((old self).count(database) == 0 or any name: Name {
-        (old self).row(database, name) is some(entry)
-          and (old self).outlives_base(database, entry.piece, moment)
-      })
-  }
+  claim fails == ((old self).count(database) == 0)
 
-  entries = @entries_of(database)
-  for at, entry in entries {
-    invariant if @is_valid() {
-      every seen in entries[..at] { not @outlives_base(database, seen.piece, moment) }
-    }
-
-    piece = entry.piece
-    if piece.kind is :partial(base)
-        and passes(piece, moment)
-        and not passes(@entry(database, base).piece, moment) {
-      fail Rejection.has_partials(base)
-    }
-  }
-
-  prove if @is_valid() {
-    every key: EntryKey {
-      if key.0 == database and @entries.row(key) is some(entry) {
-        not @outlives_base(database, entry.piece, moment)
-      }
-    }
-  }
-
-  for at, entry in entries {
+  expired = @entries_of(database).filter(entry => not passes(entry.piece, moment))
+  gone = expired.filter(entry => not @is_lasting_base(database, entry.piece, moment))
+  for at, entry in gone {
     invariant every key: EntryKey {
-      is_gone = key.0 == database and any done in entries[..at] {
-        done.piece.name == key.1 and expires_by(done.piece, moment)
-      }
-
+      is_gone = key.0 == database and any done in gone[..at] { done.piece.name == key.1 }
       @entries.row(key) == if is_gone { none } else { (old self).entries.row(key) }
     }
 
-    piece = entry.piece
-    if not passes(piece, moment) { @entries.remove((database, piece.name)) }
+    @entries.remove((database, entry.piece.name))
   }
 
-  prove if (old self).is_valid() { @is_left_from(old self, database, moment) }
+  expired.map(entry => entry.piece.name).filter(name => @entries.has((database, name)))
+}
+
+// Whether `forget_through` would take this very piece.
+pub fn Catalog.would_forget(self, database: Name, piece: Piece, moment: Target) -> Bool {
+  not passes(piece, moment)
+    and @has(database, piece)
+    and not @is_lasting_base(database, piece, moment)
+}
+
+fn Catalog.is_lasting_base(self, database: Name, piece: Piece, moment: Target) -> Bool {
+  claim if @is_valid() and @has(database, piece) {
+    result == @has_later_partial(database, piece.name, moment)
+  }
+
+  if piece.kind is not :full { return false }
+  partials = @entries.all_with_key(it => it.base, (database, piece.name)).values()
+  partials.any(partial => passes(partial.piece, moment))
 }
 
 pub spec fn expires_by(piece: Piece, moment: Target) -> Bool {
@@ -249,25 +237,31 @@ pub spec fn expires_by(piece: Piece, moment: Target) -> Bool {
   }
 }
 
-// The database's pieces that end by the moment are gone, and all else is as it was.
+// A partial backup that ends after the moment names this base.
+pub spec fn Catalog.has_later_partial(self, database: Name, base: Name, moment: Target) -> Bool {
+  any name: Name {
+    @row(database, name) is some(entry)
+      and entry.piece.kind == :partial(base)
+      and not expires_by(entry.piece, moment)
+  }
+}
+
+// The piece of that name ends by the moment, and no later partial backup needs it.
+pub spec fn Catalog.is_due(self, database: Name, name: Name, moment: Target) -> Bool {
+  @row(database, name) is some(entry)
+    and expires_by(entry.piece, moment)
+    and not @has_later_partial(database, name, moment)
+}
+
+// The database's pieces that were due are gone, and all else is as it was.
 pub spec fn Catalog.is_left_from(self, before: Catalog, database: Name, moment: Target) -> Bool {
   every owner: Name, name: Name {
-    if owner == database
-        and before.row(owner, name) is some(was)
-        and expires_by(was.piece, moment) {
+    if owner == database and before.is_due(owner, name, moment) {
       @row(owner, name) is none
     } else {
       @row(owner, name) == before.row(owner, name)
     }
   }
-}
-
-// The piece is a partial backup that would stay, and its base wouldn't.
-pub spec fn Catalog.outlives_base(self, database: Name, piece: Piece, moment: Target) -> Bool {
-  piece.kind is :partial(name)
-    and not expires_by(piece, moment)
-    and @row(database, name) is some(base)
-    and expires_by(base.piece, moment)
 }
 
 pub fn Catalog.set_damaged(edit self, database: Name, name: Name, is_damaged: Bool) {

@@ -45,20 +45,20 @@ fn names_in(catalog: Catalog, database: Name) -> List<Name> {
   catalog.entries_of(database).map(entry => entry.piece.name)
 }
 
-test "the pieces that end by a moment are forgotten together, unless a later partial needs one" {
+test "the pieces that end by a moment are forgotten, apart from a later partial's base" {
   var catalog = catalog_of(week)
   for piece in week { catalog.add("shop2", piece) }
   (early, late): (Target, Target) =
     each((:transaction(29), :transaction(30)), (:time(minute(30) - 1us), :time(minute(30))))
-  expect catalog.forget_through("shop", early) fails :has_partials("f")
-  expect catalog.count("shop") == 5
-  catalog.forget_through("shop", late)
+  expect catalog.forget_through("shop", early) == ["f"]
+  expect names_in(catalog, "shop") == ["f", "b", "p", "c"]
+  expect catalog.forget_through("shop", late).is_empty()
   expect names_in(catalog, "shop") == ["c"] and catalog.count("shop2") == 5
 }
 
 test "a base goes with a partial that ties with it, whichever is listed first" {
   var catalog = catalog_of([full("f", 10), partial(each("a", "z"), "f", 10), log("l", 11, 20)])
-  catalog.forget_through("shop", :transaction(10))
+  expect catalog.forget_through("shop", :transaction(10)).is_empty()
   expect names_in(catalog, "shop") == ["l"]
 }
 

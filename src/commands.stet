@@ -1,6 +1,6 @@
 // The requests that write. Each edits a draft of the State, which is discarded if it's refused.
-import ./catalog { expires_by }
-import ./chain { passes, Target }
+import ./catalog { Catalog, expires_by }
+import ./chain { Target }
 import ./piece { Name, Piece }
 import ./protocol { Command }
 import ./rejection { Rejection }
@@ -274,20 +274,15 @@ fn forget_through(edit state: State, database: Name, moment: Target) -> Reply {
     state.catalog.is_left_from((old state).catalog, database, moment)
   }
 
-  // It's refused just for an unknown database, or if a partial backup or a restore would suffer.
+  // It's refused just for an unknown database, or if a restore would suffer.
   claim if (old state).catalog.is_valid() {
     was = (old state).catalog
-    is_needed = any name: Name {
-      was.row(database, name) is some(entry)
-        and (was.outlives_base(database, entry.piece, moment)
-          or (expires_by(entry.piece, moment)
-            and (old state).restore_row(database) is some(restore)
-            and not restore.is_finished()
-            and restore.relies_on(entry.piece)))
-    }
+    is_needed = (old state).restore_row(database) is some(restore)
+      and not restore.is_finished()
+      and is_harmed_by_expiry(restore, was, database, moment)
 
     takes_all = every name: Name {
-      if was.row(database, name) is some(entry) { expires_by(entry.piece, moment) }
+      was.row(database, name) is none or was.is_due(database, name, moment)
     }
 
     fails
@@ -300,7 +295,7 @@ fn forget_through(edit state: State, database: Name, moment: Target) -> Reply {
   claim if succeeds {
     left = state.catalog.count(database)
     gone = ((old state).catalog.count(database) - left).with_noun("piece", "pieces")
-    result == Reply("forgotten: {gone}. {database} has {left.with_commas()} left.")
+    result.summary == "forgotten: {gone}. {database} has {left.with_commas()} left."
   }
 
   // It only removes this database's pieces, its suspended step, and its restore if no piece is
@@ -327,14 +322,11 @@ fn forget_through(edit state: State, database: Name, moment: Target) -> Reply {
 
   latest = state.find_restore(database)
   if latest is some(restore) and not restore.is_finished() {
-    // A restore that finished and was then moved may have loaded pieces that are already gone.
-    needed =
-      restore.find_piece(piece => not passes(piece, moment) and state.catalog.has(database, piece))
-    if needed is some(piece) { fail Rejection.in_use(piece.name) }
+    check_expiry(restore, state.catalog, database, moment)
   }
 
   had = state.catalog.count(database)
-  state.catalog.forget_through(database, moment)
+  kept = state.catalog.forget_through(database, moment)
   left = state.catalog.count(database)
   if left == 0 {
     if latest?.is_under_way() == true { fail Rejection.every_piece(database) }
@@ -343,7 +335,48 @@ fn forget_through(edit state: State, database: Name, moment: Target) -> Reply {
     drop_forgotten_step(edit state, database, restore)
   }
 
-  wording.show_forgotten(database, had - left, left)
+  wording.show_forgotten(database, had - left, left, kept)
+}
+
+// Expiry would take a piece of the restore, or else every piece that supports its plan.
+spec fn is_harmed_by_expiry(
+  restore: Restore,
+  catalog: Catalog,
+  database: Name,
+  moment: Target,
+) -> Bool {
+  takes_part = any name: Name {
+    catalog.is_due(database, name, moment)
+      and catalog.row(database, name) is some(entry)
+      and restore.relies_on(entry.piece)
+  }
+
+  has_support = any name: Name {
+    catalog.row(database, name) is some(entry) and restore.plan.is_supported_by(entry.piece)
+  }
+
+  keeps_support = any name: Name {
+    not catalog.is_due(database, name, moment)
+      and catalog.row(database, name) is some(entry)
+      and restore.plan.is_supported_by(entry.piece)
+  }
+
+  takes_part or (has_support and not keeps_support)
+}
+
+fn check_expiry(restore: Restore, catalog: Catalog, database: Name, moment: Target) {
+  claim if catalog.is_valid() and catalog.count(database) > 0 {
+    fails == is_harmed_by_expiry(restore, catalog, database, moment)
+  }
+
+  needed = restore.find_piece(piece => catalog.would_forget(database, piece, moment))
+  if needed is some(piece) { fail Rejection.in_use(piece.name) }
+
+  support = catalog.entries_of(database).filter(entry => restore.plan.is_supported_by(entry.piece))
+  if support.first() is some(first)
+      and support.all(entry => catalog.would_forget(database, entry.piece, moment)) {
+    fail Rejection.supports_plan(first.piece.name, restore.plan.number)
+  }
 }
 
 // A suspended step goes with its piece, or it could come back with another copy of that.

@@ -776,11 +776,60 @@ fn expect_needed(moment: Str, reason: Str) {
   expect send("ann", "LIST shop") == list and send("ann", "STATUS shop") == status
 }
 
-test "nothing expires if a later partial backup would lose its base" {
+const kept_sun =
+  "  1 old full backup is kept, as the base of partial backups that stay. The oldest is sun.\n"
+
+test "a base is kept for as long as a partial backup stays, even if either is damaged" {
   with_server(() => {
-    send_all([add_seven, "DAMAGED shop thu"])
-    expect_needed(each("#1001", "#3000", "2027-01-07T00:00:00Z"), "sun is the base of")
-    expect send("ann", "FORGET shop BEFORE #3001") == "OK forgotten: 6 pieces. shop has 1 left."
+    send_all([add_seven, "DAMAGED shop {each("sun", "thu")}"])
+    (moment, left) = each(
+      ("#1001", "sun mon thu fri"),
+      ("#3000", "sun thu fri"),
+      ("2027-01-07T00:00:00Z", "sun thu fri"),
+    )
+    expect send("ann", "FORGET shop BEFORE {moment}").starts_with(kept_sun) and pieces() == left
+    expect send("ann", "FORGET shop BEFORE #3001").starts_with("OK forgotten:")
+      and pieces() == "fri"
+  })
+}
+
+test "the bases that are kept are counted once each, and the oldest is named" {
+  with_server(() => {
+    send_all([add_seven, "ADD shop PARTIAL sat sun 4000 2027-01-09T00:00:00Z 5m"])
+    send_all(["ADD shop FULL nov 50 2026-11-01T00:00:00Z 5m"])
+    send_all(["ADD shop PARTIAL zed nov 4000 2027-01-09T00:00:00Z 5m"])
+    expect send("ann", "FORGET shop BEFORE #3000") == """
+        2 old full backups are kept, as the base of partial backups that stay. The oldest is nov.
+      OK forgotten: 4 pieces. shop has 6 left.
+      """
+  })
+}
+
+test "a restore holds up expiry only over pieces that would really go" {
+  with_server(() => {
+    send_all([add_seven, "PLAN shop BEFORE #3712", "CONFIRM shop 1"])
+    status = send("ann", "STATUS shop")
+    request = "FORGET shop BEFORE 2027-01-06T00:00:00Z"
+    expect send("bob", request) == kept_sun + "OK forgotten: 4 pieces. shop has 3 left."
+    expect send("ann", "STATUS shop") == status
+    expect send("bob", request) == kept_sun + "OK forgotten: 0 pieces. shop has 3 left."
+    expect_needed("#3001", "sun is part of a restore")
+  })
+}
+
+test "nothing expires if an unfinished plan would lose all that shows it to reach its moment" {
+  with_server(() => {
+    send_all(plan_on_wed + ["ADD shop PARTIAL thu sun 3000 2027-01-07T00:00:00Z 10m"])
+    expect_needed("2027-01-07T00:00:00Z", "wed shows that plan 1 reaches its moment")
+    expect pieces() == "sun wed thu"
+
+    send_all(["ADD shop FULL sat 1000 2027-01-06T12:00:00Z 50m"])
+    expect_needed("#1001", "wed shows that plan 1 reaches its moment")
+    expect send("ann", "FORGET shop BEFORE 2027-01-06T12:00:00Z")
+      == kept_sun + "OK forgotten: 1 piece. shop has 3 left."
+
+    send_all(["CONFIRM shop 1", "DONE shop sun", "FORGET shop BEFORE #1001"])
+    expect pieces() == "sun thu" and send("ann", "STATUS shop").ends_with("as requested.")
   })
 }
 

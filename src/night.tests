@@ -61,6 +61,21 @@ fn Site.expired(self, target: chain.Target) -> List<Piece> {
   })
 }
 
+// Those of them that are kept, oldest first, since they're the base of a partial backup that isn't
+// among them.
+fn Site.kept_bases(self, target: chain.Target) -> List<Piece> {
+  expired = @expired(target)
+  others = @world.entries.map(entry => entry.piece).filter(piece => not expired.has(piece))
+  expired
+    .filter(piece => others.any(other => other.kind == :partial(piece.name)))
+    .sorted_by(piece => (piece.as_of, piece.last, piece.name[..]))
+}
+
+fn Site.forgotten(self, target: chain.Target) -> List<Piece> {
+  kept = @kept_bases(target)
+  @expired(target).filter(piece => not kept.has(piece))
+}
+
 // Any of these may be what shows that a plan with that end reaches a time.
 fn Site.pieces_ending_with(self, end: Piece) -> List<Piece> {
   @world.entries.map(entry => entry.piece).filter(piece => piece.last == end.last and piece != end)
@@ -145,7 +160,7 @@ fn Site.refusal(self, command: Command) -> Text? {
     (:forget(name), _) if @world.entries.any(entry => entry.piece.kind == :partial(name)) =>
       "needed"
     (:forget_through(_) | :plan(_), _) if @world.entries.is_empty() => "missing"
-    (:forget_through(target), _) if @needs_any(@expired(target)) => "needed"
+    (:forget_through(target), _) if @needs_any(@forgotten(target)) => "needed"
     (:plan(_), some(job)) if job.is_under_way() => "busy"
     (:plan(target), _) if World { ..@world, target }.best_score(none) is none => "stuck"
     (:move(_) | :confirm(_, _) | :done(_) | :unbegun(_) | :replan | :restart | :cancel, none) =>
@@ -162,12 +177,13 @@ fn Site.refusal(self, command: Command) -> Text? {
   }
 }
 
-// Whether a restore, or a partial backup that isn't among them, would miss these pieces.
+// Whether a restore would miss these pieces.
 fn Site.needs_any(self, pieces: [Piece]) -> Bool {
-  others = @world.entries.map(entry => entry.piece).filter(piece => not pieces.has(piece))
-  if pieces.any(piece => others.any(other => other.kind == :partial(piece.name))) { return true }
+  others = @world.entries.filter(entry => not pieces.has(entry.piece))
   job = @job else return false
-  pieces.any(piece => job.needs(piece)) or (job.is_under_way() and others.is_empty())
+  pieces.any(piece => job.needs(piece))
+    or (job.is_under_way() and others.is_empty())
+    or job.is_unfounded(World { ..@world, entries: others })
 }
 
 fn Site.refusal_to_add(self, piece: Piece) -> Text? {
@@ -209,8 +225,8 @@ fn Site.apply(edit self, command: Command) -> Bool {
       if @world.entries.is_empty() { @job = none }
     }
     :forget_through(target) => {
-      expired = @expired(target)
-      @world.entries.retain(entry => not expired.has(entry.piece))
+      forgotten = @forgotten(target)
+      @world.entries.retain(entry => not forgotten.has(entry.piece))
       if @world.entries.is_empty() { @job = none }
     }
     :plan(target) => {
@@ -439,10 +455,19 @@ fn Night.try_command(edit self, at: Int, command: Command, send: fn(Str) -> Text
   }
 
   if command is :forget_through(target) {
-    count = site.expired(target).size
+    count = site.forgotten(target).size
     noun = if count == 1 { "piece" } else { "pieces" }
     left = site.world.entries.size - count
-    expect reply == "OK forgotten: {count} {noun}. {site.name} has {left} left."
+    summary = "OK forgotten: {count} {noun}. {site.name} has {left} left."
+    kept = site.kept_bases(target)
+    if kept.first() is some(oldest) {
+      expect reply.lines() is [line, last]
+        and line.starts_with("  {kept.size} old full ")
+        and line.ends_with("The oldest is {oldest.name}.")
+        and last == summary
+    } else {
+      expect reply == summary
+    }
   }
 
   if command is :cancel and site.job is some(job) {

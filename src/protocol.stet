@@ -50,7 +50,7 @@ pub const forms: List<(Text, Text)> = [
   ("ADD db PARTIAL piece base last as-of load-time", "catalog the changes since a full backup"),
   ("ADD db LOG piece first last as-of load-time", "catalog a run of transactions"),
   ("FORGET db piece", "remove a piece from the catalog"),
-  ("FORGET db BEFORE moment", "remove every piece that ends before a moment"),
+  ("FORGET db BEFORE moment", "remove what ends before a moment, apart from needed bases"),
   ("HELP", "show this list"),
   ("QUIT", "disconnect"),
 ]

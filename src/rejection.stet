@@ -14,6 +14,7 @@ pub type Rejection =
   | contradicts(Name)
   | has_partials(Name)
   | in_use(Name)
+  | supports_plan(piece: Name, plan: Int)
   | last_piece(database: Name)
   | every_piece(database: Name)
   | catalog_full
@@ -50,6 +51,8 @@ pub fn Rejection.explain(self) -> Text {
       "history: Of this piece and {name}, the one with later transactions has the earlier time."
     :has_partials(name) => "needed: {name} is the base of partial backups. FORGET those first."
     :in_use(name) => "needed: {name} is part of a restore that isn't finished."
+    :supports_plan(name, plan) =>
+      "needed: {name} shows that plan {plan} reaches its moment, and that restore isn't finished."
     :last_piece(name) => "needed: That's the last piece of {name}, which is being restored."
     :every_piece(name) => "needed: That's every piece of {name}, which is being restored."
     :catalog_full => "full: The catalog has no room. FORGET some old pieces."

@@ -68,10 +68,20 @@ pub fn show_entry(entry: Entry) -> Text {
     + " ({show_duration(piece.load_time)}){if entry.is_damaged { " DAMAGED" } else { "" }}"
 }
 
-pub fn show_forgotten(database: Name, count: Int, left: Int) -> Reply {
-  Reply(
+// `kept` has the old full backups that stay, oldest first.
+pub fn show_forgotten(database: Name, count: Int, left: Int, kept: [Name]) -> Reply {
+  var reply = Reply(
     "forgotten: {count.with_noun("piece", "pieces")}. {database} has {left.with_commas()} left."
   )
+
+  if kept.first() is some(oldest) {
+    reply.details.push(
+      "{kept.size.with_noun("old full backup is", "old full backups are")} kept, as the base of"
+        + " partial backups that stay. The oldest is {oldest}."
+    )
+  }
+
+  reply
 }
 
 // ## Restores
