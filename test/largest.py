@@ -60,6 +60,12 @@ def small_piece(n):
     return f"LOG log{n} {n} {n} {as_of(n)} 1m" if n else f"FULL full 0 {as_of(n)} 1m"
 
 
+def base_or_partial(n):
+    """The first half are full backups, and each is the base of a partial one in the second."""
+    kind = f"FULL {name(n)}" if n < PIECES // 2 else f"PARTIAL {name(n)} {name(n - PIECES // 2)}"
+    return f"{kind} {n} {as_of(n)} 30d"
+
+
 def data_size():
     size = 0
     for entry in os.scandir("data"):
@@ -81,10 +87,11 @@ def fill(database, describe):
 def forget_before(console, database, moment, count, left):
     began = time.monotonic()
     expected = f"OK forgotten: {count} pieces. {database} has {left} left.\n"
-    console.send(f"FORGET {database} BEFORE {moment}", expected)
+    reply = console.send(f"FORGET {database} BEFORE {moment}", expected)
     seconds = time.monotonic() - began
     print(f"FORGET of {count}: {seconds:.3f} s")
     assert seconds < 10
+    return reply
 
 
 server = start_server()
@@ -137,6 +144,12 @@ try:
     assert f"Replay log {name(PIECES - 2)} from #499971 through #499974 and STOP" in plan
     bob.timed("CONFIRM", 9, "OK step:")
 
+    # The further replay is reported as damaged, and that's taken back.
+    assert "It STARTS OVER" in bob.timed("DAMAGED", "quick", "OK proposed:")
+    assert "loaded only through #525." in bob.timed("DONE", "quick", "ERR order:")
+    assert " from #526 through #530 (" in bob.timed("READABLE", "quick", "OK proposed:")
+    assert "stop any load of quick" in bob.timed("MOVE", "AT #100", "OK proposed:")
+
     bob.timed("MOVE", "BEFORE #499985", "OK earlier:")
 
     bob.timed("RESTART", "", "OK earlier:")
@@ -154,8 +167,22 @@ try:
     bob.timed("CANCEL", "", "OK canceled:")
     forget_before(bob, DB, "#500000", "24,999", "0")
 
+    # Only the last piece shows that a plan of all the others reaches its moment.
     fill(DB, piece)
+    bob.timed("FORGET", name(PIECES - 1), "OK forgotten:")
+    quiet = f"FULL quiet {10 * (PIECES - 2)} {as_of(PIECES)} 1m"
+    bob.timed("ADD", quiet, "OK added:")
+    assert "It takes 49,999 steps" in bob.timed("PLAN", f"AT {as_of(PIECES - 1)}", "OK proposed:")
+    assert " is off." in bob.timed("FORGET", "quiet", "OK earlier:")
+    bob.timed("ADD", quiet, "OK added:")
+    bob.timed("CANCEL", "", "OK canceled:")
     forget_before(bob, DB, "#500000", "50,000", "0")
+
+    fill(DB, base_or_partial)
+    kept = forget_before(bob, DB, "#26000", "2,000", "48,000")
+    assert kept.startswith("  24,000 old full backups") and f"oldest is {name(1000)}." in kept
+    forget_before(bob, DB, "#50000", "48,000", "0")
+
     fill("big", small_piece)
     forget_before(bob, "big", "#49000", "49,000", "1,000")
 

@@ -40,6 +40,8 @@ try:
 
     send("MOVE blog AT #4000", "That step still ends at 2027-01-08T02:00:00Z")
     send("CONFIRM blog 4", "ERR step:")
+    send("DAMAGED blog fri", "OK earlier:")
+    send("READABLE blog fri", "That step still ends at 2027-01-08T02:00:00Z")
     send("DONE blog fri", "Replay log fri from just after 2027-01-08T02:00:00Z through #4000 (")
 finally:
     server.kill()
