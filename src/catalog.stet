@@ -120,6 +120,7 @@ pub fn Catalog.entry(self, database: Name, name: Name) -> Entry {
 }
 
 pub fn Catalog.entries_of(self, database: Name) -> List<Entry> {
+  claim fails == (@count(database) == 0)
   claim if succeeds and @is_valid() {
     @is_listed_in(database, result) and is_one_history(result)
   } by {
@@ -201,6 +202,18 @@ pub fn Catalog.forget_through(edit self, database: Name, moment: Target) -> List
 
   expired = @entries_of(database).filter(entry => not passes(entry.piece, moment))
   gone = expired.filter(entry => not @is_lasting_base(database, entry.piece, moment))
+  prove if @is_valid() {
+    every entry in gone { @is_due(database, entry.piece.name, moment) }
+  }
+
+  prove if @is_valid() {
+    every name: Name {
+      if @is_due(database, name, moment) {
+        any entry in gone { entry.piece.name == name }
+      }
+    }
+  }
+
   for at, entry in gone {
     invariant every key: EntryKey {
       is_gone = key.0 == database and any done in gone[..at] { done.piece.name == key.1 }
@@ -210,11 +223,16 @@ pub fn Catalog.forget_through(edit self, database: Name, moment: Target) -> List
     @entries.remove((database, entry.piece.name))
   }
 
+  prove if (old self).is_valid() { @is_left_from(old self, database, moment) }
   expired.map(entry => entry.piece.name).filter(name => @entries.has((database, name)))
 }
 
 // Whether `forget_through` would take this very piece.
 pub fn Catalog.would_forget(self, database: Name, piece: Piece, moment: Target) -> Bool {
+  claim if @is_valid() {
+    result == (@row(database, piece.name)?.piece == piece and @is_due(database, piece.name, moment))
+  }
+
   not passes(piece, moment)
     and @has(database, piece)
     and not @is_lasting_base(database, piece, moment)

@@ -1,5 +1,7 @@
 // The requests that write. Each edits a draft of the State, which is discarded if it's refused.
-import ./catalog { Catalog, expires_by }
+part proofs/commands
+
+import ./catalog { Catalog, Entry, expires_by }
 import ./chain { Target }
 import ./piece { Name, Piece }
 import ./protocol { Command }
@@ -11,11 +13,7 @@ import ./wording
 
 pub fn run(edit state: State, database: Name, command: Command) -> Reply {
   // A command leaves every other database alone.
-  claim every other: Name, name: Name {
-    other == database
-      or (state.restore_row(other) == (old state).restore_row(other)
-        and state.catalog.row(other, name) == (old state).catalog.row(other, name))
-  }
+  claim leaves_others(old state, state, database)
 
   // Only FORGET removes a piece, and never one that's later than it was told to.
   claim if succeeds and (old state).catalog.is_valid() {
@@ -139,7 +137,7 @@ pub fn run(edit state: State, database: Name, command: Command) -> Reply {
   // is restarted or canceled, or its piece is forgotten.
   claim if succeeds
       and (old state).catalog.is_valid()
-      and (old state).has_readable_routes()
+      and (old state).suspends_only_damaged()
       and (old state).restore_row(database)?.suspended_step() is some(step) {
     now = state.restore_row(database)
     if command == :readable(step.piece.name) {
@@ -185,31 +183,12 @@ pub fn run(edit state: State, database: Name, command: Command) -> Reply {
     :plan(target) => propose(edit state, database, target)
     :move(target) => move(edit state, database, target)
     :confirm(number, consent) => confirm(edit state, database, number, consent)
-    :done(name) => {
-      var restore = state.restore_of(database)
-      if restore.is_confirmed {
-        restore.finish_step(name, state.catalog.find_piece(database, name))
-      } else {
-        number = state.new_plan_number()
-        restore.finish_interrupted_step(name, number, state.catalog.entries_of(database))
-      }
-
-      save(edit state, database, restore)
-    }
-    :unbegun(name) => {
-      var restore = state.restore_of(database)
-      number = state.new_plan_number()
-      restore.withdraw_interrupted_step(name, number, state.catalog.entries_of(database))
-      save(edit state, database, restore)
-    }
+    :done(name) => report_done(edit state, database, name)
+    :unbegun(name) => report_unbegun(edit state, database, name)
     :damaged(name) => report_damage(edit state, database, name)
     :readable(name) => report_readable(edit state, database, name)
     :replan => replan(edit state, database)
-    :restart => {
-      var restore = state.restore_of(database)
-      restore.restart(state.new_plan_number(), state.catalog.entries_of(database))
-      save(edit state, database, restore)
-    }
+    :restart => restart(edit state, database)
     :cancel => {
       reply = wording.show_cancellation(database, state.restore_of(database))
       state.remove_restore(database)
@@ -218,8 +197,19 @@ pub fn run(edit state: State, database: Name, command: Command) -> Reply {
   }
 }
 
+spec fn leaves_others(before: State, after: State, database: Name) -> Bool {
+  every other: Name, name: Name {
+    other == database
+      or (after.restore_row(other) == before.restore_row(other)
+        and after.catalog.row(other, name) == before.catalog.row(other, name))
+  }
+}
+
 fn add(edit state: State, database: Name, piece: Piece) -> Reply {
   claim if succeeds { state.keeps_rules_of(old state) }
+  claim if succeeds { keeps_progress(old state, state, database) }
+  claim leaves_others(old state, state, database)
+  claim if succeeds { keeps_step(old state, state, database) }
 
   state.catalog.add(database, piece)
   var reply = Reply("added: {piece.name}")
@@ -240,6 +230,9 @@ fn add(edit state: State, database: Name, piece: Piece) -> Reply {
 
 fn forget(edit state: State, database: Name, name: Name) -> Reply {
   claim if succeeds { state.keeps_rules_of(old state) }
+  claim if succeeds { keeps_progress(old state, state, database) }
+  claim leaves_others(old state, state, database)
+  claim if succeeds { keeps_step(old state, state, database) }
 
   piece = state.catalog.entry(database, name).piece
   latest = state.find_restore(database)
@@ -254,6 +247,19 @@ fn forget(edit state: State, database: Name, name: Name) -> Reply {
     state.remove_restore(database)
   } else if latest is some(restore) and not restore.is_finished() {
     drop_forgotten_step(edit state, database, restore)
+    prove if (old state).catalog.is_valid() and (old state).suspends_only_damaged() {
+      state.suspends_only_damaged()
+    }
+
+    prove if (old state).catalog.is_valid() and (old state).has_readable_routes() {
+      state.has_readable_routes()
+    }
+
+    prove if (old state).catalog.is_valid() and (old state).hides_no_loss() {
+      state.hides_no_loss()
+    }
+
+    prove if (old state).has_unique_numbers() { state.has_unique_numbers() }
     plan = restore.plan
     if plan.is_supported_by(piece)
         and not state.catalog.entries_of(database).any(entry => plan.is_supported_by(entry.piece)) {
@@ -263,6 +269,11 @@ fn forget(edit state: State, database: Name, name: Name) -> Reply {
         "{name} is forgotten. Only it showed that your moment is reached,"
           + " so plan {plan.number} is off.",
       )
+      prove if (old state).catalog.is_valid() and (old state).supports_exact_plans() {
+        state.supports_exact_plans()
+      }
+
+      prove if (old state).catalog.is_valid() { state.offers_best_plans(old state) }
     }
   }
 
@@ -319,6 +330,9 @@ fn forget_through(edit state: State, database: Name, moment: Target) -> Reply {
   }
 
   claim if succeeds { state.keeps_rules_of(old state) }
+  claim if succeeds { keeps_progress(old state, state, database) }
+  claim leaves_others(old state, state, database)
+  claim if succeeds { keeps_step(old state, state, database) }
 
   latest = state.find_restore(database)
   if latest is some(restore) and not restore.is_finished() {
@@ -410,13 +424,7 @@ fn move(edit state: State, database: Name, target: Target) -> Reply {
       and restore.is_reopened == (was.is_finished() or was.is_reopened)
   }
 
-  // The step in hand stays as it was given.
-  claim if succeeds
-      and (old state).catalog.is_valid()
-      and (old state).restore_row(database)?.current_step() is some(step)
-      and (old state).catalog.can_read(database, step.piece) {
-    state.restore_row(database)?.current_step() == step
-  }
+  claim if succeeds { keeps_given_step(old state, state, database) }
 
   var restore = state.restore_of(database)
   restore.move_to(target, state.new_plan_number(), state.catalog.entries_of(database))
@@ -452,14 +460,51 @@ fn confirm(edit state: State, database: Name, number: Int, consent: Consent) -> 
   save(edit state, database, restore)
 }
 
+fn report_done(edit state: State, database: Name, name: Name) -> Reply {
+  claim if succeeds { state.keeps_rules_of(old state) }
+
+  var restore = state.restore_of(database)
+  if restore.is_confirmed {
+    restore.finish_step(name, state.catalog.find_piece(database, name))
+  } else {
+    number = state.new_plan_number()
+    restore.finish_interrupted_step(name, number, state.catalog.entries_of(database))
+  }
+
+  save(edit state, database, restore)
+}
+
+fn report_unbegun(edit state: State, database: Name, name: Name) -> Reply {
+  claim if succeeds { state.keeps_rules_of(old state) }
+
+  var restore = state.restore_of(database)
+  number = state.new_plan_number()
+  restore.withdraw_interrupted_step(name, number, state.catalog.entries_of(database))
+  save(edit state, database, restore)
+}
+
 fn report_damage(edit state: State, database: Name, name: Name) -> Reply {
   claim if (old state).catalog.row(database, name) is not none {
     succeeds and state.catalog.is_damaged(database, name)
   }
 
   claim if succeeds { state.keeps_rules_of(old state) }
+  claim if succeeds { keeps_progress(old state, state, database) }
+  claim leaves_others(old state, state, database)
+  claim if succeeds
+      and (old state).catalog.is_valid()
+      and (old state).has_readable_routes()
+      and (old state).restore_row(database)?.current_step() is some(step)
+      and step.piece.name == name {
+    state.restore_row(database)?.suspended_step() == step
+  }
+
+  claim if succeeds and (old state).restore_row(database)?.current_piece()?.name != name {
+    keeps_step(old state, state, database)
+  }
 
   state.catalog.set_damaged(database, name, true)
+  prove state.keeps_plans_sound(old state)
   var reply = Reply("damaged: No plan will use {name}.")
   restore = state.find_restore(database) else return reply
   is_used = restore.relies_on(state.catalog.entry(database, name).piece)
@@ -481,8 +526,22 @@ fn report_damage(edit state: State, database: Name, name: Name) -> Reply {
 
 fn report_readable(edit state: State, database: Name, name: Name) -> Reply {
   claim if succeeds { state.keeps_rules_of(old state) }
+  claim if succeeds { keeps_progress(old state, state, database) }
+  claim leaves_others(old state, state, database)
+  claim if succeeds
+      and (old state).catalog.is_valid()
+      and (old state).suspends_only_damaged()
+      and (old state).restore_row(database)?.suspended_step() is some(step)
+      and step.piece.name == name {
+    state.restore_row(database)?.current_step() == step
+  }
+
+  claim if succeeds and (old state).restore_row(database)?.suspended_step()?.piece.name != name {
+    keeps_step(old state, state, database)
+  }
 
   state.catalog.set_damaged(database, name, false)
+  prove state.keeps_plans_sound(old state)
   if not state.has_suspended_step(database, name) {
     return Reply("readable: The next PLAN or REPLAN may use {name}.")
   }
@@ -490,6 +549,7 @@ fn report_readable(edit state: State, database: Name, name: Name) -> Reply {
   var restore = state.restore_of(database)
   restore.reinstate_step(state.new_plan_number(), state.catalog.entries_of(database))
   var reply = save(edit state, database, restore)
+  prove if (old state).catalog.is_valid() { state.has_sound_restore(database) }
   reply.details.insert(0, "{name} is marked as readable, so its step is back in hand.")
   reply
 }
@@ -497,21 +557,24 @@ fn report_readable(edit state: State, database: Name, name: Name) -> Reply {
 fn replan(edit state: State, database: Name) -> Reply {
   claim if succeeds { state.keeps_rules_of(old state) }
 
-  // A new plan changes neither what's loaded nor whether the restore is under way.
-  claim if succeeds {
-    (old state).restore_row(database) is some(was)
-      and state.restore_row(database) is some(restore)
-      and restore.loaded() == was.loaded()
-      and restore.is_under_way() == was.is_under_way()
-      and restore.is_reopened == was.is_reopened
+  // Whatever was amiss with the old plan, the new one suits the catalog.
+  claim if succeeds and (old state).catalog.is_valid() { state.has_sound_restore(database) }
+  claim identical(state.catalog, (old state).catalog)
+  claim every other: Name {
+    other == database or state.restore_row(other) == (old state).restore_row(other)
   }
 
-  // The step in hand outlasts its plan, unless its piece is damaged.
-  claim if succeeds
-      and (old state).catalog.is_valid()
-      and (old state).restore_row(database)?.current_step() is some(step)
-      and (old state).catalog.can_read(database, step.piece) {
-    state.restore_row(database)?.current_step() == step
+  claim if succeeds { keeps_progress(old state, state, database) }
+  claim if succeeds {
+    state.restore_row(database) is some(restore)
+      and not restore.is_confirmed
+      and result == wording.show_restore(database, restore)
+  }
+
+  claim if succeeds { keeps_given_step(old state, state, database) }
+  claim if (old state).restore_row(database)?.is_finished() == false
+      and any name: Name { (old state).catalog.row(database, name) is not none } {
+    succeeds
   }
 
   var restore = state.restore_of(database)
@@ -519,8 +582,26 @@ fn replan(edit state: State, database: Name) -> Reply {
   save(edit state, database, restore)
 }
 
+fn restart(edit state: State, database: Name) -> Reply {
+  claim if succeeds { state.keeps_rules_of(old state) }
+
+  var restore = state.restore_of(database)
+  restore.restart(state.new_plan_number(), state.catalog.entries_of(database))
+  save(edit state, database, restore)
+}
+
 fn save(edit state: State, database: Name, take restore: Restore) -> Reply {
   claim state.restore_row(database) == restore and result == wording.show_restore(database, restore)
+
+  // A new plan that was made from the catalog keeps the rules about that catalog.
+  claim every entries: List<Entry> {
+    if state.catalog.is_listed_in(database, entries)
+        and restore.is_fresh_proposal(restore.plan.number, entries)
+        and restore.has_best_plan(entries) {
+      state.has_sound_restore(database)
+    }
+  }
+
   claim every other: Name {
     other == database or state.restore_row(other) == (old state).restore_row(other)
   }

@@ -234,6 +234,9 @@ pub fn Restore.replan(edit self, number: Int, entries: [Entry]) {
 pub fn Restore.reinstate_step(edit self, number: Int, entries: [Entry]) {
   require @suspended_step() is not none
   claim @is_fresh_proposal(number, entries)
+  claim if (old self).suspended_step() is some(step) {
+    step == if is_readable(entries, step.piece) { @current_step() } else { @suspended_step() }
+  }
 
   @is_suspended = false
   @propose(number, entries, @plan.chain.target, done: @done, keeps_step: true)
@@ -313,6 +316,7 @@ fn Restore.propose(
 ) {
   proved require not keeps_step or done == @done
   claim if is_one_history(entries) { @has_best_plan(entries) }
+  claim @is_under_way() == (old self).is_under_way()
 
   was_finished = @is_finished()
   has_step = keeps_step and done < @approved.steps.size

@@ -59,6 +59,12 @@ pub State is saved_state.Stored {
         after.supports_exact_plans()
       }
 
+      proved require if before.catalog.is_valid()
+          and before.has_readable_routes()
+          and before.suspends_only_damaged() {
+        after.suspends_only_damaged()
+      }
+
       proved require if before.catalog.is_valid() { after.offers_best_plans(before) }
       proved require if before.catalog.is_valid() { after.settles_only_for_latest(before) }
       proved require if before.has_unique_numbers() { after.has_unique_numbers() }
@@ -69,31 +75,57 @@ pub State is saved_state.Stored {
 
 // The rules above that take the longest to prove.
 pub spec fn State.keeps_rules_of(self, before: State) -> Bool {
+  opaque
   (if before.catalog.is_valid() and before.has_readable_routes() { @has_readable_routes() })
-    and (if before.catalog.is_valid() and before.hides_no_loss() { @hides_no_loss() })
-    and (if before.catalog.is_valid() and before.supports_exact_plans() { @supports_exact_plans() })
+    and @keeps_plans_sound(before)
+    and @makes_fresh_plans(before)
+    and (if before.catalog.is_valid()
+        and before.has_readable_routes()
+        and before.suspends_only_damaged() {
+          @suspends_only_damaged()
+        })
     and (if before.catalog.is_valid() { @offers_best_plans(before) })
-    and (if before.has_unique_numbers() { @has_unique_numbers() })
+    and (if before.has_unique_numbers() {
+      @has_unique_numbers() and @saves_chains_sparingly(before)
+    })
+}
+
+// The two rules about "as requested".
+pub spec fn State.keeps_plans_sound(self, before: State) -> Bool {
+  (if before.catalog.is_valid() and before.hides_no_loss() { @hides_no_loss() })
+    and (if before.catalog.is_valid() and before.supports_exact_plans() { @supports_exact_plans() })
+}
+
+// A new plan has a new number, and waits for confirmation.
+spec fn State.makes_fresh_plans(self, before: State) -> Bool {
+  before.plans_made <= @plans_made and every database: Name {
+    if @restores.row(database) is some(now) and before.restores.row(database)?.plan != now.plan {
+      not now.is_confirmed and before.plans_made < now.plan.number <= @plans_made
+    }
+  }
 }
 
 // No unfinished restore leads to a piece that's damaged or has left the catalog, either by its plan
-// or by the step in hand. A suspended step's piece is still in the catalog, and marked as damaged.
+// or by the step in hand.
 pub spec fn State.has_readable_routes(self) -> Bool {
-  every database: Name {
-    if @restore_row(database) is some(restore) and not restore.is_finished() {
-      every step in restore.plan.chain.steps { @catalog.can_read(database, step.piece) }
-        and if restore.current_piece() is some(piece) { @catalog.can_read(database, piece) }
-        and if restore.suspended_step()?.piece is some(piece) {
-          @catalog.row(database, piece.name) == Entry { piece, is_damaged: true }
-        }
-    }
+  every database: Name { @has_readable_route(database) }
+}
+
+spec fn State.has_readable_route(self, database: Name) -> Bool {
+  if @restore_row(database) is some(restore) and not restore.is_finished() {
+    every step in restore.plan.chain.steps { @catalog.can_read(database, step.piece) }
+      and if restore.current_piece() is some(piece) { @catalog.can_read(database, piece) }
   }
 }
 
 // An unfinished restore never says "as requested" while the catalog, as it is now, lists a piece
 // from within its moment that gets further than it does.
 pub spec fn State.hides_no_loss(self) -> Bool {
-  every database: Name, name: Name {
+  every database: Name { @hides_no_loss_in(database) }
+}
+
+spec fn State.hides_no_loss_in(self, database: Name) -> Bool {
+  every name: Name {
     if @restore_row(database) is some(restore)
         and not restore.is_finished()
         and restore.plan.reach is :exact
@@ -110,19 +142,35 @@ pub spec fn State.hides_no_loss(self) -> Bool {
 // Nor does it say so without grounds. For a time, the catalog as it is now lists a piece from then
 // or later that gets no further than the restore does.
 pub spec fn State.supports_exact_plans(self) -> Bool {
-  every database: Name {
-    if @restore_row(database) is some(restore)
-        and not restore.is_finished()
-        and restore.plan.reach is :exact
-        and restore.plan.chain.steps.last()?.piece is some(end) {
-      match restore.plan.chain.target {
-        :transaction(number) => end.last >= number
-        :time(moment) => any name: Name {
-          @catalog.row(database, name) is some(entry)
-            and entry.piece.as_of >= moment
-            and entry.piece.last <= end.last
-        }
+  every database: Name { @supports_exact_plan(database) }
+}
+
+spec fn State.supports_exact_plan(self, database: Name) -> Bool {
+  if @restore_row(database) is some(restore)
+      and not restore.is_finished()
+      and restore.plan.reach is :exact
+      and restore.plan.chain.steps.last()?.piece is some(end) {
+    match restore.plan.chain.target {
+      :transaction(number) => end.last >= number
+      :time(moment) => any name: Name {
+        @catalog.row(database, name) is some(entry)
+          and entry.piece.as_of >= moment
+          and entry.piece.last <= end.last
       }
+    }
+  }
+}
+
+// Those three rules, for one database.
+pub spec fn State.has_sound_restore(self, database: Name) -> Bool {
+  @has_readable_route(database) and @hides_no_loss_in(database) and @supports_exact_plan(database)
+}
+
+// A step is suspended only while its very piece is in the catalog, and marked as damaged.
+pub spec fn State.suspends_only_damaged(self) -> Bool {
+  every database: Name {
+    if @restore_row(database)?.suspended_step()?.piece is some(piece) {
+      @catalog.row(database, piece.name) == Entry { piece, is_damaged: true }
     }
   }
 }
@@ -184,6 +232,7 @@ pub proof fn new_state_is_valid() {
     and State().has_readable_routes()
     and State().hides_no_loss()
     and State().supports_exact_plans()
+    and State().suspends_only_damaged()
     and State().has_unique_numbers()
 }
 
