@@ -174,7 +174,7 @@ pub fn run(edit state: State, database: Name, command: Command) -> Reply {
 
   // `State.rules` asks for these too, but one search runs out if it has to prove them of every
   // command. So each command's function claims them as well.
-  claim if succeeds { state.keeps_rules_of(old state) } by { cases command }
+  claim if succeeds { state.keeps_rules_of(old state) }
 
   match command {
     :add(piece) => add(edit state, database, piece)
