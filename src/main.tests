@@ -1134,6 +1134,25 @@ test "a step that races with a change of moment is recorded with the stop that i
   })
 }
 
+test "a plan that's accepted as a report is taken back never skips a step that's back in hand" {
+  with_server(() => {
+    send_all(take_thu_in_hand + ["DAMAGED shop thu"])
+    connect_bob()
+    (settling, taking_back) = simulate(
+      only: [],
+      () => tasks.all(() => send("ann", "SETTLE shop 2"), () => send("bob", "READABLE shop thu")),
+    )
+
+    status = send("ann", "STATUS shop")
+    if settling.contains("OK step:") {
+      expect taking_back == thu_is_readable and status.ends_with("send DONE shop mon")
+    } else {
+      expect settling.starts_with("ERR stale:") and taking_back.ends_with("send CONFIRM shop 3")
+      expect status.contains("first finish it and send DONE shop thu")
+    }
+  })
+}
+
 test "a piece that's forgotten as a plan is made is either kept or left out of it" {
   with_server(() => {
     send_all([add_shop])
