@@ -1075,6 +1075,110 @@ test "a report that leaves a restore stuck as it was doesn't say to carry on" {
   })
 }
 
+// ## Exact replies
+
+fn first_line(reply: Str) -> Text { reply.cut('\n').0.trim() }
+
+test "ADD says which plan the new piece has put off" {
+  with_server(() => {
+    send_all([add_readme_pieces, "PLAN shop AT 2027-01-05T00:00:00Z", "CONFIRM shop 1"])
+    offer = expect_plan("ADD shop LOG tie 2001 2005 2027-01-05T00:00:00Z 1m", "CONFIRM shop 2", [
+      load_sun,
+      "2. Replay log mon from #1001 through #2000 (20m)",
+      "3. Replay log tie from #2001 through #2005 (1m)",
+    ])
+    expect first_line(offer) == "tie is added. It shows that plan 1 falls short, so that's off."
+    expect offer.contains("about 1h1m.")
+    expect offer.contains("If you've begun on sun, first finish it and send DONE shop sun")
+  })
+}
+
+test "FORGET says which plan has lost its grounds" {
+  with_server(() => {
+    send_all(plan_on_wed)
+    expect first_line(send("ann", "FORGET shop wed"))
+      == "wed is forgotten. Only it showed that your moment is reached, so plan 1 is off."
+  })
+}
+
+test "a step is put back in hand even while the restore is stuck" {
+  with_server(() => {
+    send_all(take_thu_in_hand + ["DAMAGED shop thu", "DAMAGED shop sun"])
+    reply = send("ann", "READABLE shop thu")
+    expect first_line(reply) == "thu is marked as readable, so its step is back in hand."
+    expect reply.lines().last()?.starts_with("OK stuck:") == true
+    expect send("ann", "READABLE shop sun") == "OK readable: The next PLAN or REPLAN may use sun."
+
+    offer = send("ann", "REPLAN shop")
+    expect offer.contains("It goes on from sun,") and offer.contains("about 25m.")
+    expect offer.contains("If you've begun on thu, first finish it and send DONE shop thu")
+    expect offer.ends_with("send CONFIRM shop 5")
+  })
+}
+
+test "a base that a restore uses is refused for the restore's sake, and then for its partials'" {
+  with_server(() => {
+    send_all(take_thu_in_hand)
+    expect send("ann", "FORGET shop sun")
+      == "ERR needed: sun is part of a restore that isn't finished."
+    send_all(["CANCEL shop"])
+    expect send("ann", "FORGET shop sun")
+      == "ERR needed: sun is the base of partial backups. FORGET those first."
+  })
+}
+
+test "CANCEL knows nothing of an earlier canceled restore" {
+  with_server(() => {
+    send_all(take_thu_in_hand + ["CANCEL shop", "PLAN shop AT #1500"])
+    expect send("ann", "CANCEL shop") == "OK canceled: 0 pieces had been loaded into shop."
+  })
+}
+
+test "a FORGET that's refused doesn't give up a step that a report ended" {
+  with_server(() => {
+    send_all([add_sunday, "PLAN shop AT #1000", "CONFIRM shop 1", "DAMAGED shop sun"])
+    expect send("ann", "FORGET shop sun")
+      == "ERR needed: That's the last piece of shop, which is being restored."
+    expect send("ann", "FORGET shop BEFORE #1001")
+      == "ERR needed: That's every piece of shop, which is being restored."
+    offer = expect_plan("READABLE shop sun", "CONFIRM shop 3", [load_sun])
+    expect first_line(offer) == "sun is marked as readable, so its step is back in hand."
+    expect offer.contains("If you've begun on sun, first finish it and send DONE shop sun")
+  })
+}
+
+test "a refused MOVE leaves the old plan running" {
+  with_server(() => {
+    send_all(take_thu_in_hand)
+    expect send("ann", "MOVE shop BEFORE #900").starts_with("ERR stuck:")
+    expect send("ann", "DONE shop thu") == """
+        Plan 1 has 1 step and about 15m to go.
+        3. Replay log fri from #3001 through #3711 and STOP there (15m)
+      OK step: When it's in, send DONE shop fri
+      """
+  })
+}
+
+test "expiry may take the last full backup, and leaves a finished restore as it was" {
+  with_server(() => {
+    send_all(finish)
+    expect send("ann", "FORGET shop BEFORE 2027-01-08T00:00:00Z")
+      == "OK forgotten: 3 pieces. shop has 1 left."
+    expect send("ann", "PLAN shop AT #4000").starts_with("ERR stuck:")
+    expect send("ann", "MOVE shop AT #3800").starts_with("ERR stuck:")
+    expect send("ann", "STATUS shop").ends_with("restored through #3711, as requested.")
+  })
+}
+
+test "damage to a log that's partly loaded discards the good part too" {
+  with_server(() => {
+    send_all(take_further_replay_in_hand + ["DAMAGED shop fri"])
+    offer = expect_plan("MOVE shop AT #3711", "SETTLE shop 4", [load_sun, apply_thu])
+    expect offer.contains("It STARTS OVER") and offer.contains("about 50m.")
+    expect offer.contains("through #3000 (2027-01-07T00:00:00Z), SHORT of the requested #3711.")
+  })
+}
+
 // ## Races and failures
 
 // A technician who has yet to connect loses every race.
