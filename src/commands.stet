@@ -212,20 +212,11 @@ fn add(edit state: State, database: Name, piece: Piece) -> Reply {
   claim if succeeds { keeps_step(old state, state, database) }
 
   state.catalog.add(database, piece)
-  var reply = Reply("added: {piece.name}")
-  if not state.has_plan_disproved_by(database, piece) { return reply }
-  restore = state.restore_of(database)
-  if restore.is_finished() {
-    reply.details.push("The last restore missed some of it, though that's within its moment.")
-  } else {
-    reply = replan(edit state, database)
-    reply.details.insert(
-      0,
-      "{piece.name} is added. It shows that plan {restore.plan.number} falls short, so that's off.",
-    )
-  }
+  if not state.has_plan_disproved_by(database, piece) { return wording.show_added(piece.name) }
 
-  reply
+  restore = state.restore_of(database)
+  if restore.is_finished() { return wording.show_missed(piece.name) }
+  wording.with_cause(:added(piece.name, restore.plan.number), replan(edit state, database))
 }
 
 fn forget(edit state: State, database: Name, name: Name) -> Reply {
@@ -236,12 +227,10 @@ fn forget(edit state: State, database: Name, name: Name) -> Reply {
 
   piece = state.catalog.entry(database, name).piece
   latest = state.find_restore(database)
-  if latest is some(restore) and not restore.is_finished() and restore.relies_on(piece) {
-    fail Rejection.in_use(name)
-  }
+  if latest is some(restore) and restore.needs(piece) { fail Rejection.in_use(name) }
 
   state.catalog.forget(database, name)
-  var reply = Reply("forgotten: {name}")
+  var reply = wording.show_forgotten(name)
   if state.catalog.count(database) == 0 {
     if latest?.is_under_way() == true { fail Rejection.last_piece(database) }
     state.remove_restore(database)
@@ -263,12 +252,7 @@ fn forget(edit state: State, database: Name, name: Name) -> Reply {
     plan = restore.plan
     if plan.is_supported_by(piece)
         and not state.catalog.entries_of(database).any(entry => plan.is_supported_by(entry.piece)) {
-      reply = replan(edit state, database)
-      reply.details.insert(
-        0,
-        "{name} is forgotten. Only it showed that your moment is reached,"
-          + " so plan {plan.number} is off.",
-      )
+      reply = wording.with_cause(:forgotten(name, plan.number), replan(edit state, database))
       prove if (old state).catalog.is_valid() and (old state).supports_exact_plans() {
         state.supports_exact_plans()
       }
@@ -349,7 +333,7 @@ fn forget_through(edit state: State, database: Name, moment: Target) -> Reply {
     drop_forgotten_step(edit state, database, restore)
   }
 
-  wording.show_forgotten(database, had - left, left, kept)
+  wording.show_expiry(database, had - left, left, kept)
 }
 
 // Expiry would take a piece of the restore, or else every piece that supports its plan.
@@ -505,23 +489,13 @@ fn report_damage(edit state: State, database: Name, name: Name) -> Reply {
 
   state.catalog.set_damaged(database, name, true)
   prove state.keeps_plans_sound(old state)
-  var reply = Reply("damaged: No plan will use {name}.")
-  restore = state.find_restore(database) else return reply
-  is_used = restore.relies_on(state.catalog.entry(database, name).piece)
-  if restore.is_finished() {
-    if is_used {
-      reply.details.push("The last restore used it. If in doubt, PLAN that again.")
-    }
-  } else if is_used {
-    reply = replan(edit state, database)
-    reply.details.insert(0, "{name} is marked as damaged, so plan {restore.plan.number} is off.")
-  } else if restore.plan.reach is :nowhere {
-    reply.details.push("The restore is still stuck. STATUS shows what to do.")
-  } else {
-    reply.details.push("Plan {restore.plan.number} doesn't need it, so carry on.")
+  piece = state.catalog.entry(database, name).piece
+  latest = state.find_restore(database)
+  if latest is some(restore) and restore.needs(piece) {
+    return wording.with_cause(:damaged(name, restore.plan.number), replan(edit state, database))
   }
 
-  reply
+  wording.show_damaged(piece, latest)
 }
 
 fn report_readable(edit state: State, database: Name, name: Name) -> Reply {
@@ -542,16 +516,13 @@ fn report_readable(edit state: State, database: Name, name: Name) -> Reply {
 
   state.catalog.set_damaged(database, name, false)
   prove state.keeps_plans_sound(old state)
-  if not state.has_suspended_step(database, name) {
-    return Reply("readable: The next PLAN or REPLAN may use {name}.")
-  }
+  if not state.has_suspended_step(database, name) { return wording.show_readable(name) }
 
   var restore = state.restore_of(database)
   restore.reinstate_step(state.new_plan_number(), state.catalog.entries_of(database))
-  var reply = save(edit state, database, restore)
+  proposal = save(edit state, database, restore)
   prove if (old state).catalog.is_valid() { state.has_sound_restore(database) }
-  reply.details.insert(0, "{name} is marked as readable, so its step is back in hand.")
-  reply
+  wording.with_cause(:readable(name), proposal)
 }
 
 fn replan(edit state: State, database: Name) -> Reply {

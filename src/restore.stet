@@ -110,6 +110,9 @@ pub fn Restore.relies_on(self, piece: Piece) -> Bool {
     or @standing_steps().any(step => step.piece == piece)
 }
 
+// A finished restore has no more need of its pieces.
+pub fn Restore.needs(self, piece: Piece) -> Bool { not @is_finished() and @relies_on(piece) }
+
 // A piece that it relies on, and that passes the test. This takes one walk along the chain, where
 // asking `relies_on` about many pieces would take one for each.
 pub fn Restore.find_piece(self, is_sought: fn(Piece) -> Bool) -> Piece? {

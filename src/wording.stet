@@ -68,8 +68,22 @@ pub fn show_entry(entry: Entry) -> Text {
     + " ({show_duration(piece.load_time)}){if entry.is_damaged { " DAMAGED" } else { "" }}"
 }
 
+// ## Changes to the catalog
+
+pub fn show_added(name: Name) -> Reply { Reply("added: {name}") }
+
+// The new piece shows that a finished restore fell short.
+pub fn show_missed(name: Name) -> Reply {
+  Reply {
+    ..show_added(name),
+    details: ["The last restore missed some of it, though that's within its moment."],
+  }
+}
+
+pub fn show_forgotten(name: Name) -> Reply { Reply("forgotten: {name}") }
+
 // `kept` has the old full backups that stay, oldest first.
-pub fn show_forgotten(database: Name, count: Int, left: Int, kept: [Name]) -> Reply {
+pub fn show_expiry(database: Name, count: Int, left: Int, kept: [Name]) -> Reply {
   var reply = Reply(
     "forgotten: {count.with_noun("piece", "pieces")}. {database} has {left.with_commas()} left."
   )
@@ -82,6 +96,48 @@ pub fn show_forgotten(database: Name, count: Int, left: Int, kept: [Name]) -> Re
   }
 
   reply
+}
+
+// For a report that leaves the database's latest restore as it was.
+pub fn show_damaged(piece: Piece, latest: Restore?) -> Reply {
+  var reply = Reply("damaged: No plan will use {piece.name}.")
+  restore = latest else return reply
+  if restore.is_finished() {
+    if restore.relies_on(piece) {
+      reply.details.push("The last restore used it. If in doubt, PLAN that again.")
+    }
+  } else if restore.plan.reach is :nowhere {
+    reply.details.push("The restore is still stuck. STATUS shows what to do.")
+  } else {
+    reply.details.push("Plan {restore.plan.number} doesn't need it, so carry on.")
+  }
+
+  reply
+}
+
+pub fn show_readable(name: Name) -> Reply {
+  Reply("readable: The next PLAN or REPLAN may use {name}.")
+}
+
+// A change to the catalog that has replaced a plan.
+pub type Cause =
+  | added(piece: Name, old_plan: Int)
+  | forgotten(piece: Name, old_plan: Int)
+  | damaged(piece: Name, old_plan: Int)
+  | readable(piece: Name)
+
+// Begins a proposal with why there's a new one.
+pub fn with_cause(cause: Cause, take proposal: Reply) -> Reply {
+  line = match cause {
+    :added(name, plan) => "{name} is added. It shows that plan {plan} falls short, so that's off."
+    :forgotten(name, plan) =>
+      "{name} is forgotten. Only it showed that your moment is reached, so plan {plan} is off."
+    :damaged(name, plan) => "{name} is marked as damaged, so plan {plan} is off."
+    :readable(name) => "{name} is marked as readable, so its step is back in hand."
+  }
+
+  proposal.details.insert(0, line)
+  proposal
 }
 
 // ## Restores
