@@ -189,11 +189,7 @@ pub fn run(edit state: State, database: Name, command: Command) -> Reply {
     :readable(name) => report_readable(edit state, database, name)
     :replan => replan(edit state, database)
     :restart => restart(edit state, database)
-    :cancel => {
-      reply = wording.show_cancellation(database, state.restore_of(database))
-      state.remove_restore(database)
-      reply
-    }
+    :cancel => cancel(edit state, database)
   }
 }
 
@@ -230,38 +226,21 @@ fn forget(edit state: State, database: Name, name: Name) -> Reply {
   if latest is some(restore) and restore.needs(piece) { fail Rejection.in_use(name) }
 
   state.catalog.forget(database, name)
-  var reply = wording.show_forgotten(name)
-  if state.catalog.count(database) == 0 {
-    if latest?.is_under_way() == true { fail Rejection.last_piece(database) }
-    state.remove_restore(database)
-  } else if latest is some(restore) and not restore.is_finished() {
-    drop_forgotten_step(edit state, database, restore)
-    prove if (old state).catalog.is_valid() and (old state).suspends_only_damaged() {
-      state.suspends_only_damaged()
-    }
-
-    prove if (old state).catalog.is_valid() and (old state).has_readable_routes() {
-      state.has_readable_routes()
-    }
-
-    prove if (old state).catalog.is_valid() and (old state).hides_no_loss() {
-      state.hides_no_loss()
-    }
-
-    prove if (old state).has_unique_numbers() { state.has_unique_numbers() }
-    plan = restore.plan
-    if plan.is_supported_by(piece)
-        and not state.catalog.entries_of(database).any(entry => plan.is_supported_by(entry.piece)) {
-      reply = wording.with_cause(:forgotten(name, plan.number), replan(edit state, database))
-      prove if (old state).catalog.is_valid() and (old state).supports_exact_plans() {
-        state.supports_exact_plans()
-      }
-
-      prove if (old state).catalog.is_valid() { state.offers_best_plans(old state) }
-    }
+  finish_forgetting(edit state, database, latest, if_none_left: :last_piece(database))
+  if latest is some(restore) and was_only_support(piece, restore, state.catalog, database) {
+    return wording.with_cause(:forgotten(name, restore.plan.number), replan(edit state, database))
   }
 
-  reply
+  wording.show_forgotten(name)
+}
+
+// Whether a forgotten piece was all that showed an unfinished plan to reach its moment. If it was
+// its database's last piece, the restore has gone with it.
+fn was_only_support(piece: Piece, restore: Restore, catalog: Catalog, database: Name) -> Bool {
+  not restore.is_finished()
+    and restore.plan.is_supported_by(piece)
+    and catalog.count(database) > 0
+    and not catalog.entries_of(database).any(entry => restore.plan.is_supported_by(entry.piece))
 }
 
 fn forget_through(edit state: State, database: Name, moment: Target) -> Reply {
@@ -325,14 +304,8 @@ fn forget_through(edit state: State, database: Name, moment: Target) -> Reply {
 
   had = state.catalog.count(database)
   kept = state.catalog.forget_through(database, moment)
+  finish_forgetting(edit state, database, latest, if_none_left: :every_piece(database))
   left = state.catalog.count(database)
-  if left == 0 {
-    if latest?.is_under_way() == true { fail Rejection.every_piece(database) }
-    state.remove_restore(database)
-  } else if latest is some(restore) {
-    drop_forgotten_step(edit state, database, restore)
-  }
-
   wording.show_expiry(database, had - left, left, kept)
 }
 
@@ -377,9 +350,16 @@ fn check_expiry(restore: Restore, catalog: Catalog, database: Name, moment: Targ
   }
 }
 
-// A suspended step goes with its piece, or it could come back with another copy of that.
-fn drop_forgotten_step(edit state: State, database: Name, restore: Restore) {
-  if restore.suspended_step() is some(step) and not state.catalog.has(database, step.piece) {
+// Brings a database's latest restore into line with a catalog that has just lost pieces.
+fn finish_forgetting(edit state: State, database: Name, latest: Restore?, if_none_left: Rejection) {
+  if state.catalog.count(database) == 0 {
+    // The database leaves the catalog, and would take its restore along.
+    if latest?.is_under_way() == true { fail if_none_left }
+    state.remove_restore(database)
+  } else if latest is some(restore)
+      and restore.suspended_step() is some(step)
+      and not state.catalog.has(database, step.piece) {
+    // The step goes with its piece, or it could come back with another copy of that.
     state.save_restore(database, restore.without_suspended_step())
   }
 }
@@ -434,6 +414,9 @@ fn confirm(edit state: State, database: Name, number: Int, consent: Consent) -> 
   claim if succeeds { state.keeps_rules_of(old state) }
 
   var restore = state.restore_of(database)
+
+  // Confirming replaces the step in hand, so that's looked at first. But it's the last reason to
+  // refuse, since reporting on the step wouldn't help with a wrong number, word or plan.
   in_the_way = restore.piece_in_the_way()
   restore.confirm(number, consent)
   if consent is :settle and restore.can_get_further(state.catalog.entries_of(database)) {
@@ -559,6 +542,14 @@ fn restart(edit state: State, database: Name) -> Reply {
   var restore = state.restore_of(database)
   restore.restart(state.new_plan_number(), state.catalog.entries_of(database))
   save(edit state, database, restore)
+}
+
+fn cancel(edit state: State, database: Name) -> Reply {
+  claim if succeeds { state.keeps_rules_of(old state) }
+
+  reply = wording.show_cancellation(database, state.restore_of(database))
+  state.remove_restore(database)
+  reply
 }
 
 fn save(edit state: State, database: Name, take restore: Restore) -> Reply {
