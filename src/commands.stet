@@ -1,5 +1,8 @@
 // The requests that write. Each edits a draft of the State, which is discarded if it's refused.
-part proofs/commands
+//
+// promises/commands spells out what `run` promises. A claim that's marked "for the proof" promises
+// nothing more, and proofs/commands says why it's there.
+part promises/commands, proofs/commands
 
 import ./catalog { Catalog, Entry, expires_by }
 import ./chain { Target }
@@ -12,65 +15,34 @@ import ./state { State }
 import ./wording
 
 pub fn run(edit state: State, database: Name, command: Command) -> Reply {
-  // A command leaves every other database alone.
+  // What a command may do to the catalog, and to other databases.
   claim leaves_others(old state, state, database)
+  claim if succeeds { removes_only_as_told(old state, state, database, command) }
+  claim keeps_marks_of_damage(old state, state, database, command)
 
-  // Only FORGET removes a piece, and never one that's later than it was told to.
-  claim if succeeds and (old state).catalog.is_valid() {
-    every name: Name {
-      if (old state).catalog.row(database, name) is some(entry)
-          and state.catalog.row(database, name) is none {
-        command == :forget(name)
-          or (command is :forget_through(moment) and expires_by(entry.piece, moment))
-      }
-    }
-  }
-
-  // A restore's moment is the one that PLAN or MOVE was last given, and no other command changes
-  // it.
-  claim if succeeds and state.restore_row(database) is some(restore) {
-    if command is :plan(target) | :move(target) {
-      restore.plan.chain.target == target
-    } else {
-      (old state).restore_row(database)?.plan.chain.target == restore.plan.chain.target
-    }
-  }
-
-  // MOVE gives no new step, but only a plan that waits to be accepted.
-  claim if succeeds and command is :move(_) {
-    state.restore_row(database) is some(restore)
-      and not restore.is_confirmed
-      and (restore.current_step() is none
-        or restore.current_step() == (old state).restore_row(database)?.current_step())
-  }
-
-  // A plan is confirmed only by its own number, and a short one only by SETTLE.
-  claim if state.restore_row(database) is some(restore) and restore.is_confirmed {
-    (old state).restore_row(database) is some(was)
-      and was.plan == restore.plan
-      and (was.is_confirmed
-        or command
-          == :confirm(was.plan.number, if was.plan.reach is :exact { :confirm } else { :settle }))
-  }
-
-  // A report of damage is never refused, and stands until that piece is found readable or
-  // forgotten.
+  // It never refuses a report of damage.
   claim if command is :damaged(name) and (old state).catalog.row(database, name) is not none {
     succeeds and state.catalog.is_damaged(database, name)
   }
 
-  claim every owner: Name, name: Name {
-    if (old state).catalog.is_damaged(owner, name) and not state.catalog.is_damaged(owner, name) {
-      owner == database and match command {
-        :readable(piece) | :forget(piece) => piece == name
-        :forget_through(_) => state.catalog.row(owner, name) is none
-        else => false
-      }
-    }
-  }
+  // What it may do to the plan.
+  claim if succeeds { keeps_moment(old state, state, database, command) }
+  claim if succeeds and command is :move(_) { gives_no_new_step(old state, state, database) }
+  claim confirms_only_as_told(old state, state, database, command)
 
-  // A command that changes a restore shows it as it's saved, after a line about why any plan is
-  // off. Giving up a suspended step leaves nothing new to show.
+  // What it may do to the restore's progress.
+  claim if succeeds { tracks_loaded(old state, state, database, command) }
+  claim if succeeds { tracks_under_way(old state, state, database, command) }
+  claim if succeeds { protects_under_way(old state, state, database, command) }
+  claim if succeeds { tracks_reopened(old state, state, database, command) }
+
+  // What it may do to the step in hand.
+  claim if succeeds { holds_step_in_hand(old state, state, database, command) }
+  claim if succeeds { suspends_damaged_step(old state, state, database, command) }
+  claim if succeeds { holds_suspended_step(old state, state, database, command) }
+
+  // What it replies. If it changes a restore, it shows that as it's saved, after a line about why
+  // any plan is off. Giving up a suspended step leaves nothing new to show.
   claim if succeeds
       and state.restore_row(database) is some(restore)
       and (old state).restore_row(database) != restore
@@ -80,100 +52,13 @@ pub fn run(edit state: State, database: Name, command: Command) -> Reply {
       and result.details.last_items(shown.details.size) == shown.details
   }
 
-  // A command that carries a restore on never shows one that it didn't save.
-  claim if succeeds
-      and command is :plan(_)
-        | :move(_)
-        | :confirm(_, _)
-        | :done(_)
-        | :unbegun(_)
-        | :replan
-        | :restart {
+  // If it carries a restore on, it never shows one that it didn't save.
+  claim if succeeds and carries_restore_on(command) {
     state.restore_row(database) is some(restore)
       and result == wording.show_restore(database, restore)
   }
 
-  // Only DONE counts a piece as loaded, and just the one in hand. Only starting over discards any.
-  claim if succeeds and state.restore_row(database) is some(restore) {
-    if command is :plan(_) | :restart {
-      restore.loaded().is_empty()
-    } else {
-      (old state).restore_row(database) is some(was) and match command {
-        :done(name) => was.current_step() is some(step)
-          and step.piece.name == name
-          and restore.loaded() == was.loaded() + [step]
-        :confirm(_, _) if was.plan.kept == 0 => restore.loaded().is_empty()
-        else => restore.loaded() == was.loaded()
-      }
-    }
-  }
-
-  // Somebody may be loading the piece in hand. So it stays the one to load until it's reported on,
-  // or until nothing that's in the database counts any more.
-  claim if succeeds
-      and (old state).catalog.is_valid()
-      and (old state).has_readable_routes()
-      and (old state).restore_row(database) is some(was)
-      and was.current_step() is some(step)
-      and state.restore_row(database) is some(restore)
-      and restore.current_step() != step {
-    match command {
-      :done(name) | :unbegun(name) | :damaged(name) => name == step.piece.name
-      :confirm(_, _) | :restart => restore.loaded().is_empty()
-      else => false
-    }
-  }
-
-  // It may go in even after a report of damage. So the step is then suspended, as it was given.
-  claim if succeeds
-      and (old state).catalog.is_valid()
-      and (old state).has_readable_routes()
-      and (old state).restore_row(database)?.current_step() is some(step)
-      and command == :damaged(step.piece.name) {
-    state.restore_row(database)?.suspended_step() == step
-  }
-
-  // READABLE puts it back in hand. Until then it's kept, unless a plan is accepted, the restore
-  // is restarted or canceled, or its piece is forgotten.
-  claim if succeeds
-      and (old state).catalog.is_valid()
-      and (old state).suspends_only_damaged()
-      and (old state).restore_row(database)?.suspended_step() is some(step) {
-    now = state.restore_row(database)
-    if command == :readable(step.piece.name) {
-      now?.current_step() == step
-    } else if command is :confirm(_, _) | :restart | :cancel
-        or state.catalog.row(database, step.piece.name) is none {
-      now?.suspended_step() is none
-    } else {
-      now?.suspended_step() == step
-    }
-  }
-
-  // A restore is under way from its first confirmation until it's finished or canceled.
-  claim if succeeds {
-    has_begun = (old state).has_restore_under_way(database) or command is :confirm(_, _)
-    is_over = command is :cancel or state.restore_row(database)?.is_finished() == true
-    state.has_restore_under_way(database) == (has_begun and not is_over)
-  }
-
-  // Meanwhile no other restore takes its place, and its database stays in the catalog.
-  claim if succeeds and (old state).has_restore_under_way(database) {
-    command is not :plan(_)
-      and ((old state).catalog.count(database) == 0 or state.catalog.count(database) > 0)
-  }
-
-  // A finished restore that's moved counts as reopened until a plan is accepted.
-  claim if succeeds and state.restore_row(database) is some(restore) {
-    restore.is_reopened
-      == (command is not :plan(_)
-        and not restore.is_confirmed
-        and (old state).restore_row(database) is some(was)
-        and (was.is_finished() or was.is_reopened))
-  }
-
-  // `State.rules` asks for these too, but one search runs out if it has to prove them of every
-  // command. So each command's function claims them as well.
+  // For the proof.
   claim if succeeds { state.keeps_rules_of(old state) }
 
   match command {
@@ -193,15 +78,10 @@ pub fn run(edit state: State, database: Name, command: Command) -> Reply {
   }
 }
 
-spec fn leaves_others(before: State, after: State, database: Name) -> Bool {
-  every other: Name, name: Name {
-    other == database
-      or (after.restore_row(other) == before.restore_row(other)
-        and after.catalog.row(other, name) == before.catalog.row(other, name))
-  }
-}
+// ## Changing the catalog
 
 fn add(edit state: State, database: Name, piece: Piece) -> Reply {
+  // For the proof.
   claim if succeeds { state.keeps_rules_of(old state) }
   claim if succeeds { keeps_progress(old state, state, database) }
   claim leaves_others(old state, state, database)
@@ -216,6 +96,7 @@ fn add(edit state: State, database: Name, piece: Piece) -> Reply {
 }
 
 fn forget(edit state: State, database: Name, name: Name) -> Reply {
+  // For the proof.
   claim if succeeds { state.keeps_rules_of(old state) }
   claim if succeeds { keeps_progress(old state, state, database) }
   claim leaves_others(old state, state, database)
@@ -244,6 +125,7 @@ fn was_only_support(piece: Piece, restore: Restore, catalog: Catalog, database: 
 }
 
 fn forget_through(edit state: State, database: Name, moment: Target) -> Reply {
+  // Just the pieces that are due are forgotten.
   claim if succeeds and (old state).catalog.is_valid() {
     state.catalog.is_left_from((old state).catalog, database, moment)
   }
@@ -288,10 +170,12 @@ fn forget_through(edit state: State, database: Name, moment: Target) -> Reply {
         and state.catalog.count(owner) == 0)
   }
 
+  // A database that's being restored stays in the catalog.
   claim if succeeds and (old state).has_restore_under_way(database) {
     state.catalog.count(database) > 0
   }
 
+  // For the proof.
   claim if succeeds { state.keeps_rules_of(old state) }
   claim if succeeds { keeps_progress(old state, state, database) }
   claim leaves_others(old state, state, database)
@@ -307,32 +191,6 @@ fn forget_through(edit state: State, database: Name, moment: Target) -> Reply {
   finish_forgetting(edit state, database, latest, if_none_left: :every_piece(database))
   left = state.catalog.count(database)
   wording.show_expiry(database, had - left, left, kept)
-}
-
-// Expiry would take a piece of the restore, or else every piece that supports its plan.
-spec fn is_harmed_by_expiry(
-  restore: Restore,
-  catalog: Catalog,
-  database: Name,
-  moment: Target,
-) -> Bool {
-  takes_part = any name: Name {
-    catalog.is_due(database, name, moment)
-      and catalog.row(database, name) is some(entry)
-      and restore.relies_on(entry.piece)
-  }
-
-  has_support = any name: Name {
-    catalog.row(database, name) is some(entry) and restore.plan.is_supported_by(entry.piece)
-  }
-
-  keeps_support = any name: Name {
-    not catalog.is_due(database, name, moment)
-      and catalog.row(database, name) is some(entry)
-      and restore.plan.is_supported_by(entry.piece)
-  }
-
-  takes_part or (has_support and not keeps_support)
 }
 
 fn check_expiry(restore: Restore, catalog: Catalog, database: Name, moment: Target) {
@@ -364,98 +222,13 @@ fn finish_forgetting(edit state: State, database: Name, latest: Restore?, if_non
   }
 }
 
-fn propose(edit state: State, database: Name, target: Target) -> Reply {
-  claim if succeeds { state.keeps_rules_of(old state) }
-
-  if state.find_restore(database) is some(previous) and previous.is_under_way() {
-    fail Rejection.under_way(database)
-  }
-
-  restore = Restore(state.new_plan_number(), state.catalog.entries_of(database), target)
-  if restore.plan.reach is :nowhere { fail Rejection.no_route }
-  save(edit state, database, restore)
-}
-
-fn move(edit state: State, database: Name, target: Target) -> Reply {
-  claim if succeeds { state.keeps_rules_of(old state) }
-
-  // A new moment changes neither what's loaded nor whether the restore is under way.
-  claim if succeeds {
-    (old state).restore_row(database) is some(was)
-      and state.restore_row(database) is some(restore)
-      and restore.loaded() == was.loaded()
-      and restore.is_under_way() == was.is_under_way()
-      and restore.is_reopened == (was.is_finished() or was.is_reopened)
-  }
-
-  claim if succeeds { keeps_given_step(old state, state, database) }
-
-  var restore = state.restore_of(database)
-  restore.move_to(target, state.new_plan_number(), state.catalog.entries_of(database))
-  if restore.plan.reach is :nowhere { fail Rejection.no_route }
-  save(edit state, database, restore)
-}
-
-fn confirm(edit state: State, database: Name, number: Int, consent: Consent) -> Reply {
-  // Accepting the waiting plan by the right word is refused just when it's short and a later moment
-  // is in reach, or when it goes on from what's loaded without the step in hand as its next.
-  claim if (old state).restore_row(database) is some(waiting)
-      and not waiting.is_confirmed
-      and waiting.plan.number == number
-      and (waiting.plan.reach, consent) is (:exact, :confirm) | (:earlier(_, _), :settle)
-      and (old state).catalog.is_valid()
-      and (old state).catalog.entries_of(database) returns entries {
-    skips_step = waiting.current_step() is some(step)
-      and waiting.plan.kept > 0
-      and waiting.plan.chain.steps.get(waiting.done) != step
-    fails == (waiting.is_outdated(entries) or skips_step)
-  }
-
-  claim if succeeds { state.keeps_rules_of(old state) }
-
-  var restore = state.restore_of(database)
-
-  // Confirming replaces the step in hand, so that's looked at first. But it's the last reason to
-  // refuse, since reporting on the step wouldn't help with a wrong number, word or plan.
-  in_the_way = restore.piece_in_the_way()
-  restore.confirm(number, consent)
-  if consent is :settle and restore.can_get_further(state.catalog.entries_of(database)) {
-    fail Rejection.outdated(database)
-  }
-
-  if in_the_way is some(piece) { fail Rejection.step_in_hand(database, piece.name) }
-  save(edit state, database, restore)
-}
-
-fn report_done(edit state: State, database: Name, name: Name) -> Reply {
-  claim if succeeds { state.keeps_rules_of(old state) }
-
-  var restore = state.restore_of(database)
-  if restore.is_confirmed {
-    restore.finish_step(name, state.catalog.find_piece(database, name))
-  } else {
-    number = state.new_plan_number()
-    restore.finish_interrupted_step(name, number, state.catalog.entries_of(database))
-  }
-
-  save(edit state, database, restore)
-}
-
-fn report_unbegun(edit state: State, database: Name, name: Name) -> Reply {
-  claim if succeeds { state.keeps_rules_of(old state) }
-
-  var restore = state.restore_of(database)
-  number = state.new_plan_number()
-  restore.withdraw_interrupted_step(name, number, state.catalog.entries_of(database))
-  save(edit state, database, restore)
-}
-
 fn report_damage(edit state: State, database: Name, name: Name) -> Reply {
+  // For the proof.
+  claim if succeeds { state.keeps_rules_of(old state) }
   claim if (old state).catalog.row(database, name) is not none {
     succeeds and state.catalog.is_damaged(database, name)
   }
 
-  claim if succeeds { state.keeps_rules_of(old state) }
   claim if succeeds { keeps_progress(old state, state, database) }
   claim leaves_others(old state, state, database)
   claim if succeeds
@@ -482,6 +255,7 @@ fn report_damage(edit state: State, database: Name, name: Name) -> Reply {
 }
 
 fn report_readable(edit state: State, database: Name, name: Name) -> Reply {
+  // For the proof.
   claim if succeeds { state.keeps_rules_of(old state) }
   claim if succeeds { keeps_progress(old state, state, database) }
   claim leaves_others(old state, state, database)
@@ -508,7 +282,100 @@ fn report_readable(edit state: State, database: Name, name: Name) -> Reply {
   wording.with_cause(:readable(name), proposal)
 }
 
+// ## Carrying a restore on
+
+fn propose(edit state: State, database: Name, target: Target) -> Reply {
+  // For the proof.
+  claim if succeeds { state.keeps_rules_of(old state) }
+
+  if state.find_restore(database) is some(previous) and previous.is_under_way() {
+    fail Rejection.under_way(database)
+  }
+
+  restore = Restore(state.new_plan_number(), state.catalog.entries_of(database), target)
+  if restore.plan.reach is :nowhere { fail Rejection.no_route }
+  save(edit state, database, restore)
+}
+
+fn move(edit state: State, database: Name, target: Target) -> Reply {
+  // A new moment changes neither what's loaded nor whether the restore is under way.
+  claim if succeeds {
+    (old state).restore_row(database) is some(was)
+      and state.restore_row(database) is some(restore)
+      and restore.loaded() == was.loaded()
+      and restore.is_under_way() == was.is_under_way()
+      and restore.is_reopened == (was.is_finished() or was.is_reopened)
+  }
+
+  // For the proof.
+  claim if succeeds { state.keeps_rules_of(old state) }
+  claim if succeeds { keeps_given_step(old state, state, database) }
+
+  var restore = state.restore_of(database)
+  restore.move_to(target, state.new_plan_number(), state.catalog.entries_of(database))
+  if restore.plan.reach is :nowhere { fail Rejection.no_route }
+  save(edit state, database, restore)
+}
+
+fn confirm(edit state: State, database: Name, number: Int, consent: Consent) -> Reply {
+  // Accepting the waiting plan by the right word is refused just when it's short and a later moment
+  // is in reach, or when it goes on from what's loaded without the step in hand as its next.
+  claim if (old state).restore_row(database) is some(waiting)
+      and not waiting.is_confirmed
+      and waiting.plan.number == number
+      and (waiting.plan.reach, consent) is (:exact, :confirm) | (:earlier(_, _), :settle)
+      and (old state).catalog.is_valid()
+      and (old state).catalog.entries_of(database) returns entries {
+    skips_step = waiting.current_step() is some(step)
+      and waiting.plan.kept > 0
+      and waiting.plan.chain.steps.get(waiting.done) != step
+    fails == (waiting.is_outdated(entries) or skips_step)
+  }
+
+  // For the proof.
+  claim if succeeds { state.keeps_rules_of(old state) }
+
+  var restore = state.restore_of(database)
+
+  // Confirming replaces the step in hand, so that's looked at first. But it's the last reason to
+  // refuse, since reporting on the step wouldn't help with a wrong number, word or plan.
+  in_the_way = restore.piece_in_the_way()
+  restore.confirm(number, consent)
+  if consent is :settle and restore.can_get_further(state.catalog.entries_of(database)) {
+    fail Rejection.outdated(database)
+  }
+
+  if in_the_way is some(piece) { fail Rejection.step_in_hand(database, piece.name) }
+  save(edit state, database, restore)
+}
+
+fn report_done(edit state: State, database: Name, name: Name) -> Reply {
+  // For the proof.
+  claim if succeeds { state.keeps_rules_of(old state) }
+
+  var restore = state.restore_of(database)
+  if restore.is_confirmed {
+    restore.finish_step(name, state.catalog.find_piece(database, name))
+  } else {
+    number = state.new_plan_number()
+    restore.finish_interrupted_step(name, number, state.catalog.entries_of(database))
+  }
+
+  save(edit state, database, restore)
+}
+
+fn report_unbegun(edit state: State, database: Name, name: Name) -> Reply {
+  // For the proof.
+  claim if succeeds { state.keeps_rules_of(old state) }
+
+  var restore = state.restore_of(database)
+  number = state.new_plan_number()
+  restore.withdraw_interrupted_step(name, number, state.catalog.entries_of(database))
+  save(edit state, database, restore)
+}
+
 fn replan(edit state: State, database: Name) -> Reply {
+  // For the proof.
   claim if succeeds { state.keeps_rules_of(old state) }
 
   // Whatever was amiss with the old plan, the new one suits the catalog.
@@ -537,6 +404,7 @@ fn replan(edit state: State, database: Name) -> Reply {
 }
 
 fn restart(edit state: State, database: Name) -> Reply {
+  // For the proof.
   claim if succeeds { state.keeps_rules_of(old state) }
 
   var restore = state.restore_of(database)
@@ -545,6 +413,7 @@ fn restart(edit state: State, database: Name) -> Reply {
 }
 
 fn cancel(edit state: State, database: Name) -> Reply {
+  // For the proof.
   claim if succeeds { state.keeps_rules_of(old state) }
 
   reply = wording.show_cancellation(database, state.restore_of(database))
@@ -552,7 +421,9 @@ fn cancel(edit state: State, database: Name) -> Reply {
   reply
 }
 
+// Saves a restore, and shows it.
 fn save(edit state: State, database: Name, take restore: Restore) -> Reply {
+  // For the proof.
   claim state.restore_row(database) == restore and result == wording.show_restore(database, restore)
 
   // A new plan that was made from the catalog keeps the rules about that catalog.

@@ -1,4 +1,6 @@
-// What each command's function says of itself, so that `run` can be proved without looking inside.
+// Terms that only help the prover. One search runs out if it has to prove `run`'s promises, or
+// `State.rules`, of every command at once. So each command's function says enough of itself "for
+// the proof" that those can be proved without looking inside it.
 part of commands
 
 // A change to the catalog leaves the restore just as far along, and on its way to the same moment.
