@@ -59,7 +59,7 @@ pub fn run(edit state: State, database: Name, command: Command) -> Reply {
   }
 
   // For the proof.
-  claim if succeeds { state.keeps_rules_of(old state) }
+  claim if succeeds { state.keeps_restore_rules(old state) }
 
   match command {
     :add(piece) => add(edit state, database, piece)
@@ -82,7 +82,7 @@ pub fn run(edit state: State, database: Name, command: Command) -> Reply {
 
 fn add(edit state: State, database: Name, piece: Piece) -> Reply {
   // For the proof.
-  claim if succeeds { state.keeps_rules_of(old state) }
+  claim if succeeds { state.keeps_restore_rules(old state) }
   claim if succeeds { keeps_progress(old state, state, database) }
   claim leaves_others(old state, state, database)
   claim if succeeds { keeps_step(old state, state, database) }
@@ -97,7 +97,7 @@ fn add(edit state: State, database: Name, piece: Piece) -> Reply {
 
 fn forget(edit state: State, database: Name, name: Name) -> Reply {
   // For the proof.
-  claim if succeeds { state.keeps_rules_of(old state) }
+  claim if succeeds { state.keeps_restore_rules(old state) }
   claim if succeeds { keeps_progress(old state, state, database) }
   claim leaves_others(old state, state, database)
   claim if succeeds { keeps_step(old state, state, database) }
@@ -176,7 +176,7 @@ fn forget_through(edit state: State, database: Name, moment: Target) -> Reply {
   }
 
   // For the proof.
-  claim if succeeds { state.keeps_rules_of(old state) }
+  claim if succeeds { state.keeps_restore_rules(old state) }
   claim if succeeds { keeps_progress(old state, state, database) }
   claim leaves_others(old state, state, database)
   claim if succeeds { keeps_step(old state, state, database) }
@@ -224,7 +224,7 @@ fn finish_forgetting(edit state: State, database: Name, latest: Restore?, if_non
 
 fn report_damage(edit state: State, database: Name, name: Name) -> Reply {
   // For the proof.
-  claim if succeeds { state.keeps_rules_of(old state) }
+  claim if succeeds { state.keeps_restore_rules(old state) }
   claim if (old state).catalog.row(database, name) is not none {
     succeeds and state.catalog.is_damaged(database, name)
   }
@@ -244,7 +244,6 @@ fn report_damage(edit state: State, database: Name, name: Name) -> Reply {
   }
 
   state.catalog.set_damaged(database, name, true)
-  prove state.keeps_plans_sound(old state)
   piece = state.catalog.entry(database, name).piece
   latest = state.find_restore(database)
   if latest is some(restore) and restore.needs(piece) {
@@ -256,7 +255,7 @@ fn report_damage(edit state: State, database: Name, name: Name) -> Reply {
 
 fn report_readable(edit state: State, database: Name, name: Name) -> Reply {
   // For the proof.
-  claim if succeeds { state.keeps_rules_of(old state) }
+  claim if succeeds { state.keeps_restore_rules(old state) }
   claim if succeeds { keeps_progress(old state, state, database) }
   claim leaves_others(old state, state, database)
   claim if succeeds
@@ -272,13 +271,12 @@ fn report_readable(edit state: State, database: Name, name: Name) -> Reply {
   }
 
   state.catalog.set_damaged(database, name, false)
-  prove state.keeps_plans_sound(old state)
   if not state.has_suspended_step(database, name) { return wording.show_readable(name) }
 
   var restore = state.restore_of(database)
   restore.reinstate_step(state.new_plan_number(), state.catalog.entries_of(database))
   proposal = save(edit state, database, restore)
-  prove if (old state).catalog.is_valid() { state.has_sound_restore(database) }
+  prove if (old state).catalog.is_valid() { state.plan_fits_catalog(database) }
   wording.with_cause(:readable(name), proposal)
 }
 
@@ -286,7 +284,7 @@ fn report_readable(edit state: State, database: Name, name: Name) -> Reply {
 
 fn propose(edit state: State, database: Name, target: Target) -> Reply {
   // For the proof.
-  claim if succeeds { state.keeps_rules_of(old state) }
+  claim if succeeds { state.keeps_restore_rules(old state) }
 
   if state.find_restore(database) is some(previous) and previous.is_under_way() {
     fail Rejection.under_way(database)
@@ -308,7 +306,7 @@ fn move(edit state: State, database: Name, target: Target) -> Reply {
   }
 
   // For the proof.
-  claim if succeeds { state.keeps_rules_of(old state) }
+  claim if succeeds { state.keeps_restore_rules(old state) }
   claim if succeeds { keeps_given_step(old state, state, database) }
 
   var restore = state.restore_of(database)
@@ -333,7 +331,7 @@ fn confirm(edit state: State, database: Name, number: Int, consent: Consent) -> 
   }
 
   // For the proof.
-  claim if succeeds { state.keeps_rules_of(old state) }
+  claim if succeeds { state.keeps_restore_rules(old state) }
 
   var restore = state.restore_of(database)
 
@@ -351,7 +349,7 @@ fn confirm(edit state: State, database: Name, number: Int, consent: Consent) -> 
 
 fn report_done(edit state: State, database: Name, name: Name) -> Reply {
   // For the proof.
-  claim if succeeds { state.keeps_rules_of(old state) }
+  claim if succeeds { state.keeps_restore_rules(old state) }
 
   var restore = state.restore_of(database)
   if restore.is_confirmed {
@@ -366,7 +364,7 @@ fn report_done(edit state: State, database: Name, name: Name) -> Reply {
 
 fn report_unbegun(edit state: State, database: Name, name: Name) -> Reply {
   // For the proof.
-  claim if succeeds { state.keeps_rules_of(old state) }
+  claim if succeeds { state.keeps_restore_rules(old state) }
 
   var restore = state.restore_of(database)
   number = state.new_plan_number()
@@ -376,10 +374,10 @@ fn report_unbegun(edit state: State, database: Name, name: Name) -> Reply {
 
 fn replan(edit state: State, database: Name) -> Reply {
   // For the proof.
-  claim if succeeds { state.keeps_rules_of(old state) }
+  claim if succeeds { state.keeps_restore_rules(old state) }
 
   // Whatever was amiss with the old plan, the new one suits the catalog.
-  claim if succeeds and (old state).catalog.is_valid() { state.has_sound_restore(database) }
+  claim if succeeds and (old state).catalog.is_valid() { state.plan_fits_catalog(database) }
   claim identical(state.catalog, (old state).catalog)
   claim every other: Name {
     other == database or state.restore_row(other) == (old state).restore_row(other)
@@ -405,7 +403,7 @@ fn replan(edit state: State, database: Name) -> Reply {
 
 fn restart(edit state: State, database: Name) -> Reply {
   // For the proof.
-  claim if succeeds { state.keeps_rules_of(old state) }
+  claim if succeeds { state.keeps_restore_rules(old state) }
 
   var restore = state.restore_of(database)
   restore.restart(state.new_plan_number(), state.catalog.entries_of(database))
@@ -414,7 +412,7 @@ fn restart(edit state: State, database: Name) -> Reply {
 
 fn cancel(edit state: State, database: Name) -> Reply {
   // For the proof.
-  claim if succeeds { state.keeps_rules_of(old state) }
+  claim if succeeds { state.keeps_restore_rules(old state) }
 
   reply = wording.show_cancellation(database, state.restore_of(database))
   state.remove_restore(database)
@@ -431,7 +429,7 @@ fn save(edit state: State, database: Name, take restore: Restore) -> Reply {
     if state.catalog.is_listed_in(database, entries)
         and restore.is_fresh_proposal(restore.plan.number, entries)
         and restore.has_best_plan(entries) {
-      state.has_sound_restore(database)
+      state.plan_fits_catalog(database)
     }
   }
 
