@@ -198,7 +198,7 @@ fn check_expiry(restore: Restore, catalog: Catalog, database: Name, moment: Targ
     fails == is_harmed_by_expiry(restore, catalog, database, moment)
   }
 
-  needed = restore.find_piece(piece => catalog.would_forget(database, piece, moment))
+  needed = restore.first_relied_on(piece => catalog.would_forget(database, piece, moment))
   if needed is some(piece) { fail Rejection.in_use(piece.name) }
 
   support = catalog.entries_of(database).filter(entry => restore.plan.is_supported_by(entry.piece))
@@ -291,7 +291,7 @@ fn propose(edit state: State, database: Name, target: Target) -> Reply {
   }
 
   restore = Restore(state.new_plan_number(), state.catalog.entries_of(database), target)
-  if restore.plan.reach is :nowhere { fail Rejection.no_route }
+  if restore.is_stuck() { fail Rejection.no_route }
   save(edit state, database, restore)
 }
 
@@ -311,7 +311,7 @@ fn move(edit state: State, database: Name, target: Target) -> Reply {
 
   var restore = state.restore_of(database)
   restore.move_to(target, state.new_plan_number(), state.catalog.entries_of(database))
-  if restore.plan.reach is :nowhere { fail Rejection.no_route }
+  if restore.is_stuck() { fail Rejection.no_route }
   save(edit state, database, restore)
 }
 

@@ -11,6 +11,19 @@ import ./rejection { Rejection }
 // Losing data takes a word of its own, so that nobody agrees to it out of habit.
 pub type Consent = confirm | settle
 
+// A restore is in one of seven states, and at most one of its four flags is set.
+//
+//   State      Flag          `approved` has                           Under way
+//   proposed   none          nothing                                  no
+//   loading    is_confirmed  the plan's chain, with a step in hand    yes
+//   finished   is_confirmed  the plan's chain, all loaded             no
+//   replanned  none          what's loaded, and any step in hand      yes
+//   suspended  is_suspended  what's loaded, and the suspended step    yes
+//   set back   is_set_back   nothing                                  yes
+//   reopened   is_reopened   what's loaded, until RESTART             no
+//
+// `confirm` leads to loading or finished. In the other five a plan waits, and `propose` chooses
+// among them. If that plan has no chain, the restore is also stuck.
 pub type Restore {
   pub readonly plan: Plan,
   pub readonly is_confirmed: Bool = false,
@@ -98,6 +111,9 @@ pub fn Restore.piece_past_moment(self) -> Piece? {
 
 pub fn Restore.is_finished(self) -> Bool { @is_confirmed and @done == @approved.steps.size }
 
+// There's no readable full backup to start from, so the plan has no chain and can't be accepted.
+pub fn Restore.is_stuck(self) -> Bool { @plan.reach is :nowhere }
+
 // From its first confirmation until it's finished, the database may be partly overwritten.
 pub fn Restore.is_under_way(self) -> Bool {
   (@is_set_back or not @approved.steps.is_empty()) and not @is_finished() and not @is_reopened
@@ -113,9 +129,9 @@ pub fn Restore.relies_on(self, piece: Piece) -> Bool {
 // A finished restore has no more need of its pieces.
 pub fn Restore.needs(self, piece: Piece) -> Bool { not @is_finished() and @relies_on(piece) }
 
-// A piece that it relies on, and that passes the test. This takes one walk along the chain, where
-// asking `relies_on` about many pieces would take one for each.
-pub fn Restore.find_piece(self, is_sought: fn(Piece) -> Bool) -> Piece? {
+// The first piece that it relies on, and that passes the test. This takes one walk along the chain,
+// where asking `relies_on` about many pieces would take one for each.
+pub fn Restore.first_relied_on(self, is_sought: fn(Piece) -> Bool) -> Piece? {
   @plan.chain.steps.first_where(step => is_sought(step.piece))?.piece
     else @standing_steps().first_where(step => is_sought(step.piece))?.piece
 }
@@ -229,7 +245,7 @@ pub fn Restore.replan(edit self, number: Int, entries: [Entry]) {
   claim if succeeds { @is_fresh_proposal(number, entries) }
 
   if @is_finished() { fail Rejection.finished }
-  @propose(number, entries, @plan.chain.target, done: @done, keeps_step: true)
+  @propose(number, entries, @plan.chain.target, :keep_step)
 }
 
 // Puts a suspended step back in hand, as it was given. The proposal was made without it, so that's
@@ -242,7 +258,7 @@ pub fn Restore.reinstate_step(edit self, number: Int, entries: [Entry]) {
   }
 
   @is_suspended = false
-  @propose(number, entries, @plan.chain.target, done: @done, keeps_step: true)
+  @propose(number, entries, @plan.chain.target, :keep_step)
 }
 
 // Gives a suspended step up for good. The proposal doesn't depend on it, so that stands.
@@ -257,7 +273,7 @@ pub fn Restore.without_suspended_step(take self) -> Restore {
 pub fn Restore.move_to(edit self, target: Target, number: Int, entries: [Entry]) {
   claim @plan.chain.target == target and @is_fresh_proposal(number, entries)
 
-  @propose(number, entries, target, done: @done, keeps_step: true)
+  @propose(number, entries, target, :keep_step)
 }
 
 // Replans as if nothing were loaded.
@@ -265,7 +281,7 @@ pub fn Restore.restart(edit self, number: Int, entries: [Entry]) {
   claim if succeeds { @is_fresh_proposal(number, entries) and @plan.kept == 0 }
 
   if @is_finished() { fail Rejection.finished }
-  @propose(number, entries, @plan.chain.target, done: 0, keeps_step: false)
+  @propose(number, entries, @plan.chain.target, :drop_all)
 }
 
 // Records a step that was under way when its plan was replaced. The waiting proposal no longer
@@ -276,7 +292,7 @@ pub fn Restore.finish_interrupted_step(edit self, name: Name, number: Int, entri
   }
 
   @check_is_current(name, entries.first_where(entry => entry.piece.name == name)?.piece)
-  @propose(number, entries, @plan.chain.target, done: @done + 1, keeps_step: false)
+  @propose(number, entries, @plan.chain.target, :count_step)
 }
 
 // Takes back such a step, because none of it went in. The proposal is replaced here too, so that a
@@ -288,7 +304,7 @@ pub fn Restore.withdraw_interrupted_step(edit self, name: Name, number: Int, ent
   }
 
   if @is_confirmed or @current_piece()?.name != name { fail Rejection.not_interrupted(name) }
-  @propose(number, entries, @plan.chain.target, done: @done, keeps_step: false)
+  @propose(number, entries, @plan.chain.target, :drop_step)
 }
 
 // Neither the plan nor the step in hand has a damaged piece.
@@ -307,29 +323,35 @@ pub spec fn Restore.has_best_plan(self, entries: [Entry]) -> Bool {
     and reach.is_reach_of(entries, @plan.chain, @plan.reach)
 }
 
-// With `keeps_step`, any step that was given and isn't done outlasts its plan. It's suspended if
-// its piece is damaged.
-fn Restore.propose(
-  edit self,
-  number: Int,
-  entries: [Entry],
-  target: Target,
-  done: Size,
-  keeps_step: Bool,
-) {
-  proved require not keeps_step or done == @done
+// What a new plan takes over from the old one.
+type Carryover =
+  | keep_step   // What's loaded, and any step that was given. That's suspended if it's damaged.
+  | count_step  // What's loaded, which now includes the step in hand.
+  | drop_step   // Just what's loaded, since none of the step in hand went in.
+  | drop_all    // Nothing.
+
+fn Restore.propose(edit self, number: Int, entries: [Entry], target: Target, carryover: Carryover) {
+  proved require carryover is not :count_step or @current_step() is not none
   claim if is_one_history(entries) { @has_best_plan(entries) }
   claim @is_under_way() == (old self).is_under_way()
 
-  was_finished = @is_finished()
-  has_step = keeps_step and done < @approved.steps.size
-  is_suspended =
-    has_step and (@is_suspended or not entries.has(Entry { piece: @approved.steps[done].piece }))
-  @is_set_back = @is_under_way() and done == 0 and not has_step
-  @is_suspended = is_suspended
-  @is_reopened = @is_reopened or was_finished
-  @plan = Plan(number, entries, @approved.prefix(done).moved_to(target))
-  @is_confirmed = false
-  @approved = @approved.prefix(if has_step { done + 1 } else { done })
-  @done = done
+  done = match carryover {
+    :keep_step | :drop_step => @done
+    :count_step => @done + 1
+    :drop_all => 0
+  }
+
+  has_step = carryover is :keep_step and done < @approved.steps.size
+
+  // It's replaced all at once, since each flag depends on the state that it's leaving.
+  self = Restore {
+    plan: Plan(number, entries, @approved.prefix(done).moved_to(target)),
+    is_confirmed: false,
+    approved: @approved.prefix(if has_step { done + 1 } else { done }),
+    done,
+    is_set_back: @is_under_way() and done == 0 and not has_step,
+    is_reopened: @is_reopened or @is_finished(),
+    is_suspended: has_step
+      and (@is_suspended or not entries.has(Entry { piece: @approved.steps[done].piece })),
+  }
 }

@@ -106,7 +106,7 @@ pub fn show_damaged(piece: Piece, latest: Restore?) -> Reply {
     if restore.relies_on(piece) {
       reply.details.push("The last restore used it. If in doubt, PLAN that again.")
     }
-  } else if restore.plan.reach is :nowhere {
+  } else if restore.is_stuck() {
     reply.details.push("The restore is still stuck. STATUS shows what to do.")
   } else {
     reply.details.push("Plan {restore.plan.number} doesn't need it, so carry on.")
@@ -168,7 +168,7 @@ pub fn show_restore(database: Name, restore: Restore) -> Reply {
   }
 
   plan = restore.plan
-  if plan.reach is :nowhere { return show_dead_end(database) }
+  if restore.is_stuck() { return show_dead_end(database) }
   if not restore.is_confirmed { return show_proposal(database, restore) }
   piece = restore.current_piece() else return Reply {
     details: [
