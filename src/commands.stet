@@ -348,15 +348,20 @@ fn confirm(edit state: State, database: Name, number: Int, consent: Consent) -> 
 }
 
 fn report_done(edit state: State, database: Name, name: Name) -> Reply {
+  // Under a confirmed plan, it's accepted for just the piece in hand.
+  claim if (old state).restore_row(database) is some(was) and was.is_confirmed {
+    succeeds == (was.current_piece()?.name == name)
+  }
+
   // For the proof.
   claim if succeeds { state.keeps_restore_rules(old state) }
 
   var restore = state.restore_of(database)
+  restore.check_is_in_hand(name, listed: state.catalog.find_piece(database, name))
   if restore.is_confirmed {
-    restore.finish_step(name, state.catalog.find_piece(database, name))
+    restore.finish_step()
   } else {
-    number = state.new_plan_number()
-    restore.finish_interrupted_step(name, number, state.catalog.entries_of(database))
+    restore.finish_interrupted_step(state.new_plan_number(), state.catalog.entries_of(database))
   }
 
   save(edit state, database, restore)

@@ -205,26 +205,12 @@ pub fn Restore.confirm(edit self, number: Int, consent: Consent) {
   @done = @plan.kept
 }
 
-// The piece is named so that a line that's sent twice can't skip a step.
-pub fn Restore.finish_step(edit self, name: Name, listed: Piece?) {
-  claim succeeds
-    == (@is_confirmed and (old self).current_piece() is some(piece) and piece.name == name)
-  claim @done == old @done + if succeeds { 1 } else { 0 }
+// Refuses a DONE for any piece but the one in hand, so that a line that's sent twice can't skip a
+// step. `listed` is the piece that has that name in the catalog now, which may not be the loaded
+// one.
+pub fn Restore.check_is_in_hand(self, name: Name, listed: Piece?) {
+  claim succeeds == (@current_piece() is some(piece) and piece.name == name)
 
-  @check_is_current(name, listed)
-  if not @is_confirmed { fail Rejection.no_step }
-  @done += 1
-}
-
-// Picks up a confirmed plan whose progress was saved by itself.
-pub fn Restore.resume_at(edit self, done: Size) {
-  require @is_confirmed and done < @approved.steps.size
-
-  @done = done
-}
-
-// `listed` is the piece that has that name in the catalog now.
-fn Restore.check_is_current(self, name: Name, listed: Piece?) {
   current = @current_piece()
   if current?.name == name { return }
 
@@ -236,6 +222,20 @@ fn Restore.check_is_current(self, name: Name, listed: Piece?) {
 
   if current is some(piece) { fail Rejection.wrong_piece(piece.name) }
   fail Rejection.no_step
+}
+
+pub fn Restore.finish_step(edit self) {
+  proved require @is_confirmed and @current_step() is not none
+  claim @done == old @done + 1
+
+  @done += 1
+}
+
+// Picks up a confirmed plan whose progress was saved by itself.
+pub fn Restore.resume_at(edit self, done: Size) {
+  require @is_confirmed and done < @approved.steps.size
+
+  @done = done
 }
 
 // ## Replanning
@@ -286,12 +286,10 @@ pub fn Restore.restart(edit self, number: Int, entries: [Entry]) {
 
 // Records a step that was under way when its plan was replaced. The waiting proposal no longer
 // matches the database, so it's replaced too.
-pub fn Restore.finish_interrupted_step(edit self, name: Name, number: Int, entries: [Entry]) {
-  claim if succeeds {
-    @is_fresh_proposal(number, entries) and @done == old @done + 1
-  }
+pub fn Restore.finish_interrupted_step(edit self, number: Int, entries: [Entry]) {
+  proved require @current_step() is not none
+  claim @is_fresh_proposal(number, entries) and @done == old @done + 1
 
-  @check_is_current(name, entries.first_where(entry => entry.piece.name == name)?.piece)
   @propose(number, entries, @plan.chain.target, :count_step)
 }
 

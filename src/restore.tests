@@ -5,23 +5,27 @@ import ./samples { entries_of, week }
 
 fn proposed(target: Transaction) -> Restore { Restore(1, entries_of(week), :transaction(target)) }
 
+fn Restore.load(edit self, name: Name) {
+  @check_is_in_hand(name, listed: none)
+  @finish_step()
+}
+
 test "steps begin after confirmation, and go in order" {
   var restore = proposed(35)
-  expect restore.finish_step("f", listed: none) fails :out_of_turn("f")
-  expect restore.finish_interrupted_step("f", 2, entries_of(week)) fails :out_of_turn("f")
+  expect restore.check_is_in_hand("f", listed: none) fails :out_of_turn("f")
   expect restore.confirm(2, :confirm) fails :stale_plan
   expect restore.confirm(1, :settle) fails :nothing_to_settle(1)
   restore.confirm(1, :confirm)
-  restore.finish_step("f", listed: none)
+  restore.load("f")
   expect restore.confirm(1, :confirm) fails :already_confirmed
-  expect restore.finish_step("f", listed: none) fails :wrong_piece("p")
-  expect restore.finish_step("c", listed: none) fails :out_of_turn("c")
-  restore.finish_step("p", listed: none)
+  expect restore.check_is_in_hand("f", listed: none) fails :wrong_piece("p")
+  expect restore.check_is_in_hand("c", listed: none) fails :out_of_turn("c")
+  restore.load("p")
   expect not restore.is_finished()
-  restore.finish_step("c", listed: none)
+  restore.load("c")
   expect restore.is_finished()
-  expect restore.finish_step("p", listed: none) fails :no_step
-  expect restore.finish_step("c", listed: none) fails :past_stop("c", :transaction(35))
+  expect restore.check_is_in_hand("p", listed: none) fails :no_step
+  expect restore.check_is_in_hand("c", listed: none) fails :past_stop("c", :transaction(35))
 }
 
 test "a plan that ends early has to be settled for" {
@@ -41,7 +45,7 @@ test "having settled once doesn't cover a still earlier moment" {
   var restore = proposed(35)
   restore.replan(2, entries_of(week, damaged: ["c"]))
   restore.confirm(2, :settle)
-  restore.finish_step("f", listed: none)
+  restore.load("f")
   restore.replan(3, entries_of(week, damaged: ["c", "p", "b"]))
   expect restore.plan.reach is :earlier(20, _)
   expect restore.current_piece() is none
@@ -53,7 +57,7 @@ test "having settled once doesn't cover a still earlier moment" {
 test "a finished restore can't be replanned, since its database may be in use" {
   var restore = proposed(10)
   restore.confirm(1, :confirm)
-  restore.finish_step("f", listed: none)
+  restore.load("f")
   expect restore.replan(2, entries_of(week)) fails :finished
   expect restore.restart(2, entries_of(week)) fails :finished
 }
@@ -95,10 +99,11 @@ fn work_a_night(edit rng: random.Rng) {
     database = world.obey(database, piece, action)
     expect database is some(state) and state.last <= world.wanted()
     loaded.push(step)
+    restore.check_is_in_hand(piece.name, listed: piece)
     if restore.is_confirmed {
-      restore.finish_step(piece.name, listed: piece)
+      restore.finish_step()
     } else {
-      restore.finish_interrupted_step(piece.name, number + 2, world.entries)
+      restore.finish_interrupted_step(number + 2, world.entries)
     }
   }
 
