@@ -33,8 +33,13 @@ pub fn run(edit state: State, database: Name, command: Command) -> Reply {
   // What it may do to the restore's progress.
   claim if succeeds { tracks_loaded(old state, state, database, command) }
   claim if succeeds { tracks_under_way(old state, state, database, command) }
-  claim if succeeds { protects_under_way(old state, state, database, command) }
   claim if succeeds { tracks_reopened(old state, state, database, command) }
+
+  // It neither replaces a restore that's under way, nor takes its database out of the catalog.
+  claim if succeeds and (old state).has_restore_under_way(database) {
+    command is not :plan(_)
+      and ((old state).catalog.count(database) == 0 or state.catalog.count(database) > 0)
+  }
 
   // What it may do to the step in hand.
   claim if succeeds { holds_step_in_hand(old state, state, database, command) }

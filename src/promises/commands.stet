@@ -1,5 +1,6 @@
 // What `run` promises of every command, in the order of its claims. `before` and `after` are the
-// State on each side of the command.
+// State on each side of the command. Those that call `Catalog.count` or `wording` are written out
+// on `run`, since the prover takes it that such a call returns only if the claim itself makes it.
 part of commands
 
 // ## The catalog, and other databases
@@ -110,14 +111,6 @@ spec fn tracks_under_way(before: State, after: State, database: Name, command: C
   has_begun = before.has_restore_under_way(database) or command is :confirm(_, _)
   is_over = command is :cancel or after.restore_row(database)?.is_finished() == true
   after.has_restore_under_way(database) == (has_begun and not is_over)
-}
-
-// Meanwhile no other restore takes its place, and its database stays in the catalog.
-spec fn protects_under_way(before: State, after: State, database: Name, command: Command) -> Bool {
-  if before.has_restore_under_way(database) {
-    command is not :plan(_)
-      and (before.catalog.count(database) == 0 or after.catalog.count(database) > 0)
-  }
 }
 
 // A finished restore that's moved counts as reopened until a plan is accepted.
