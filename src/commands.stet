@@ -281,6 +281,8 @@ fn report_readable(edit state: State, database: Name, name: Name) -> Reply {
   var restore = state.restore_of(database)
   restore.reinstate_step(state.new_plan_number(), state.catalog.entries_of(database))
   proposal = save(edit state, database, restore)
+
+  // This reminds the prover that the new plan was made after the mark was cleared.
   prove if (old state).catalog.is_valid() { state.plan_fits_catalog(database) }
   wording.with_cause(:readable(name), proposal)
 }
