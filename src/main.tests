@@ -16,17 +16,19 @@ fn send(connection: Str, request: Str) -> Text {
   text.trim_prefix(greeting).trim_end()
 }
 
-const add_sunday = "ADD shop FULL sun 1000 2027-01-03T00:00:00Z 40m"
+// README.md's four pieces. The quickest route is sun, thu and fri, and mon leads only to #2000.
+const add_sun = "ADD shop FULL sun 1000 2027-01-03T00:00:00Z 40m"
+const add_mon = "ADD shop LOG mon 1001 2000 2027-01-05T00:00:00Z 20m"
+const add_thu = "ADD shop PARTIAL thu sun 3000 2027-01-07T00:00:00Z 10m"
+const add_fri = "ADD shop LOG fri 3001 4000 2027-01-08T03:00:00Z 15m"
+const add_shop = "{add_sun}\n{add_mon}\n{add_thu}\n{add_fri}"
 
-const add_shop = """
-  {add_sunday}
-  ADD shop LOG mon 1001 2000 2027-01-05T00:00:00Z 20m
-  ADD shop LOG wed 2001 3000 2027-01-07T00:00:00Z 20m
-  ADD shop PARTIAL diff sun 3000 2027-01-07T00:00:00Z 10m
-  ADD shop LOG fri 3001 4000 2027-01-08T03:00:00Z 15m
-  """
+// This log joins mon to fri, which makes a slower route without thu.
+const add_bridge = "ADD shop LOG bridge 2001 3000 2027-01-07T00:00:00Z 20m"
 
-const plan_shop = "PLAN shop BEFORE 2027-01-08T02:47:00Z"
+// Two moments that fall within fri.
+const by_number = "BEFORE #3712"
+const by_time = "BEFORE 2027-01-08T02:47:00Z"
 
 // Sends each request, and expects it to be accepted.
 fn send_all(requests: [Text]) {
@@ -36,12 +38,20 @@ fn send_all(requests: [Text]) {
   }
 }
 
+// Fills the catalog, confirms plan 1, and reports these pieces as loaded. The next is then in hand.
+fn begin(loaded: [Str], moment: Str = by_number, catalog: Str = add_shop) {
+  send_all([catalog, "PLAN shop {moment}", "CONFIRM shop 1"])
+  send_all(loaded.map(name => "DONE shop {name}"))
+}
+
+fn finish(moment: Str = by_number) { begin(loaded: ["sun", "thu", "fri"], moment) }
+
 test "the catalog survives a power failure" {
   with_server(() => {
-    expect send("before", add_sunday) == "OK added: sun"
+    expect send("before", add_sun) == "OK added: sun"
     power_loss()
     start([])
-    expect send("after", add_sunday).starts_with("ERR exists:")
+    expect send("after", add_sun).starts_with("ERR exists:")
     expect send("after", "DATABASES") == "  shop: 1 piece\nOK listed: That's all."
     expect send("after", "LIST shop").starts_with("  sun: full backup through #1000,")
   })
@@ -49,9 +59,9 @@ test "the catalog survives a power failure" {
 
 test "a client that opens in another protocol is cut off before its later lines run" {
   with_server(() => {
-    reply = write_bytes("stranger", "\nEHLO there\n{add_sunday}\n", 1s)
+    reply = write_bytes("stranger", "\nEHLO there\n{add_sun}\n", 1s)
     expect reply.is_closed()
-    expect send("ann", add_sunday) == "OK added: sun"
+    expect send("ann", add_sun) == "OK added: sun"
   })
 }
 
@@ -72,22 +82,22 @@ test "a line that's too long closes the connection" {
 
 test "a technician is led through a restore" {
   with_server(() => {
-    send_all([add_shop])
-    expect send("ann", plan_shop) == """
+    send_all([add_shop, add_bridge])
+    expect send("ann", "PLAN shop {by_time}") == """
         Plan 1 restores shop through 2027-01-08T02:46:59.999999Z, as requested.
         It takes 3 steps and about 1h5m.
         1. Replace the database with full backup sun (40m)
-        2. Apply partial backup diff on top of sun (10m)
+        2. Apply partial backup thu on top of sun (10m)
         3. Replay log fri from #3001 through 2027-01-08T02:46:59.999999Z and STOP there (15m)
       OK proposed: To begin, send CONFIRM shop 1
       """
     send_all(["CONFIRM shop 1"])
     expect send("ann", "DONE shop sun") == """
         Plan 1 has 2 steps and about 25m to go.
-        2. Apply partial backup diff on top of sun (10m)
-      OK step: When it's in, send DONE shop diff
+        2. Apply partial backup thu on top of sun (10m)
+      OK step: When it's in, send DONE shop thu
       """
-    send_all(["DONE shop diff"])
+    send_all(["DONE shop thu"])
     expect send("ann", "DONE shop fri")
       .ends_with("OK finished: shop is restored through 2027-01-08T02:46:59.999999Z, as requested.")
     expect send("ann", "PLAN shop AT #2000")
@@ -97,37 +107,36 @@ test "a technician is led through a restore" {
 
 test "a proposal can be replaced, but a restore under way has to be canceled" {
   with_server(() => {
-    send_all([add_shop, plan_shop, "PLAN shop BEFORE #1001"])
+    send_all([add_shop, "PLAN shop {by_time}", "PLAN shop BEFORE #1001"])
     expect send("bob", "PLAN shop BEFORE #1000").starts_with("ERR stuck:")
     expect send("bob", "CONFIRM shop 1").starts_with("ERR stale:")
     send_all(["CONFIRM shop 2"])
-    expect send("bob", plan_shop).starts_with("ERR busy:")
-    expect send("bob", "DATABASES").starts_with("  shop: 5 pieces, being restored")
-    send_all(["CANCEL shop", plan_shop])
+    expect send("bob", "PLAN shop {by_time}").starts_with("ERR busy:")
+    expect send("bob", "DATABASES").starts_with("  shop: 4 pieces, being restored")
+    send_all(["CANCEL shop", "PLAN shop {by_time}"])
     expect send("bob", "CONFIRM shop 1").starts_with("ERR stale:")
   })
 }
 
-const begin_shop: List<Text> = [add_shop, plan_shop, "CONFIRM shop 1", "DONE shop sun"]
-
 test "damage leads to another route, and then to the latest moment in reach" {
   with_server(() => {
-    send_all(begin_shop)
-    expect send("ann", "DAMAGED shop diff") == """
-        diff is marked as damaged, so plan 1 is off.
+    begin(loaded: ["sun"], moment: by_time)
+    send_all([add_bridge])
+    expect send("ann", "DAMAGED shop thu") == """
+        thu is marked as damaged, so plan 1 is off.
         Plan 2 restores shop through 2027-01-08T02:46:59.999999Z, as requested.
         It goes on from sun, which is loaded already.
         If a later piece went in partly, this plan isn't safe, so send RESTART shop
         It takes 3 steps and about 55m.
         2. Replay log mon from #1001 through #2000 (20m)
-        3. Replay log wed from #2001 through #3000 (20m)
+        3. Replay log bridge from #2001 through #3000 (20m)
         4. Replay log fri from #3001 through 2027-01-08T02:46:59.999999Z and STOP there (15m)
       OK proposed: To begin, send CONFIRM shop 2
       """
-    expect send("ann", "DONE shop {each("diff", "mon")}").starts_with("ERR order:")
+    expect send("ann", "DONE shop {each("thu", "mon")}").starts_with("ERR order:")
     send_all(["CONFIRM shop 2", "DONE shop mon"])
 
-    offer = send("ann", "DAMAGED shop wed")
+    offer = send("ann", "DAMAGED shop bridge")
     expect offer.contains("through #2000 (2027-01-05T00:00:00Z), SHORT of the requested")
     expect offer.ends_with("send SETTLE shop 3")
     expect send("ann", "CONFIRM shop 3").starts_with("ERR earlier:")
@@ -138,22 +147,23 @@ test "damage leads to another route, and then to the latest moment in reach" {
 
 test "damage that's off the route changes nothing, and damage ahead keeps the step in hand" {
   with_server(() => {
-    send_all(begin_shop)
+    begin(loaded: ["sun"], moment: by_time)
     expect send("bob", "DAMAGED shop mon").starts_with("  Plan 1 doesn't need it")
-    expect send("bob", "DAMAGED shop fri").contains("first finish it and send DONE shop diff")
-    expect send("ann", "DONE shop diff").contains("It goes on from diff")
+    expect send("bob", "DAMAGED shop fri").contains("first finish it and send DONE shop thu")
+    expect send("ann", "DONE shop thu").contains("It goes on from thu")
     expect send("bob", "SETTLE shop 2").starts_with("ERR stale:")
   })
 }
 
 test "a technician who loaded a step of a plan that's off isn't just sent on to the next" {
   with_server(() => {
-    send_all(begin_shop)
+    begin(loaded: ["sun"], moment: by_time)
+    send_all([add_bridge])
 
-    // While Ann loads diff, Bob takes it out of the plan, which now replays mon straight onto sun.
-    send_all(["DAMAGED shop diff"])
+    // While Ann loads thu, Bob takes it out of the plan, which now replays mon straight onto sun.
+    send_all(["DAMAGED shop thu"])
     if each(true, false) { send_all(["CONFIRM shop 2"]) }
-    refusal = send("ann", "DONE shop diff")
+    refusal = send("ann", "DONE shop thu")
     expect refusal.starts_with("ERR order:") and refusal.contains("RESTART")
     expect send("ann", "RESTART shop").contains("1. Replace the database with full backup sun")
   })
@@ -161,12 +171,13 @@ test "a technician who loaded a step of a plan that's off isn't just sent on to 
 
 test "a restore with nothing to start from waits for a readable full backup" {
   with_server(() => {
-    send_all(begin_shop)
+    begin(loaded: ["sun"], moment: by_time)
+    send_all([add_bridge])
     expect send("ann", "DAMAGED shop sun").contains("OK stuck:")
     expect send("ann", "SETTLE shop 2").starts_with("ERR stuck:")
-    send_all(["ADD shop FULL copy 1000 2027-01-03T00:00:00Z 2h"])
+    send_all(["ADD shop FULL spare 1000 2027-01-03T00:00:00Z 2h"])
 
-    // The partial backup belongs to sun, and not to the copy.
+    // The partial backup belongs to sun, and not to the spare copy.
     offer = send("ann", "REPLAN shop")
     expect offer.contains("STARTS OVER") and offer.contains("4 steps and about 2h55m")
     send_all(["READABLE shop sun"])
@@ -178,10 +189,10 @@ test "a restore with nothing to start from waits for a readable full backup" {
 test "nobody settles for an earlier moment once the missing log has turned up" {
   with_server(() => {
     send_all([add_shop, "PLAN shop AT #4500"])
-    send_all(["ADD shop LOG tail 4001 {each(4001, 5000)} 2027-01-08T04:00:00Z 1m"])
+    send_all(["ADD shop LOG found 4001 {each(4001, 5000)} 2027-01-08T04:00:00Z 1m"])
     expect send("ann", "SETTLE shop 1").starts_with("ERR outdated:")
     expect send("ann", "DONE shop sun").starts_with("ERR order:")
-    expect send("ann", "REPLAN shop").contains("Replay log tail")
+    expect send("ann", "REPLAN shop").contains("Replay log found")
   })
 }
 
@@ -196,14 +207,14 @@ test "a backup dated after the moment is left out, though a transaction number r
 }
 
 // The log fri has the same date as this moment, and so does tail, which goes further.
-const plan_at_fri = "PLAN shop AT 2027-01-08T03:00:00Z"
+const at_fri = "AT 2027-01-08T03:00:00Z"
 const add_tail = "ADD shop LOG tail 4001 4100 2027-01-08T03:00:00Z 1m"
 
 test "a plan is off once a new piece shows that it stops short of the moment" {
   with_server(() => {
-    send_all([add_shop, plan_at_fri])
+    send_all([add_shop, "PLAN shop {at_fri}"])
     if each(false, true) {
-      send_all(["CONFIRM shop 1", "DONE shop sun", "DONE shop diff"])
+      send_all(["CONFIRM shop 1", "DONE shop sun", "DONE shop thu"])
     }
 
     send_all([add_tail])
@@ -216,7 +227,7 @@ test "a plan is off once a new piece shows that it stops short of the moment" {
 
 test "a restore that turns out to be short has to be settled for" {
   with_server(() => {
-    send_all([add_shop, plan_at_fri, "CONFIRM shop 1", "DONE shop sun", "DONE shop diff"])
+    begin(loaded: ["sun", "thu"], moment: at_fri)
     send_all(["ADD shop LOG after_gap 4050 4100 2027-01-08T03:00:00Z 1m"])
     expect send("ann", "DONE shop fri").ends_with("send SETTLE shop 3")
   })
@@ -224,23 +235,24 @@ test "a restore that turns out to be short has to be settled for" {
 
 test "a piece from within a finished restore's moment is pointed out, and changes nothing" {
   with_server(() => {
-    send_all([add_shop, plan_at_fri, "CONFIRM shop 1", "DONE shop sun", "DONE shop diff"])
+    begin(loaded: ["sun", "thu"], moment: at_fri)
     finished = send("ann", "DONE shop fri")
     expect send("bob", add_tail).starts_with("  The last restore missed some of it")
-    expect send("bob", "ADD shop LOG sat 4101 4200 2027-01-08T03:00:00.000001Z 1m")
-      == "OK added: sat"
+    expect send("bob", "ADD shop LOG next 4101 4200 2027-01-08T03:00:00.000001Z 1m")
+      == "OK added: next"
     expect send("ann", "STATUS shop") == finished
   })
 }
 
 test "a piece can be forgotten unless a restore or a partial backup needs it" {
   with_server(() => {
-    send_all(begin_shop)
+    begin(loaded: ["sun"], moment: by_time)
+    send_all([add_bridge])
     expect send("bob", "FORGET shop fri").starts_with("ERR needed:")
-    send_all(["FORGET shop mon", "DONE shop diff", "DONE shop fri", "FORGET shop fri"])
+    send_all(["FORGET shop mon", "DONE shop thu", "DONE shop fri", "FORGET shop fri"])
     expect send("bob", "FORGET shop fri").starts_with("ERR missing:")
     expect send("bob", "FORGET shop sun").starts_with("ERR needed:")
-    send_all(["FORGET shop diff", "FORGET shop sun", "FORGET shop wed"])
+    send_all(["FORGET shop thu", "FORGET shop sun", "FORGET shop bridge"])
     expect send("bob", "DATABASES") == "OK listed: That's all."
     expect send("bob", "STATUS shop").starts_with("ERR missing:")
   })
@@ -248,7 +260,7 @@ test "a piece can be forgotten unless a restore or a partial backup needs it" {
 
 test "damage casts doubt on a finished restore only if that used the very piece" {
   with_server(() => {
-    send_all(begin_shop + ["DONE shop diff", "DONE shop fri"])
+    finish(moment: by_time)
     expect send("bob", "DAMAGED shop fri").starts_with("  The last restore used it.")
     send_all(["FORGET shop fri", "ADD shop LOG fri 9001 9500 2027-01-15T03:00:00Z 15m"])
     expect send("bob", "DAMAGED shop fri") == "OK damaged: No plan will use fri."
@@ -256,20 +268,6 @@ test "damage casts doubt on a finished restore only if that used the very piece"
 }
 
 // ## A database that's partly loaded
-
-const add_readme_pieces = """
-  {add_sunday}
-  ADD shop LOG mon 1001 2000 2027-01-05T00:00:00Z 20m
-  ADD shop PARTIAL thu sun 3000 2027-01-07T00:00:00Z 10m
-  ADD shop LOG fri 3001 4000 2027-01-08T03:00:00Z 15m
-  """
-
-const take_thu_in_hand: List<Text> = [
-  add_readme_pieces,
-  "PLAN shop BEFORE #3712",
-  "CONFIRM shop 1",
-  "DONE shop sun",
-]
 
 // This log makes a quicker route from sun, which leaves out thu.
 const add_all = "ADD shop LOG all 1001 4000 2027-01-08T03:00:00Z 5m"
@@ -283,7 +281,8 @@ fn kill_and_start() {
 test "a replaced plan's step can be reported as unbegun" {
   with_server(() => {
     expect send("ann", "HELP").contains("  UNBEGUN db piece ")
-    send_all(take_thu_in_hand + [add_all, "REPLAN shop"])
+    begin(loaded: ["sun"])
+    send_all([add_all, "REPLAN shop"])
     expect send("ann", "UNBEGUN shop sun").starts_with("ERR order:")
     expect send("ann", "UNBEGUN shop thu") == """
         Plan 3 restores shop through #3711, as requested.
@@ -310,7 +309,8 @@ fn names_both_ways_on(reply: Str) -> Bool {
 
 test "a new route isn't confirmed over a step in hand" {
   with_server(() => {
-    send_all(take_thu_in_hand + [add_all])
+    begin(loaded: ["sun"])
+    send_all([add_all])
     offer = send("bob", "REPLAN shop")
     expect offer.starts_with("  Plan 2 ") and offer.contains("Replay log all from #1001 ")
 
@@ -327,26 +327,28 @@ test "a new route isn't confirmed over a step in hand" {
   })
 }
 
-const add_wed = "ADD shop LOG wed 1001 3500 2027-01-07T12:00:00Z 5m"
+// This log makes a quicker route from sun too, but ends at #3500.
+const add_most = "ADD shop LOG most 1001 3500 2027-01-07T12:00:00Z 5m"
 
 test "a short route isn't settled for over a step in hand, however often it's replanned" {
   with_server(() => {
-    send_all(take_thu_in_hand + [add_wed])
+    begin(loaded: ["sun"])
+    send_all([add_most])
     offer = send("bob", "DAMAGED shop fri")
-    expect offer.contains("2. Replay log wed from #1001 through #3500 (")
+    expect offer.contains("2. Replay log most from #1001 through #3500 (")
     expect offer.contains("SHORT") and offer.ends_with("send SETTLE shop 2")
     expect send("bob", "CONFIRM shop 2").starts_with("ERR earlier:")
     expect send("bob", "SETTLE shop 2").starts_with("ERR step:")
     expect send("bob", "REPLAN shop").ends_with("send SETTLE shop 3")
     expect send("bob", "SETTLE shop 3").starts_with("ERR step:")
     send_all(["UNBEGUN shop thu"])
-    expect send("bob", "SETTLE shop 4").ends_with("OK step: When it's in, send DONE shop wed")
+    expect send("bob", "SETTLE shop 4").ends_with("OK step: When it's in, send DONE shop most")
   })
 }
 
 test "a plan with nothing left to load doesn't finish a restore over a step in hand" {
   with_server(() => {
-    send_all([add_readme_pieces, "PLAN shop AT 2027-01-04T00:00:00Z", "CONFIRM shop 1"])
+    begin(loaded: [], moment: "AT 2027-01-04T00:00:00Z")
     expect send("ann", "DONE shop sun").ends_with("send DONE shop mon")
 
     // This backup shows that nothing was committed between sun and the moment.
@@ -360,14 +362,15 @@ test "a plan with nothing left to load doesn't finish a restore over a step in h
 
 test "an outdated plan is refused as that, even with a step in hand" {
   with_server(() => {
-    send_all(take_thu_in_hand + [add_wed, "DAMAGED shop fri", "READABLE shop fri"])
+    begin(loaded: ["sun"])
+    send_all([add_most, "DAMAGED shop fri", "READABLE shop fri"])
     expect send("bob", "SETTLE shop 2").starts_with("ERR outdated:")
   })
 }
 
 test "a plan is accepted at once if the step in hand is its next, or is damaged" {
   with_server(() => {
-    send_all(take_thu_in_hand)
+    begin(loaded: ["sun"])
     expect read_steps(send("bob", "DAMAGED shop fri")).map(step => step.name) == ["thu"]
     expect send("bob", "SETTLE shop 2").ends_with("send DONE shop thu")
     expect read_steps(send("ann", "DAMAGED shop thu")).map(step => step.name) == ["mon"]
@@ -377,9 +380,10 @@ test "a plan is accepted at once if the step in hand is its next, or is damaged"
 
 test "a plan that starts over is accepted at once" {
   with_server(() => {
-    send_all(take_thu_in_hand + ["ADD shop FULL sat 3000 2027-01-07T00:00:00Z 1m"])
+    begin(loaded: ["sun"])
+    send_all(["ADD shop FULL quick 3000 2027-01-07T00:00:00Z 1m"])
     expect send("bob", "REPLAN shop").contains("It STARTS OVER")
-    expect send("bob", "CONFIRM shop 2").ends_with("send DONE shop sat")
+    expect send("bob", "CONFIRM shop 2").ends_with("send DONE shop quick")
   })
 }
 
@@ -395,7 +399,8 @@ fn expect_warning_on_cancel() {
 
 test "a restore that's set back to nothing loaded is under way until it's canceled" {
   with_server(() => {
-    send_all(take_thu_in_hand + ["RESTART shop"])
+    begin(loaded: ["sun"])
+    send_all(["RESTART shop"])
     kill_and_start()
     expect listing() == "shop: 4 pieces, being restored"
     expect send("bob", "PLAN shop AT #1500").starts_with("ERR busy:")
@@ -407,7 +412,7 @@ test "a restore that's set back to nothing loaded is under way until it's cancel
 
 test "a restore that's stuck isn't dropped with its database's last piece" {
   with_server(() => {
-    send_all([add_sunday, "PLAN shop AT #1000", "CONFIRM shop 1"])
+    begin(loaded: [], moment: "AT #1000", catalog: add_sun)
     expect send("ann", "DAMAGED shop sun").contains("OK stuck:")
     expect listing() == "shop: 1 piece, being restored"
     expect send("bob", "FORGET shop sun").starts_with("ERR needed:")
@@ -418,7 +423,8 @@ test "a restore that's stuck isn't dropped with its database's last piece" {
 
 test "a restore is under way until it's finished, though its first step was unbegun" {
   with_server(() => {
-    send_all([add_sunday, "PLAN shop AT #1000", "CONFIRM shop 1", "REPLAN shop"])
+    begin(loaded: [], moment: "AT #1000", catalog: add_sun)
+    send_all(["REPLAN shop"])
     send_all(["UNBEGUN shop sun", "REPLAN shop"])
     expect listing() == "shop: 1 piece, being restored"
     send_all(["CONFIRM shop 4", "DONE shop sun"])
@@ -429,7 +435,7 @@ test "a restore is under way until it's finished, though its first step was unbe
 
 test "canceling partway says what was loaded, and warns" {
   with_server(() => {
-    send_all(take_thu_in_hand)
+    begin(loaded: ["sun"])
     expect send("bob", "CANCEL shop")
       .starts_with("OK canceled: 1 piece had been loaded into shop. {overwritten}")
   })
@@ -437,7 +443,7 @@ test "canceling partway says what was loaded, and warns" {
 
 test "a restore that was never confirmed isn't under way" {
   with_server(() => {
-    send_all([add_readme_pieces, "PLAN shop BEFORE #3712", "RESTART shop"])
+    send_all([add_shop, "PLAN shop BEFORE #3712", "RESTART shop"])
     expect listing() == "shop: 4 pieces"
     expect send("bob", "PLAN shop AT #1500").ends_with("send CONFIRM shop 3")
     expect send("bob", "CANCEL shop") == "OK canceled: 0 pieces had been loaded into shop."
@@ -445,8 +451,6 @@ test "a restore that was never confirmed isn't under way" {
 }
 
 // ## Changing the moment
-
-const begin: List<Text> = [add_readme_pieces, "PLAN shop BEFORE #3712", "CONFIRM shop 1"]
 
 const load_sun = "1. Replace the database with full backup sun (40m)"
 const apply_thu = "2. Apply partial backup thu on top of sun (10m)"
@@ -464,7 +468,7 @@ test "the moment can be changed while the full backup loads" {
   with_server(() => {
     help = send("ann", "HELP")
     expect help.contains("  MOVE db BEFORE moment ") and help.contains("  MOVE db AT moment ")
-    send_all(begin)
+    begin(loaded: [])
     replay = "2. Replay log mon from #1001 through #1500 and STOP there (20m)"
     expect expect_plan("MOVE shop AT #1500", "CONFIRM shop 2", [load_sun, replay])
       .contains("about 1h.")
@@ -477,7 +481,7 @@ test "the moment can be changed while the full backup loads" {
 
 test "a moved plan is accepted at once if the step in hand is still its next" {
   with_server(() => {
-    send_all(take_thu_in_hand)
+    begin(loaded: ["sun"])
     replay = "3. Replay log fri from #3001 through #3900 and STOP there (15m)"
     expect expect_plan("MOVE shop AT #3900", "CONFIRM shop 2", [apply_thu, replay])
       .contains("about 25m.")
@@ -495,7 +499,7 @@ test "a moved plan is accepted at once if the step in hand is still its next" {
 const fri_to_3500 = "3. Replay log fri from #3001 through #3500 and STOP there (15m)"
 
 fn move_back_with_fri_in_hand() {
-  send_all(take_thu_in_hand + ["DONE shop thu"])
+  begin(loaded: ["sun", "thu"])
   expect send("ann", "MOVE shop AT #3500") == """
       Plan 2 restores shop through #3500, as requested.
       It goes on from thu, which is loaded already.
@@ -531,7 +535,8 @@ test "a step in hand that's unbegun is given again with the new stop" {
 test "a stuck restore can be moved to where there's a chain, and a refusal changes nothing" {
   with_server(() => {
     expect send("ann", "MOVE shop AT #1") == send("ann", "STATUS shop")
-    send_all(begin + ["ADD shop FULL sat 4000 2027-01-09T00:00:00Z 1h"])
+    begin(loaded: [])
+    send_all(["ADD shop FULL sat 4000 2027-01-09T00:00:00Z 1h"])
     stuck = send("ann", "DAMAGED shop sun")
     expect send("ann", "MOVE shop AT #3999").starts_with("ERR stuck:")
     expect stuck.contains("OK stuck:") and stuck.ends_with(send("ann", "STATUS shop"))
@@ -542,14 +547,13 @@ test "a stuck restore can be moved to where there's a chain, and a refusal chang
   })
 }
 
-const finish: List<Text> = begin + ["DONE shop sun", "DONE shop thu", "DONE shop fri"]
 const add_copy = "ADD shop LOG copy 3001 4000 2027-01-08T03:00:00Z 2m"
 
 const written_since = "If anything has been written to shop since it was restored, this plan isn't safe, so send RESTART shop"
 
 test "a finished restore rolls forward from its stop, with a warning until that's accepted" {
   with_server(() => {
-    send_all(finish)
+    finish()
     replay = "4. Replay log fri from #3712 through #3800 and STOP there (15m)"
     offer = expect_plan("MOVE shop AT #3800", "CONFIRM shop 2", [replay])
     expect offer.contains(written_since)
@@ -561,9 +565,9 @@ test "a finished restore rolls forward from its stop, with a warning until that'
     expect send("ann", "DATABASES").starts_with("  shop: 4 pieces, being restored")
     expect send("ann", "DONE shop fri").ends_with("shop is restored through #3800, as requested.")
 
-    send_all(["ADD shop LOG tail 3750 4000 2027-01-08T03:00:00Z 2m"])
-    tail = "5. Replay log tail from #3801 through #3900 and STOP there (2m)"
-    expect expect_plan("MOVE shop AT #3900", "CONFIRM shop 3", [tail]).contains(written_since)
+    send_all(["ADD shop LOG overlap 3750 4000 2027-01-08T03:00:00Z 2m"])
+    further = "5. Replay log overlap from #3801 through #3900 and STOP there (2m)"
+    expect expect_plan("MOVE shop AT #3900", "CONFIRM shop 3", [further]).contains(written_since)
     expect send("ann", "REPLAN shop").contains(written_since)
     send_all(["CONFIRM shop 4"])
     expect not send("ann", "REPLAN shop").contains(written_since)
@@ -573,8 +577,8 @@ test "a finished restore rolls forward from its stop, with a warning until that'
 
 test "after a stop at a time, only the same log goes on" {
   with_server(() => {
-    send_all([add_readme_pieces, "PLAN shop AT 2027-01-08T02:00:00Z", "CONFIRM shop 1"])
-    send_all(["DONE shop sun", "DONE shop thu", "DONE shop fri", add_copy])
+    finish(moment: "AT 2027-01-08T02:00:00Z")
+    send_all([add_copy])
     resume = "4. Replay log fri from just after 2027-01-08T02:00:00Z through"
     _ = expect_plan("MOVE shop AT 2027-01-08T02:30:00Z", "CONFIRM shop 2", [
       "{resume} 2027-01-08T02:30:00Z and STOP there (15m)",
@@ -590,7 +594,7 @@ test "after a stop at a time, only the same log goes on" {
 
 test "what's loaded can still be used until a plan that starts over is confirmed" {
   with_server(() => {
-    send_all(finish)
+    finish()
     replay = "2. Replay log mon from #1001 through #2000 (20m)"
     offer = expect_plan("MOVE shop AT #2500", "SETTLE shop 2", [load_sun, replay])
     expect offer.contains("from thu is, or may be, past") and offer.contains("It STARTS OVER")
@@ -605,7 +609,8 @@ test "what's loaded can still be used until a plan that starts over is confirmed
 
 test "a log that turns up after settling takes the restore the rest of the way" {
   with_server(() => {
-    send_all(take_thu_in_hand + ["DONE shop thu", "DAMAGED shop fri"])
+    begin(loaded: ["sun", "thu"])
+    send_all(["DAMAGED shop fri"])
     expect send("ann", "SETTLE shop 2").contains("OK finished: shop is restored through #3000 (")
     send_all([add_copy])
     replay = "3. Replay log copy from #3001 through #3711 and STOP there (2m)"
@@ -617,7 +622,8 @@ test "a log that turns up after settling takes the restore the rest of the way" 
 
 test "a moved restore starts over if a loaded piece is damaged or forgotten" {
   with_server(() => {
-    send_all(finish + [add_copy, "{each("FORGET", "DAMAGED")} shop fri"])
+    finish()
+    send_all([add_copy, "{each("FORGET", "DAMAGED")} shop fri"])
     replay = "3. Replay log copy from #3001 through #3800 and STOP there (2m)"
     offer = expect_plan("MOVE shop AT #3800", "CONFIRM shop 2", [load_sun, apply_thu, replay])
     expect offer.contains("It STARTS OVER") and offer.contains("about 52m.")
@@ -629,7 +635,8 @@ test "a moved restore starts over if a loaded piece is damaged or forgotten" {
 
 test "a moved restore doesn't take a new piece for a forgotten one of the same name" {
   with_server(() => {
-    send_all(finish + [add_copy, "FORGET shop fri", "MOVE shop AT #3800"])
+    finish()
+    send_all([add_copy, "FORGET shop fri", "MOVE shop AT #3800"])
     expect send("ann", "FORGET shop fri").starts_with("ERR missing:")
     expect send("ann", "FORGET shop copy").starts_with("ERR needed:")
     send_all(["ADD shop LOG fri 3001 4500 2027-01-09T00:00:00Z 15m"])
@@ -641,9 +648,10 @@ test "a moved restore doesn't take a new piece for a forgotten one of the same n
 
 test "a piece that's added again as it was is the same piece, so a good copy needs a new name" {
   with_server(() => {
-    send_all(finish + ["DAMAGED shop fri", "FORGET shop fri", add_copy])
+    finish()
+    send_all(["DAMAGED shop fri", "FORGET shop fri", add_copy])
     expect send("ann", "MOVE shop AT #3800").contains("It STARTS OVER")
-    send_all(["ADD shop LOG fri 3001 4000 2027-01-08T03:00:00Z 15m"])
+    send_all([add_fri])
     expect send("ann", "MOVE shop AT #3800").contains("It goes on from fri,")
     expect send("ann", "RESTART shop").contains(load_sun)
   })
@@ -651,7 +659,8 @@ test "a piece that's added again as it was is the same piece, so a good copy nee
 
 test "RESTART discards a finished restore for good, but doesn't put it under way" {
   with_server(() => {
-    send_all(finish + ["MOVE shop AT #3800", "RESTART shop"])
+    finish()
+    send_all(["MOVE shop AT #3800", "RESTART shop"])
     offer = send("ann", "MOVE shop AT #3711")
     expect offer.contains(load_sun) and not offer.contains(written_since)
     expect listing() == "shop: 4 pieces"
@@ -662,7 +671,7 @@ test "RESTART discards a finished restore for good, but doesn't put it under way
 // ## Forgetting expired backups
 
 const add_seven = """
-  {add_readme_pieces}
+  {add_shop}
   ADD shop FULL dec 100 2026-12-27T00:00:00Z 30m
   ADD shop PARTIAL tue dec 400 2026-12-29T00:00:00Z 5m
   {add_eve}
@@ -710,7 +719,7 @@ test "a damaged piece expires too, along with its mark" {
 
 test "a restore carries on while older pieces are forgotten" {
   with_server(() => {
-    send_all([add_seven, "PLAN shop BEFORE #3712", "CONFIRM shop 1", "DONE shop sun"])
+    begin(loaded: ["sun"], catalog: add_seven)
     status = send("ann", "STATUS shop")
     expect send("ann", "FORGET shop BEFORE 2027-01-01T00:00:00Z") == forgot_december
     expect send("ann", "STATUS shop") == status
@@ -719,18 +728,23 @@ test "a restore carries on while older pieces are forgotten" {
   })
 }
 
-const finish_in_december: List<Text> = [
-  add_seven,
-  "PLAN shop AT #500",
-  "CONFIRM shop 1",
-  "DONE shop dec",
-  "DONE shop tue",
-  "DONE shop eve",
-]
+// How far a restore from December's pieces has got.
+type Stage = waiting | dec_in_hand | tue_in_hand | eve_in_hand | finished
+
+fn restore_december(stage: Stage) {
+  moment = "AT #500"
+  match stage {
+    :waiting => send_all([add_seven, "PLAN shop {moment}"])
+    :dec_in_hand => begin(loaded: [], moment, catalog: add_seven)
+    :tue_in_hand => begin(loaded: ["dec"], moment, catalog: add_seven)
+    :eve_in_hand => begin(loaded: ["dec", "tue"], moment, catalog: add_seven)
+    :finished => begin(loaded: ["dec", "tue", "eve"], moment, catalog: add_seven)
+  }
+}
 
 test "a finished restore's pieces may expire, and then a moved one starts over" {
   with_server(() => {
-    send_all(finish_in_december)
+    restore_december(:finished)
     expect send("ann", "FORGET shop BEFORE #1000") == forgot_december
     expect send("ann", "STATUS shop").ends_with("shop is restored through #500, as requested.")
     replay = "2. Replay log mon from #1001 through #1500 and STOP there (20m)"
@@ -746,7 +760,7 @@ test "a finished restore's pieces may expire, and then a moved one starts over" 
 
 test "a database whose every piece expires leaves the catalog, and another is left alone" {
   with_server(() => {
-    send_all(if each(false, true) { finish_in_december } else { [add_seven] })
+    if each(false, true) { restore_december(:finished) } else { send_all([add_seven]) }
     send_all([add_seven.replace("shop", "web")])
     expect send("ann", "FORGET shop BEFORE #4001") == "OK forgotten: 7 pieces. shop has 0 left."
     expect send("ann", "DATABASES") == "  web: 7 pieces\nOK listed: That's all."
@@ -795,7 +809,7 @@ test "a base is kept for as long as a partial backup stays, even if either is da
 
 test "the bases that are kept are counted once each, and the oldest is named" {
   with_server(() => {
-    send_all([add_seven, "ADD shop PARTIAL sat sun 4000 2027-01-09T00:00:00Z 5m"])
+    send_all([add_seven, "ADD shop PARTIAL diff sun 4000 2027-01-09T00:00:00Z 5m"])
     send_all(["ADD shop FULL nov 50 2026-11-01T00:00:00Z 5m"])
     send_all(["ADD shop PARTIAL zed nov 4000 2027-01-09T00:00:00Z 5m"])
     expect send("ann", "FORGET shop BEFORE #3000") == """
@@ -807,7 +821,7 @@ test "the bases that are kept are counted once each, and the oldest is named" {
 
 test "a restore holds up expiry only over pieces that would really go" {
   with_server(() => {
-    send_all([add_seven, "PLAN shop BEFORE #3712", "CONFIRM shop 1"])
+    begin(loaded: [], catalog: add_seven)
     status = send("ann", "STATUS shop")
     request = "FORGET shop BEFORE 2027-01-06T00:00:00Z"
     expect send("bob", request) == kept_sun + "OK forgotten: 4 pieces. shop has 3 left."
@@ -819,11 +833,11 @@ test "a restore holds up expiry only over pieces that would really go" {
 
 test "nothing expires if an unfinished plan would lose all that shows it to reach its moment" {
   with_server(() => {
-    send_all(plan_on_wed + ["ADD shop PARTIAL thu sun 3000 2027-01-07T00:00:00Z 10m"])
+    send_all(plan_on_wed + [add_thu])
     expect_needed("2027-01-07T00:00:00Z", "wed shows that plan 1 reaches its moment")
     expect pieces() == "sun wed thu"
 
-    send_all(["ADD shop FULL sat 1000 2027-01-06T12:00:00Z 50m"])
+    send_all([add_noon])
     expect_needed("#1001", "wed shows that plan 1 reaches its moment")
     expect send("ann", "FORGET shop BEFORE 2027-01-06T12:00:00Z")
       == kept_sun + "OK forgotten: 1 piece. shop has 3 left."
@@ -835,7 +849,7 @@ test "nothing expires if an unfinished plan would lose all that shows it to reac
 
 test "nothing expires if a waiting plan, or one under way, would lose a piece" {
   with_server(() => {
-    send_all(finish_in_december[..each(2..=5)])
+    restore_december(each(:waiting, :dec_in_hand, :tue_in_hand, :eve_in_hand))
     expect_needed("#1000", "dec is part of a restore")
     send_all(["CANCEL shop"])
     expect send("ann", forget_december) == forgot_december
@@ -844,7 +858,8 @@ test "nothing expires if a waiting plan, or one under way, would lose a piece" {
 
 test "nothing expires if a piece that's loaded or in hand would, though the new plan leaves it out" {
   with_server(() => {
-    send_all(finish_in_december[..each(3..=6)] + ["MOVE shop AT #1000"])
+    restore_december(each(:dec_in_hand, :tue_in_hand, :eve_in_hand, :finished))
+    send_all(["MOVE shop AT #1000"])
     expect read_steps(send("ann", "STATUS shop")).map(step => step.name) == ["sun"]
     expect_needed("#1000", "dec is part of a restore")
     send_all(["CONFIRM shop 2"])
@@ -854,7 +869,7 @@ test "nothing expires if a piece that's loaded or in hand would, though the new 
 
 test "a restore that's stuck isn't dropped by letting every piece expire" {
   with_server(() => {
-    send_all(begin)
+    begin(loaded: [])
     expect send("ann", "DAMAGED shop sun").contains("OK stuck:")
     expect_needed("#4001", "That's every piece of shop,")
     expect send("ann", "FORGET shop BEFORE #4000") == "OK forgotten: 3 pieces. shop has 1 left."
@@ -864,7 +879,11 @@ test "a restore that's stuck isn't dropped by letting every piece expire" {
 
 // ## Reports that come late, or are taken back
 
-const take_further_replay_in_hand: List<Text> = finish + ["MOVE shop AT #3800", "CONFIRM shop 2"]
+// Leaves a further replay of fri in hand, from #3712 through #3800.
+fn roll_forward() {
+  finish()
+  send_all(["MOVE shop AT #3800", "CONFIRM shop 2"])
+}
 
 fn expect_warning_past(stop: Str) {
   status = send("ann", "STATUS shop")
@@ -875,7 +894,7 @@ fn expect_warning_past(stop: Str) {
 
 test "a further replay that isn't counted gets a warning, which names the stop on record" {
   with_server(() => {
-    send_all(take_further_replay_in_hand)
+    roll_forward()
     if each(true, false) {
       expect send("bob", "DAMAGED shop fri").ends_with("send SETTLE shop 3")
     } else {
@@ -889,8 +908,7 @@ test "a further replay that isn't counted gets a warning, which names the stop o
 
 test "DONE warns of a log's latest stop, until all of that log is loaded" {
   with_server(() => {
-    send_all([add_readme_pieces, "PLAN shop AT 2027-01-08T02:00:00Z", "CONFIRM shop 1"])
-    send_all(["DONE shop sun", "DONE shop thu", "DONE shop fri"])
+    finish(moment: "AT 2027-01-08T02:00:00Z")
     expect_warning_past("2027-01-08T02:00:00Z")
     send_all(["MOVE shop AT 2027-01-08T02:30:00Z", "CONFIRM shop 2", "DONE shop fri"])
     expect_warning_past("2027-01-08T02:30:00Z")
@@ -901,7 +919,8 @@ test "DONE warns of a log's latest stop, until all of that log is loaded" {
 
 test "DONE warns of a log's stop while another log is in hand" {
   with_server(() => {
-    send_all(finish + [add_copy, "MOVE shop AT #3800"])
+    finish()
+    send_all([add_copy, "MOVE shop AT #3800"])
     expect send("bob", "CONFIRM shop 2").ends_with("send DONE shop copy")
     expect_warning_past("#3711")
   })
@@ -909,7 +928,8 @@ test "DONE warns of a log's stop while another log is in hand" {
 
 test "DONE warns of a new piece that has the name of a loaded one" {
   with_server(() => {
-    send_all(finish + ["FORGET shop thu"])
+    finish()
+    send_all(["FORGET shop thu"])
     expect send("ann", "DONE shop thu").starts_with("ERR order: No step is under way.")
     send_all(["ADD shop LOG thu 3712 4500 2027-01-09T00:00:00Z 15m"])
     expect send("ann", "DONE shop thu")
@@ -919,7 +939,8 @@ test "DONE warns of a new piece that has the name of a loaded one" {
 
 test "a further replay is counted once the report of its damage is taken back" {
   with_server(() => {
-    send_all(take_further_replay_in_hand + ["DAMAGED shop fri"])
+    roll_forward()
+    send_all(["DAMAGED shop fri"])
     _ = expect_plan("READABLE shop fri", "CONFIRM shop 4", [
       "4. Replay log fri from #3712 through #3800 and STOP there (15m)",
     ])
@@ -930,18 +951,10 @@ test "a further replay is counted once the report of its damage is taken back" {
   })
 }
 
-const interrupt_fri: List<Text> = [
-  add_readme_pieces,
-  "PLAN shop AT #4000",
-  "CONFIRM shop 1",
-  "DONE shop sun",
-  "DONE shop thu",
-  "DAMAGED shop fri",
-]
-
 test "a report that's taken back puts the step back in hand, as it was given" {
   with_server(() => {
-    send_all(interrupt_fri)
+    begin(loaded: ["sun", "thu"], moment: "AT #4000")
+    send_all(["DAMAGED shop fri"])
     kill_and_start()
     expect send("bob", "READABLE shop fri").ends_with("send CONFIRM shop 3")
     offer = send("bob", "MOVE shop BEFORE #3712")
@@ -954,7 +967,8 @@ test "a report that's taken back puts the step back in hand, as it was given" {
 
 test "a step can be put back however its plan has changed since the report" {
   with_server(() => {
-    send_all(interrupt_fri + ["MOVE shop BEFORE #3712", "DAMAGED shop fri", "REPLAN shop"])
+    begin(loaded: ["sun", "thu"], moment: "AT #4000")
+    send_all(["DAMAGED shop fri", "MOVE shop BEFORE #3712", "DAMAGED shop fri", "REPLAN shop"])
     send_all(["DAMAGED shop sun", "FORGET shop mon", "READABLE shop sun"])
     expect send("ann", "DONE shop fri").contains("If any of it went in,")
     expect send("ann", "UNBEGUN shop fri").starts_with("ERR order:")
@@ -969,7 +983,8 @@ const thu_is_readable = "OK readable: The next PLAN or REPLAN may use thu."
 
 test "a step that a report ended is gone once a plan is accepted, or the restore is restarted" {
   with_server(() => {
-    send_all(take_thu_in_hand + ["DAMAGED shop thu", each("SETTLE shop 2", "RESTART shop")])
+    begin(loaded: ["sun"])
+    send_all(["DAMAGED shop thu", each("SETTLE shop 2", "RESTART shop")])
     status = send("ann", "STATUS shop")
     expect send("bob", "READABLE shop thu") == thu_is_readable
     expect send("ann", "STATUS shop") == status
@@ -978,12 +993,12 @@ test "a step that a report ended is gone once a plan is accepted, or the restore
 
 test "a step that a report ended is gone with its piece, even if that's added again" {
   with_server(() => {
-    send_all([add_sunday, "ADD shop FULL sat 900 2027-01-02T00:00:00Z 1h", add_copy])
-    send_all(["PLAN shop AT #900", "CONFIRM shop 1", "MOVE shop AT #1000", "DAMAGED shop sat"])
+    send_all([add_sun, "ADD shop FULL prior 900 2027-01-02T00:00:00Z 1h", add_copy])
+    send_all(["PLAN shop AT #900", "CONFIRM shop 1", "MOVE shop AT #1000", "DAMAGED shop prior"])
     status = send("ann", "STATUS shop")
-    expect send("bob", "FORGET shop {each("sat", "BEFORE #1000")}").starts_with("OK forgotten:")
-    send_all(["ADD shop FULL sat 900 2027-01-02T00:00:00Z 1h", "DAMAGED shop sat"])
-    expect send("bob", "READABLE shop sat").starts_with("OK readable:")
+    expect send("bob", "FORGET shop {each("prior", "BEFORE #1000")}").starts_with("OK forgotten:")
+    send_all(["ADD shop FULL prior 900 2027-01-02T00:00:00Z 1h", "DAMAGED shop prior"])
+    expect send("bob", "READABLE shop prior").starts_with("OK readable:")
     expect send("ann", "STATUS shop") == status and listing() == "shop: 3 pieces, being restored"
   })
 }
@@ -991,8 +1006,11 @@ test "a step that a report ended is gone with its piece, even if that's added ag
 // ## Correcting the catalog
 
 // This backup is all that shows that nothing was committed between sun and the moment.
-const add_quiet_wed = "ADD shop FULL wed 1000 2027-01-06T00:00:00Z 50m"
-const plan_on_wed: List<Text> = [add_sunday, add_quiet_wed, "PLAN shop BEFORE 2027-01-05T00:00:00Z"]
+const add_wed = "ADD shop FULL wed 1000 2027-01-06T00:00:00Z 50m"
+const plan_on_wed: List<Text> = [add_sun, add_wed, "PLAN shop BEFORE 2027-01-05T00:00:00Z"]
+
+// This one shows the same.
+const add_noon = "ADD shop FULL noon 1000 2027-01-06T12:00:00Z 50m"
 
 test "a plan is off once the entry that showed it to reach its moment is forgotten" {
   with_server(() => {
@@ -1001,8 +1019,7 @@ test "a plan is off once the entry that showed it to reach its moment is forgott
     expect offer.starts_with("  wed is forgotten.") and offer.contains("plan 1 ")
     expect offer.contains("through #1000 (2027-01-03T00:00:00Z), SHORT")
 
-    send_all([add_quiet_wed.replace("1000", "2500")])
-    send_all(["ADD shop LOG mon 1001 2000 2027-01-05T00:00:00Z 20m"])
+    send_all([add_wed.replace("1000", "2500"), add_mon])
     expect send("ann", "CONFIRM shop 1").starts_with("ERR stale:")
     expect send("ann", "SETTLE shop 2").starts_with("ERR outdated:")
     next_offer = send("ann", "REPLAN shop")
@@ -1023,9 +1040,7 @@ test "a confirmed plan is off too, and its step stays in hand" {
 test "a plan stands if another entry still shows that it reaches its moment, or if it's finished" {
   with_server(() => {
     send_all(plan_on_wed)
-    send_all(
-      each(["ADD shop FULL sat 1000 2027-01-06T12:00:00Z 50m"], ["CONFIRM shop 1\nDONE shop sun"])
-    )
+    send_all(each([add_noon], ["CONFIRM shop 1\nDONE shop sun"]))
     status = send("ann", "STATUS shop")
     expect send("bob", "FORGET shop wed") == "OK forgotten: wed"
     expect status.contains("as requested") and send("ann", "STATUS shop") == status
@@ -1041,7 +1056,7 @@ fn expect_told_to_stop(name: Str, offer: Str) {
 
 test "a plan that starts over says to stop the load in hand, unless that's its first step" {
   with_server(() => {
-    send_all([add_seven, "PLAN shop BEFORE #3712", "CONFIRM shop 1"])
+    begin(loaded: [], catalog: add_seven)
     from_december = send("ann", "MOVE shop AT #500")
     expect from_december.contains("1. Replace the database with full backup dec")
     expect_told_to_stop("sun", from_december)
@@ -1057,7 +1072,7 @@ test "a plan that starts over says to stop the load in hand, unless that's its f
 
 test "a load that I'm told to stop can still be reported as done or unbegun" {
   with_server(() => {
-    send_all(take_thu_in_hand + ["DONE shop thu"])
+    begin(loaded: ["sun", "thu"])
     expect_told_to_stop("fri", send("ann", "MOVE shop AT #1500"))
     offer = send("ann", "{each("DONE", "UNBEGUN")} shop fri")
     expect offer.ends_with("send CONFIRM shop 3") and not offer.contains("stop any load")
@@ -1066,7 +1081,8 @@ test "a load that I'm told to stop can still be reported as done or unbegun" {
 
 test "a report that leaves a restore stuck as it was doesn't say to carry on" {
   with_server(() => {
-    send_all(begin + ["DAMAGED shop sun"])
+    begin(loaded: [])
+    send_all(["DAMAGED shop sun"])
     name = each("mon", "sun")
     expect send("ann", "DAMAGED shop {name}") == """
         The restore is still stuck. STATUS shows what to do.
@@ -1081,7 +1097,7 @@ fn first_line(reply: Str) -> Text { reply.cut('\n').0.trim() }
 
 test "ADD says which plan the new piece has put off" {
   with_server(() => {
-    send_all([add_readme_pieces, "PLAN shop AT 2027-01-05T00:00:00Z", "CONFIRM shop 1"])
+    begin(loaded: [], moment: "AT 2027-01-05T00:00:00Z")
     offer = expect_plan("ADD shop LOG tie 2001 2005 2027-01-05T00:00:00Z 1m", "CONFIRM shop 2", [
       load_sun,
       "2. Replay log mon from #1001 through #2000 (20m)",
@@ -1103,7 +1119,8 @@ test "FORGET says which plan has lost its grounds" {
 
 test "a step is put back in hand even while the restore is stuck" {
   with_server(() => {
-    send_all(take_thu_in_hand + ["DAMAGED shop thu", "DAMAGED shop sun"])
+    begin(loaded: ["sun"])
+    send_all(["DAMAGED shop thu", "DAMAGED shop sun"])
     reply = send("ann", "READABLE shop thu")
     expect first_line(reply) == "thu is marked as readable, so its step is back in hand."
     expect reply.lines().last()?.starts_with("OK stuck:") == true
@@ -1118,7 +1135,7 @@ test "a step is put back in hand even while the restore is stuck" {
 
 test "a base that a restore uses is refused for the restore's sake, and then for its partials'" {
   with_server(() => {
-    send_all(take_thu_in_hand)
+    begin(loaded: ["sun"])
     expect send("ann", "FORGET shop sun")
       == "ERR needed: sun is part of a restore that isn't finished."
     send_all(["CANCEL shop"])
@@ -1129,14 +1146,16 @@ test "a base that a restore uses is refused for the restore's sake, and then for
 
 test "CANCEL knows nothing of an earlier canceled restore" {
   with_server(() => {
-    send_all(take_thu_in_hand + ["CANCEL shop", "PLAN shop AT #1500"])
+    begin(loaded: ["sun"])
+    send_all(["CANCEL shop", "PLAN shop AT #1500"])
     expect send("ann", "CANCEL shop") == "OK canceled: 0 pieces had been loaded into shop."
   })
 }
 
 test "a FORGET that's refused doesn't give up a step that a report ended" {
   with_server(() => {
-    send_all([add_sunday, "PLAN shop AT #1000", "CONFIRM shop 1", "DAMAGED shop sun"])
+    begin(loaded: [], moment: "AT #1000", catalog: add_sun)
+    send_all(["DAMAGED shop sun"])
     expect send("ann", "FORGET shop sun")
       == "ERR needed: That's the last piece of shop, which is being restored."
     expect send("ann", "FORGET shop BEFORE #1001")
@@ -1149,7 +1168,7 @@ test "a FORGET that's refused doesn't give up a step that a report ended" {
 
 test "a refused MOVE leaves the old plan running" {
   with_server(() => {
-    send_all(take_thu_in_hand)
+    begin(loaded: ["sun"])
     expect send("ann", "MOVE shop BEFORE #900").starts_with("ERR stuck:")
     expect send("ann", "DONE shop thu") == """
         Plan 1 has 1 step and about 15m to go.
@@ -1161,7 +1180,7 @@ test "a refused MOVE leaves the old plan running" {
 
 test "expiry may take the last full backup, and leaves a finished restore as it was" {
   with_server(() => {
-    send_all(finish)
+    finish()
     expect send("ann", "FORGET shop BEFORE 2027-01-08T00:00:00Z")
       == "OK forgotten: 3 pieces. shop has 1 left."
     expect send("ann", "PLAN shop AT #4000").starts_with("ERR stuck:")
@@ -1172,7 +1191,8 @@ test "expiry may take the last full backup, and leaves a finished restore as it 
 
 test "damage to a log that's partly loaded discards the good part too" {
   with_server(() => {
-    send_all(take_further_replay_in_hand + ["DAMAGED shop fri"])
+    roll_forward()
+    send_all(["DAMAGED shop fri"])
     offer = expect_plan("MOVE shop AT #3711", "SETTLE shop 4", [load_sun, apply_thu])
     expect offer.contains("It STARTS OVER") and offer.contains("about 50m.")
     expect offer.contains("through #3000 (2027-01-07T00:00:00Z), SHORT of the requested #3711.")
@@ -1186,10 +1206,9 @@ fn connect_bob() { expect send("bob", "DATABASES").contains("OK listed:") }
 
 test "when two technicians finish the same step at once, it counts once" {
   with_server(() => {
-    send_all(begin_shop)
+    begin(loaded: ["sun"], moment: by_time)
     connect_bob()
-    replies =
-      simulate(only: [], () => tasks.map(["ann", "bob"], who => send(who, "DONE shop diff")))
+    replies = simulate(only: [], () => tasks.map(["ann", "bob"], who => send(who, "DONE shop thu")))
     expect replies.count(reply => reply == "ERR order: The current step is fri.") == 1
     expect send("ann", "STATUS shop").ends_with("send DONE shop fri")
   })
@@ -1197,7 +1216,7 @@ test "when two technicians finish the same step at once, it counts once" {
 
 test "a confirmation that races with a report of damage doesn't cover the new plan" {
   with_server(() => {
-    send_all([add_shop, plan_shop])
+    send_all([add_shop, "PLAN shop {by_time}"])
     connect_bob()
     simulate(only: [], () => {
       _ = tasks.all(() => send("ann", "CONFIRM shop 1"), () => send("bob", "DAMAGED shop fri"))
@@ -1209,7 +1228,8 @@ test "a confirmation that races with a report of damage doesn't cover the new pl
 
 test "a confirmation that races with a colleague's step never replays from before that step" {
   with_server(() => {
-    send_all(take_thu_in_hand + [add_all, "REPLAN shop"])
+    begin(loaded: ["sun"])
+    send_all([add_all, "REPLAN shop"])
     connect_bob()
     (finishing, confirming) = simulate(
       only: [],
@@ -1224,7 +1244,7 @@ test "a confirmation that races with a colleague's step never replays from befor
 
 test "a step that races with a change of moment is recorded with the stop that it was given" {
   with_server(() => {
-    send_all(take_thu_in_hand)
+    begin(loaded: ["sun"])
     connect_bob()
     (finishing, _) = simulate(
       only: [],
@@ -1240,7 +1260,8 @@ test "a step that races with a change of moment is recorded with the stop that i
 
 test "a plan that's accepted as a report is taken back never skips a step that's back in hand" {
   with_server(() => {
-    send_all(take_thu_in_hand + ["DAMAGED shop thu"])
+    begin(loaded: ["sun"])
+    send_all(["DAMAGED shop thu"])
     connect_bob()
     (settling, taking_back) = simulate(
       only: [],
@@ -1259,16 +1280,19 @@ test "a plan that's accepted as a report is taken back never skips a step that's
 
 test "a piece that's forgotten as a plan is made is either kept or left out of it" {
   with_server(() => {
-    send_all([add_shop])
+    send_all([add_shop, add_bridge])
     connect_bob()
     (offer, forgetting) = simulate(
       only: [],
-      () => tasks.all(() => send("ann", plan_shop), () => send("bob", "FORGET shop diff")),
+      () => tasks.all(
+        () => send("ann", "PLAN shop {by_time}"),
+        () => send("bob", "FORGET shop thu"),
+      ),
     )
 
     expect offer.ends_with("send CONFIRM shop 1")
     expect forgetting.starts_with(
-      if offer.contains("diff") { "ERR needed:" } else { "OK forgotten:" }
+      if offer.contains("thu") { "ERR needed:" } else { "OK forgotten:" }
     )
   })
 }
@@ -1301,9 +1325,9 @@ test "when two technicians forget the same pieces at once, they're counted once"
 
 test "a restore outlasts a long step and a power failure" {
   with_server(() => {
-    send_all(begin_shop)
+    begin(loaded: ["sun"], moment: by_time)
     wait(3h, jumps: 10)
-    step = send("ann", "DONE shop diff")
+    step = send("ann", "DONE shop thu")
     expect step.ends_with("send DONE shop fri")
     power_loss()
     start([])
@@ -1313,19 +1337,19 @@ test "a restore outlasts a long step and a power failure" {
 
 test "a step that can't be saved isn't counted" {
   with_server(() => {
-    send_all(begin_shop)
+    begin(loaded: ["sun"], moment: by_time)
     set_disk_fault(:full)
-    expect send("ann", "DONE shop diff").starts_with("ERR unsaved:")
-    expect send("ann", "STATUS shop").ends_with("send DONE shop diff")
+    expect send("ann", "DONE shop thu").starts_with("ERR unsaved:")
+    expect send("ann", "STATUS shop").ends_with("send DONE shop thu")
     set_disk_fault(:ok)
-    expect send("ann", "DONE shop diff").ends_with("send DONE shop fri")
+    expect send("ann", "DONE shop thu").ends_with("send DONE shop fri")
   })
 }
 
 fn has_new_plan() -> Bool {
   status = send("bob", "STATUS shop")
   if status.ends_with("send CONFIRM shop 2") { return true }
-  expect status.ends_with("send DONE shop diff")
+  expect status.ends_with("send DONE shop thu")
   false
 }
 
@@ -1343,17 +1367,19 @@ fn expect_saved_together(reply: Str) {
 
 test "whatever fails, a report of damage and its new plan are saved together" {
   with_server(() => {
-    send_all(begin_shop)
-    expect_saved_together(simulate(() => send("ann", "DAMAGED shop diff")))
+    begin(loaded: ["sun"], moment: by_time)
+    send_all([add_bridge])
+    expect_saved_together(simulate(() => send("ann", "DAMAGED shop thu")))
   })
 }
 
 test "a report is saved whole when its connection is reset during a slow flush" {
   with_server(() => {
-    send_all(begin_shop)
+    begin(loaded: ["sun"], moment: by_time)
+    send_all([add_bridge])
     reply = simulate(
       replay: "random_fault(step, 1), random_fault(step, 2), random_fault(step, 8), order(3740919648), dice(398359)",
-      () => send("ann", "DAMAGED shop diff"),
+      () => send("ann", "DAMAGED shop thu"),
     )
     expect_saved_together(reply)
   })
