@@ -9,7 +9,7 @@ import ./protocol { Command }
 import ./reach { Reach }
 import ./restore { Consent }
 import ./samples { minute }
-import ./technician { moment_after, read_reach, read_steps, Step, type_command, word_after }
+import ./technician { Instruction, moment_after, read_reach, read_steps, type_command, word_after }
 
 // A restore, as the technician knows it.
 data Job {
@@ -17,12 +17,12 @@ data Job {
   reach: Reach = :nowhere,
   end: Piece? = none,  // The last piece of the latest plan.
   is_confirmed: Bool = false,
-  has_begun: Bool = false,    // Whether a plan has been confirmed since any reopening.
+  has_begun: Bool = false,  // Whether a plan has been confirmed since any reopening.
   is_reopened: Bool = false,  // Whether it's been moved since it finished, and not yet confirmed.
-  agreed_last: Int = 0,       // The latest transaction that was wanted at the last confirmation.
-  steps: List<Step> = [],     // What's left of the latest plan.
-  in_hand: Step? = none,
-  reported: Step? = none,  // The step that a report of damage ended, which may yet go in.
+  agreed_last: Int = 0,  // The latest transaction that was wanted at the last confirmation.
+  steps: List<Instruction> = [],  // What's left of the latest plan.
+  in_hand: Instruction? = none,
+  reported: Instruction? = none,  // The step that a report of damage ended, which may yet go in.
   loaded: List<chain.Step> = [],
   database: model.Database? = none,
 }
@@ -76,9 +76,16 @@ fn Site.forgotten(self, target: chain.Target) -> List<Piece> {
   @expired(target).filter(piece => not kept.has(piece))
 }
 
-// Any of these may be what shows that a plan with that end reaches a time.
-fn Site.pieces_ending_with(self, end: Piece) -> List<Piece> {
-  @world.entries.map(entry => entry.piece).filter(piece => piece.last == end.last and piece != end)
+// Any of these may be what shows that the latest plan reaches a time.
+fn Site.possible_support(self) -> List<Name> {
+  end = @job?.end else return []
+  @world.entries
+    .filter(entry => entry.piece.last == end.last and entry.piece != end)
+    .map(entry => entry.piece.name)
+}
+
+fn Site.damaged_names(self) -> List<Name> {
+  @world.entries.filter(entry => entry.is_damaged).map(entry => entry.piece.name)
 }
 
 fn Site.contradicts(self, piece: Piece) -> Bool {
@@ -88,7 +95,7 @@ fn Site.contradicts(self, piece: Piece) -> Bool {
 }
 
 // The step in hand, if the latest plan begins with something else, and not with a full backup.
-fn Site.step_in_the_way(self) -> Step? {
+fn Site.step_in_the_way(self) -> Instruction? {
   job = try @job
   next = job.steps.first()
   starts_over = next is some(step) and @piece(step.name)?.kind == :full
@@ -96,7 +103,7 @@ fn Site.step_in_the_way(self) -> Step? {
 }
 
 // The step in hand, if the latest plan begins by overwriting it with another piece.
-fn Site.wasted_step(self) -> Step? {
+fn Site.wasted_step(self) -> Instruction? {
   job = try @job
   next = try job.steps.first()
   if @piece(next.name)?.kind == :full and next != job.in_hand { job.in_hand } else { none }
@@ -104,37 +111,75 @@ fn Site.wasted_step(self) -> Step? {
 
 // ## Choosing a command
 
-// Nearly half are the one that the console asked for, so that restores get somewhere.
+// How many turns in 39 try each thing. Over a third do as the console asks, so that restores get
+// somewhere.
+table Whim         | odds: Int {
+  do_as_asked      | 7
+  give_step_back   | 3  // This and the next also do as asked, if there's no such step.
+  take_report_back | 4
+  add              | 4
+  forget_support   | 1
+  forget           | 1
+  expire           | 1
+  plan             | 1
+  move             | 4
+  confirm          | 2
+  done             | 1
+  unbegun          | 1
+  damage_step      | 1
+  damaged          | 2
+  readable         | 3
+  replan           | 1
+  restart          | 1
+  cancel           | 1
+}
+
 fn Site.random_command(self, edit rng: random.Rng) -> Command {
-  name: Name = "p{rng.below(16)}"
   job = @job else Job {}
+  any_name: Name = "p{rng.below(16)}"
+
+  // Half of the time, this is a piece on the restore's route.
   on_route = job.loaded.map(step => step.piece.name) + job.steps.map(step => step.name)
-  likely: Name = if rng.below(2) == 0 { rng.choice(on_route) else name } else { name }
-  damaged = @world.entries.filter(entry => entry.is_damaged).map(entry => entry.piece.name)
-  match rng.below(39) {
-    0..=3 => :add(@random_piece(name, edit rng))
-    4 if job.end is some(end) and rng.choice(@pieces_ending_with(end)) is some(piece) =>
-      :forget(piece.name)
-    4..=5 => :forget(likely)
-    6 => :plan(model.random_target(edit rng))
-    7..=8 => :confirm(max(job.number - rng.below(2), 0), Consent.all[rng.below(2)])
-    9 => :done(likely)
-    10 if job.in_hand is some(step) => :damaged(step.name)
-    10..=12 => :damaged(likely)
-    13..=15 => :readable(rng.choice(damaged) else name)
-    16 => :replan
-    17 => :restart
-    18 => :cancel
-    19 => :unbegun(likely)
-    34..=37 => :move(model.random_target(edit rng))
-    38 => :forget_through(model.random_target(edit rng))
-    20..=22 if job.in_hand is some(step) and not job.is_confirmed => :unbegun(step.name)
-    23..=26 if job.reported is some(step) => :readable(step.name)
-    _ if job.in_hand is some(step) and (job.is_confirmed or rng.below(2) == 0) => :done(step.name)
-    _ if job.is_confirmed and rng.below(2) == 0 => :move(model.random_target(edit rng))
-    _ if job.is_confirmed or job.reach is :nowhere => :plan(model.random_target(edit rng))
-    else => :confirm(job.number, if job.reach is :exact { :confirm } else { :settle })
+  name: Name = if rng.below(2) == 0 { rng.choice(on_route) else any_name } else { any_name }
+
+  whims = Whim.all.flat_map(whim => List.filled(whim.odds, whim))
+  match whims[rng.below(whims.size)] {
+    :do_as_asked => job.next_command(edit rng)
+    :give_step_back => if job.in_hand is some(step) and not job.is_confirmed {
+      :unbegun(step.name)
+    } else {
+      job.next_command(edit rng)
+    }
+    :take_report_back => if job.reported is some(step) {
+      :readable(step.name)
+    } else {
+      job.next_command(edit rng)
+    }
+    :add => :add(@random_piece(any_name, edit rng))
+    :forget_support => :forget(rng.choice(@possible_support()) else name)
+    :forget => :forget(name)
+    :expire => :forget_through(model.random_target(edit rng))
+    :plan => :plan(model.random_target(edit rng))
+    :move => :move(model.random_target(edit rng))
+    :confirm => :confirm(max(job.number - rng.below(2), 0), Consent.all[rng.below(2)])
+    :done => :done(name)
+    :unbegun => :unbegun(name)
+    :damage_step => :damaged(job.in_hand?.name else name)
+    :damaged => :damaged(name)
+    :readable => :readable(rng.choice(@damaged_names()) else any_name)
+    :replan => :replan
+    :restart => :restart
+    :cancel => :cancel
   }
+}
+
+// What would carry the restore on. If a step is in hand while a plan waits, it's a toss-up which
+// comes first, and so is whether a finished restore is moved or replaced.
+fn Job.next_command(self, edit rng: random.Rng) -> Command {
+  if @in_hand is some(step) and (@is_confirmed or rng.below(2) == 0) { return :done(step.name) }
+  if @is_finished() and rng.below(2) == 0 { return :move(model.random_target(edit rng)) }
+  if @is_finished() or @reach is :nowhere { return :plan(model.random_target(edit rng)) }
+  :confirm(@number, if @reach is :exact { :confirm } else { :settle })
 }
 
 // Now and then it has just any base, or a date that the catalog can tell is wrong.
@@ -271,7 +316,7 @@ fn Site.apply(edit self, command: Command) -> Bool {
 }
 
 // Whenever the technician is sent to a piece, it has to be there, and not be marked as damaged.
-fn fetch(world: World, step: Step) -> Piece {
+fn fetch(world: World, step: Instruction) -> Piece {
   entry = world.entries.first_where(entry => entry.piece.name == step.name)
     else panic("a step's piece has left the catalog")
   expect not entry.is_damaged
@@ -392,14 +437,16 @@ fn Site.expect_advice(self, command: Command, reply: Str) {
   }
 }
 
-fn Site.expect_list(self, list: Str) {
+// Its pieces and their marks, in the reply to LIST.
+fn Site.expect_pieces(self, list: Str) {
   lines = list.lines().filter(line => line.starts_with("  "))
   listed = lines.map(line => "{line.trim().cut(':').0} {line.ends_with("DAMAGED")}")
   expect listed.sorted()
     == @world.entries.map(entry => "{entry.piece.name} {entry.is_damaged}").sorted()
 }
 
-fn Site.expect_listed(self, databases: Str) {
+// Its line in the reply to DATABASES.
+fn Site.expect_database_line(self, databases: Str) {
   line = databases.lines().first_where(line => line.starts_with("  {@name}:"))
   is_restoring = @job is some(job) and job.is_under_way()
   expect line?.ends_with("being restored")
@@ -433,9 +480,9 @@ pub fn Night.take_turn(edit self, send: fn(Str) -> Text) {
   @try_command(at, command, send)
   databases = send("DATABASES")
   for site in @sites {
-    site.expect_listed(databases)
+    site.expect_database_line(databases)
     site.expect_status(send("STATUS {site.name}"))
-    site.expect_list(send("LIST {site.name}"))
+    site.expect_pieces(send("LIST {site.name}"))
   }
 }
 

@@ -44,19 +44,26 @@ fn type_moment(target: Target, says_before: Bool) -> Text {
 
 // ## Reading
 
-pub data Step { name: Name, action: Action, warns_to_stop: Bool }
+// A step, as its line on the screen gives it.
+pub data Instruction { name: Name, action: Action, warns_to_stop: Bool }
 
-pub fn read_steps(reply: Str) -> List<Step> { reply.lines().filter_map(line => read_step(line)) }
+pub fn read_steps(reply: Str) -> List<Instruction> {
+  reply.lines().filter_map(line => read_step(line))
+}
 
-fn read_step(line: Str) -> Step? {
+fn read_step(line: Str) -> Instruction? {
   _ = try line.trim().cut('.').0.to_int()
   warns_to_stop = line.contains("and STOP there")
   if word_after(line, "backup ") is some(name) {
-    return Step { name, action: :load_whole, warns_to_stop }
+    return Instruction { name, action: :load_whole, warns_to_stop }
   }
 
   name = word_after(line, "Replay log ") else panic("a step names no piece")
-  Step { name, action: :replay(read_start(line), moment_after(line, " through ")), warns_to_stop }
+  Instruction {
+    name,
+    action: :replay(read_start(line), moment_after(line, " through ")),
+    warns_to_stop,
+  }
 }
 
 // The last moment that a replay leaves out.
