@@ -261,58 +261,70 @@ fn Site.refusal_to_confirm(self, job: Job, number: Int, consent: Consent) -> Tex
 
 // ## Following a command that was accepted
 
-// Returns whether the reply has to be a new plan.
-fn Site.apply(edit self, command: Command) -> Bool {
+// Whether the reply has to be a new plan. This is asked before the command is applied.
+fn Site.is_new_plan_due(self, command: Command) -> Bool {
+  job = @job else return command is :plan(_)
+  match command {
+    :plan(_) | :move(_) | :unbegun(_) | :replan | :restart => true
+    :done(_) => not job.is_confirmed
+    :damaged(name) => @piece(name) is some(piece) and job.needs(piece)
+    :readable(name) => job.reported?.name == name
+    :forget(name) => job.is_unfounded(World {
+      ..@world,
+      entries: @world.entries.filter(entry => entry.piece.name != name),
+    })
+
+    // A piece that's true to the history never shows that a plan falls short.
+    :add(_) | :forget_through(_) | :confirm(_, _) | :cancel => false
+  }
+}
+
+fn Site.apply(edit self, command: Command) {
   match command {
     :add(piece) => @world.entries.push(Entry { piece })
-    :forget(name) => {
-      @world.entries.retain(entry => entry.piece.name != name)
-      if @world.entries.is_empty() { @job = none }
-    }
-    :forget_through(target) => {
-      forgotten = @forgotten(target)
-      @world.entries.retain(entry => not forgotten.has(entry.piece))
-      if @world.entries.is_empty() { @job = none }
-    }
+    :forget(name) => @forget([name])
+    :forget_through(target) => @forget(@forgotten(target).map(piece => piece.name))
     :plan(target) => {
       @world.target = target
       @job = Job {}
     }
-    :move(target) => @world.target = target
-    :damaged(name) | :readable(name) => for edit entry in @world.entries {
-      if entry.piece.name == name { entry.is_damaged = command is :damaged(_) }
-    }
-    :restart => @job = Job { has_begun: @job?.has_begun == true }
-    :cancel => @job = none
-    :confirm(_, _) | :done(_) | :unbegun(_) | :replan => {}
-  }
-
-  damaged = if command is :damaged(name) { @piece(name) } else { none }
-  listed = @world.entries.map(entry => entry.piece.name)
-  edit job = @job else return false
-  if job.reported is some(step) and not listed.has(step.name) { job.reported = none }
-  match command {
-    :confirm(_, _) => job.begin(@world)
-    :done(_) => job.finish_step(@world)
-    :unbegun(_) => job.in_hand = none
-    :move(_) => {
-      if job.is_finished() {
+    :move(target) => {
+      @world.target = target
+      if edit @job is some(job) and job.is_finished() {
         job.has_begun = false
         job.is_reopened = true
       }
-
-      return true
     }
-    :damaged(name) if damaged is some(piece) and job.needs(piece) => {
-      if job.in_hand?.name == name { job.reported = job.in_hand.take() }
-      return true
+    :confirm(_, _) => if edit @job is some(job) { job.begin(@world) }
+    :done(_) => if edit @job is some(job) { job.finish_step(@world) }
+    :unbegun(_) => if edit @job is some(job) { job.in_hand = none }
+    :damaged(name) => {
+      @mark(name, is_damaged: true)
+      if edit @job is some(job) and job.in_hand?.name == name { job.reported = job.in_hand.take() }
     }
-    :readable(name) if job.reported?.name == name => job.in_hand = job.reported.take()
-    :forget(_) => return job.is_unfounded(@world)
-    else => return command is :plan(_) | :replan | :restart
+    :readable(name) => {
+      @mark(name, is_damaged: false)
+      if edit @job is some(job) and job.reported?.name == name { job.in_hand = job.reported.take() }
+    }
+    :replan => {}
+    :restart => @job = Job { has_begun: @job?.has_begun == true }
+    :cancel => @job = none
   }
+}
 
-  not job.is_confirmed
+// A step that a report ended goes with its piece, and the restore goes with the last piece.
+fn Site.forget(edit self, names: [Name]) {
+  @world.entries.retain(entry => not names.has(entry.piece.name))
+  if @world.entries.is_empty() { @job = none }
+  if edit @job is some(job) and job.reported is some(step) and names.has(step.name) {
+    job.reported = none
+  }
+}
+
+fn Site.mark(edit self, name: Name, is_damaged: Bool) {
+  for edit entry in @world.entries {
+    if entry.piece.name == name { entry.is_damaged = is_damaged }
+  }
 }
 
 // Whenever the technician is sent to a piece, it has to be there, and not be marked as damaged.
@@ -424,6 +436,55 @@ fn Site.expect_warning(self, name: Name, refusal: Str) {
   if steps.last()?.stop is some(stop) { expect moment_after(refusal, " through ") == stop }
 }
 
+// What an accepted command says of how things stood before it.
+fn Site.expect_account(self, command: Command, reply: Str) {
+  match command {
+    :damaged(name) => @expect_doubt(name, reply)
+    :forget_through(target) => @expect_counts(target, reply)
+    :cancel => @expect_cancellation(reply)
+    else => {}
+  }
+}
+
+// DAMAGED casts doubt on a finished restore just if that loaded the very piece.
+fn Site.expect_doubt(self, name: Name, reply: Str) {
+  job = @job else return
+  expect reply.contains("The last restore used it")
+    == (job.is_finished() and job.loaded.any(step => step.piece == @piece(name)))
+}
+
+// FORGET BEFORE says how many pieces went, how many are left, and which bases it kept.
+fn Site.expect_counts(self, target: chain.Target, reply: Str) {
+  count = @forgotten(target).size
+  noun = if count == 1 { "piece" } else { "pieces" }
+  left = @world.entries.size - count
+  summary = "OK forgotten: {count} {noun}. {@name} has {left} left."
+  kept = @kept_bases(target)
+  if kept.first() is some(oldest) {
+    expect reply.lines() is [line, last]
+      and line.starts_with("  {kept.size} old full ")
+      and line.ends_with("The oldest is {oldest.name}.")
+      and last == summary
+  } else {
+    expect reply == summary
+  }
+}
+
+// CANCEL warns just if the restore was under way, and then never speaks of 0 pieces.
+fn Site.expect_cancellation(self, reply: Str) {
+  is_under_way = @job?.is_under_way() == true
+  expect reply.contains("may be partly overwritten") == is_under_way
+  expect not (is_under_way and reply.contains(" 0 pieces"))
+}
+
+// The reply is the best plan there is, under the next number. The restore then follows that.
+fn Site.expect_new_plan(edit self, number: Int, reply: Str) {
+  expect reply.contains("OK stuck:") or reply.contains("Plan {number} restores")
+  edit job = @job else panic("a new plan has no restore")
+  job.read_plan(@world, number, reply)
+  @expect_status(reply)
+}
+
 // A reply that leaves the restore as it was speaks of a plan only if there's one to follow.
 fn Site.expect_advice(self, command: Command, reply: Str) {
   is_stuck = @job is some(job) and job.reach is :nowhere
@@ -496,37 +557,12 @@ fn Night.try_command(edit self, at: Int, command: Command, send: fn(Str) -> Text
   }
 
   expect reply.contains("OK ")
-  if command is :damaged(name) and site.job is some(job) and site.piece(name) is some(piece) {
-    expect reply.contains("The last restore used it")
-      == (job.is_finished() and job.loaded.any(step => step.piece == piece))
-  }
-
-  if command is :forget_through(target) {
-    count = site.forgotten(target).size
-    noun = if count == 1 { "piece" } else { "pieces" }
-    left = site.world.entries.size - count
-    summary = "OK forgotten: {count} {noun}. {site.name} has {left} left."
-    kept = site.kept_bases(target)
-    if kept.first() is some(oldest) {
-      expect reply.lines() is [line, last]
-        and line.starts_with("  {kept.size} old full ")
-        and line.ends_with("The oldest is {oldest.name}.")
-        and last == summary
-    } else {
-      expect reply == summary
-    }
-  }
-
-  if command is :cancel and site.job is some(job) {
-    expect reply.contains("may be partly overwritten") == job.is_under_way()
-    expect not (job.is_under_way() and reply.contains(" 0 pieces"))
-  }
-
-  if site.apply(command) and edit site.job is some(job) {
+  site.expect_account(command, reply)
+  is_new_plan_due = site.is_new_plan_due(command)
+  site.apply(command)
+  if is_new_plan_due {
     @plans_made += 1
-    expect reply.contains("OK stuck:") or reply.contains("Plan {@plans_made} restores")
-    job.read_plan(site.world, @plans_made, reply)
-    site.expect_status(reply)
+    site.expect_new_plan(@plans_made, reply)
   } else if command is :confirm(_, _) | :done(_) {
     site.expect_status(reply)
   } else {
