@@ -1,5 +1,6 @@
 // A night of random commands on two databases, typed at a console and checked against the rules in
-// NOTES.md. It knows what each reply has to be, and carries out each step on a model database.
+// README.md and NOTES.md. It knows what each reply has to be, and carries out each step on a model
+// database.
 import random
 import ./catalog { Entry }
 import ./chain
