@@ -225,7 +225,7 @@ pub fn Restore.check_is_in_hand(self, name: Name, listed: Piece?) {
 }
 
 pub fn Restore.finish_step(edit self) {
-  proved require @is_confirmed and @current_step() is not none
+  require @is_confirmed and @current_step() is not none
   claim @done == old @done + 1
 
   @done += 1
@@ -287,7 +287,7 @@ pub fn Restore.restart(edit self, number: Int, entries: [Entry]) {
 // Records a step that was under way when its plan was replaced. The waiting proposal no longer
 // matches the database, so it's replaced too.
 pub fn Restore.finish_interrupted_step(edit self, number: Int, entries: [Entry]) {
-  proved require @current_step() is not none
+  require @current_step() is not none
   claim @is_fresh_proposal(number, entries) and @done == old @done + 1
 
   @propose(number, entries, @plan.chain.target, :count_step)
